@@ -1,0 +1,3 @@
+# Overload Permit Desk
+
+An HTTP service, on Postgres, where operators request temporary overload permits for transformers and engineers approve them.
