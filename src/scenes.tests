@@ -12,6 +12,25 @@ pub fn with_server(scene: fn()) {
   test_db.run(main.main, database.Migrations.steps, settings: settings, scene)
 }
 
-pub fn log_in(name: Str, password: Str) -> Reply {
+pub fn try_login(name: Str, password: Str) -> Reply {
   anonymous().post("/login", json.object().put("name", name).put("password", password).finish())
+}
+
+pub fn signed_in(name: Str) -> TestClient {
+  as_user(name).with_login(try_login(name, "{name}'s password"))
+}
+
+pub fn send_invitation(admin: TestClient, name: Str, role: Str) -> Reply {
+  admin.post("/members", json.object().put("name", name).put("role", role).finish())
+}
+
+pub fn accept_invitation(code: Str, password: Str) -> Reply {
+  anonymous().post("/join", json.object().put("code", code).put("password", password).finish())
+}
+
+// Returns a client for a new member who has this role.
+pub fn hire(name: Str, role: Str) -> TestClient {
+  code = send_invitation(signed_in("root"), name, role).text_at("code")
+  expect accept_invitation(code, "{name}'s password").status() == 204
+  signed_in(name)
 }
