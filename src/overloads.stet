@@ -1,0 +1,74 @@
+// The load that a permit asks for, and how the loads of several permits combine.
+import json { Json }
+import ./minutes { Minute, Span }
+import ./thermal { Ambient, Demand }
+
+const max_minutes = 7 * 24 * 60
+
+// How long a transformer is still simulated after an overload has ended.
+const cool_down_minutes = 24 * 60
+
+// Any minute before the year 9999, which leaves room for the longest overload and its cool-down.
+pub type StartMinute = Minute where it < 4_222_846_080
+
+type Length = Int where 1 <= it <= max_minutes
+
+// Load on top of the transformer's normal load, in percent of its nameplate rating.
+pub type ExtraPercent = Int where 0 <= it <= 200
+
+pub data Segment { minutes: Length, extra_percent: ExtraPercent }
+pub Segment is Json
+
+// Segments that follow one another with no break.
+pub type Profile = List<Segment> where is_profile(it), "must last from 1 minute to 7 days"
+
+fn is_profile(segments: [Segment]) -> Bool {
+  1 <= segments.size <= max_minutes and segments.sum(segment => Int(segment.minutes)) <= max_minutes
+}
+
+pub type Overload { start: StartMinute, ambient: Ambient, extra_by_minute: List<ExtraPercent> }
+  claim 1 <= @extra_by_minute.size <= max_minutes
+
+pub fn Overload.new(start: StartMinute, ambient: Ambient, profile: Profile) -> Overload {
+  claim result.span().start == start
+  claim result.span().end == start + profile.sum(segment => Int(segment.minutes))
+
+  extra_by_minute = profile.flat_map(segment => List.filled(segment.minutes, segment.extra_percent))
+  Overload { start, ambient, extra_by_minute }
+}
+
+pub fn Overload.span(self) -> Span { Span { start: @start, end: @start + @extra_by_minute.size } }
+
+// The overload's own minutes, and then its cool-down.
+pub fn Overload.window(self) -> Span {
+  Span { start: @start, end: @span().end + cool_down_minutes }
+}
+
+fn Overload.extra_at(self, minute: Minute) -> ExtraPercent {
+  if @span().has(minute) { @extra_by_minute[minute - @start] } else { 0 }
+}
+
+// Overloads that are running add up their loads, and the hottest air that any expects applies.
+pub fn demand_at(overloads: [Overload], minute: Minute) -> Demand? {
+  claim never panics
+  claim (result is none) == every overload in overloads { not overload.span().has(minute) }
+  claim if result is some(demand) {
+    demand.extra_percent == overloads.sum(overload => overload.extra_at(minute))
+      and (every overload in overloads {
+        if overload.span().has(minute) { overload.ambient <= demand.ambient }
+      })
+      and any overload in overloads {
+        overload.span().has(minute) and overload.ambient == demand.ambient
+      }
+  }
+
+  var hottest: Ambient? = none
+  for overload in overloads {
+    if overload.span().has(minute) {
+      hottest = max(hottest else overload.ambient, overload.ambient)
+    }
+  }
+
+  ambient = try hottest
+  Demand { extra_percent: overloads.sum(overload => Int(overload.extra_at(minute))), ambient }
+}
