@@ -7,7 +7,7 @@ pub type Ambient = Celsius where -60 <= it <= 60
 
 type NormalLoad = Int where 0 <= it <= 100
 type Rise = Celsius where 1 <= it <= 100
-type Ratio = Decimal(2)
+pub type Ratio = Decimal(2)
 type LossRatio = Ratio where 0.1 <= it <= 50
 type OilMinutes = Int where 1 <= it <= 360
 type WindingMinutes = Int where 1 <= it <= 60

@@ -1,0 +1,159 @@
+import random
+import ./overloads { ExtraPercent, Segment }
+import ./thermal { Ambient, Ratings }
+
+const ratings = Ratings {
+  normal_load_percent: 70,
+  top_oil_rise_c: 55,
+  hot_spot_rise_c: 25,
+  loss_ratio: 5,
+  oil_time_constant_minutes: 180,
+  winding_time_constant_minutes: 5,
+}
+
+const new_year = 30_504_960  // 2028-01-01T00:00:00Z
+const summer = new_year - 260_000
+
+fn flat(start: Int, length: Int, extra_percent: ExtraPercent, ambient: Ambient = 30) -> Overload {
+  Overload(start, ambient, [Segment { minutes: length, extra_percent }])
+}
+
+fn outcome(
+  all: List<Overload>,
+  hot_spot: HotSpotLimit = 140,
+  usual_budget: BudgetHours = 1_000,
+  budgets: Map<Int, Budget> = Map(),
+) -> Outcome {
+  limits = Limits { hot_spot, usual_budget, budgets }
+  Scenario { model: Model(ratings), limits, overloads: all }.run()
+}
+
+fn hours_in(year: Int, result: Outcome) -> Hours {
+  :within_limits(by_year) = result else panic("it's within the limits")
+  aging_in(by_year, year).hours()
+}
+
+expect outcome([], usual_budget: 0) == :within_limits(Map())
+
+test "a breach names the first minute that is too hot" {
+  // The closed form gives 139.99 °C after 102 minutes, and 140.18 °C after 103.
+  expect outcome([flat(summer, 102, 80)]) is :within_limits(_)
+  :breached(breach) = outcome([flat(summer, each(103, 600), 80)]) else panic("it's too hot")
+  expect breach.minute == summer + 102 and breach.cause == :hot_spot and breach.hot_spot == 140.2
+}
+
+test "a hot-spot may reach the limit exactly" {
+  expect outcome([flat(summer, 180, 80)], hot_spot: 152.4) is :within_limits(_)
+  expect outcome([flat(summer, 180, 80)], hot_spot: 152.3) is :breached(_)
+}
+
+test "overloads that are safe alone fail together" {
+  (first, second) = (flat(summer, 240, 45), flat(summer + 60, 240, 45))
+  expect outcome([first]) is :within_limits(_) and outcome([second]) is :within_limits(_)
+  expect outcome([first, second]) is :breached(_)
+  expect outcome([second, first]) == outcome([first, second])
+}
+
+test "heat carries over to an overload that doesn't overlap" {
+  expect outcome([flat(summer, 100, 80), flat(summer + 130, 100, 80)]) is :breached(_)
+  expect outcome([flat(summer, 100, 80), flat(summer + 2_000, 100, 80)]) is :within_limits(_)
+}
+
+test "aging adds up over a year, and may use all of its budget" {
+  both = [flat(summer, 100, 80), flat(summer + 50_000, 100, 80)]
+  used = hours_in(2027, outcome(both))
+  expect outcome(both, usual_budget: used) is :within_limits(_)
+  :breached(breach) = outcome(both, usual_budget: used - 0.001) else panic("it's over budget")
+  expect breach.cause == :aging and breach.minute >= summer + 50_100
+}
+
+test "each minute ages its own year, against that year's budget" {
+  party = [flat(new_year - 60, 100, 80)]
+  expect hours_in(2027, outcome(party)) > 0 and hours_in(2028, outcome(party)) > 0
+  :breached(breach) = outcome(party, budgets: Map.of_pairs([(2028, Budget { hours: 0 })]))
+    else panic("2028 has no budget")
+  expect breach.minute == new_year and breach.cause == :aging
+}
+
+test "the first and the last possible minutes can be simulated" {
+  expect hours_in(9999, outcome([flat(4_222_846_079, 10_080, 30), flat(0, 1, 30)])) > 0
+}
+
+// ## A plain model
+// It's written from the standard and NOTES.md, and calls none of the code that it checks.
+
+data Leg { length: Int, extra: Int }
+data Asked { start: Int, ambient: Int, legs: List<Leg> }
+
+type Verdict = hours(List<F64>) | fails_at(Int)
+
+fn plain_verdict(asked: [Asked], limit: F64, budget: F64) -> Verdict {
+  var load = List.filled(9_000, 0.7), is_simulated = List.filled(9_000, false)
+  var air: List<F64?> = List.filled(9_000, none)
+  for permit in asked {
+    var at = permit.start
+    for leg in permit.legs {
+      for _ in 0..leg.length {
+        load[at] += F64(leg.extra) / 100.0
+        air[at] = max(air[at] else -99.0, F64(permit.ambient))
+        at += 1
+      }
+    }
+
+    for minute in permit.start..at + 1_440 { is_simulated[minute] = true }
+  }
+
+  var oil = plain_oil(0.7), winding = plain_winding(0.7), ambient = 0.0
+  var hours: List<F64> = [0.0, 0.0]
+  for minute in 0..9_000 {
+    if not is_simulated[minute] { continue }
+    ambient = air[minute] else ambient
+    oil += (plain_oil(load[minute]) - oil) * (1.0 - (-1.0 / 180.0).exp())
+    winding += (plain_winding(load[minute]) - winding) * (1.0 - (-1.0 / 5.0).exp())
+    var rate = plain_rate(ambient + oil + winding)
+    if air[minute] is none {
+      rate -= plain_rate(ambient + plain_oil(0.7) + plain_winding(0.7))
+    }
+
+    year = if minute < 3_000 { 0 } else { 1 }
+    hours[year] += (rate * 60_000.0).ceil() / 3_600_000.0
+    if ambient + oil + winding > limit or hours[year] > budget { return :fails_at(minute) }
+  }
+
+  :hours(hours)
+}
+
+fn plain_oil(load: F64) -> F64 { 55.0 * ((5.0 * load.powi(2) + 1.0) / 6.0).pow(0.8) }
+fn plain_winding(load: F64) -> F64 { 25.0 * load.pow(1.6) }
+fn plain_rate(hot_spot: F64) -> F64 { (15_000.0 / 383.0 - 15_000.0 / (hot_spot + 273.0)).exp() }
+
+// Generated values lean small, and seldom fail a limit. These are spread evenly around a new year.
+fn random_permits(edit rng: random.Rng) -> List<Asked> {
+  List.filled_by(1 + rng.below(6), _ => Asked {
+    start: rng.below(6_000),
+    ambient: rng.below(51) - 10,
+    legs: List.filled_by(1 + rng.below(3), _ => Leg {
+      length: 1 + rng.below(200),
+      extra: rng.below(90),
+    }),
+  })
+}
+
+test "the simulation agrees with the plain model" {
+  var rng = random.new(u64(each(0..200)))
+  (asked, limit, budget) = (random_permits(edit rng), 100 + rng.below(61), 1 + rng.below(30))
+  origin = new_year - 3_000
+  all = asked.map(permit => {
+    profile = permit.legs.map(leg => Segment { minutes: leg.length, extra_percent: leg.extra })
+    Overload(origin + permit.start, Celsius.units(permit.ambient * 10), profile)
+  })
+
+  result = outcome(all, Celsius.units(limit * 10), Hours.units(budget * 1_000))
+  match plain_verdict(asked, F64(limit), F64(budget)) {
+    :fails_at(minute) => expect result is :breached(breach) and breach.minute == origin + minute
+    :hours(hours) => for i, expected in hours {
+      // The reported hours are rounded up to a thousandth.
+      expect -0.0005 <= F64(hours_in(2027 + i, result).units) / 1_000.0 - expected <= 0.0015
+    }
+  }
+}
