@@ -18,5 +18,21 @@ pub Migrations is db.Schema {
     session_sql.create_table,
     members_sql.create_reset_table,
     jobs_sql.create_calls_table,
+    db.step(
+      "create_transformer",
+      """
+        create table transformer (
+          id bigserial primary key,
+          name text not null unique,
+          hot_spot_limit_c numeric(4, 1) not null,
+          yearly_aging_budget_hours numeric(9, 3) not null,
+          normal_load_percent integer not null,
+          top_oil_rise_c numeric(4, 1) not null,
+          hot_spot_rise_c numeric(4, 1) not null,
+          loss_ratio numeric(4, 2) not null,
+          oil_time_constant_minutes integer not null,
+          winding_time_constant_minutes integer not null)
+        """,
+    ),
   ]
 }

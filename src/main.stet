@@ -13,9 +13,11 @@ import server/session_sql
 import ./accounts
 import ./database
 import ./roles { Role }
+import ./transformers
 
 fn add_routes(edit router: http.Router<Text>) {
   accounts.add_routes(edit router)
+  transformers.add_routes(edit router)
   router.health("/healthz", () => true)
 }
 

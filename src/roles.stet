@@ -1,5 +1,8 @@
-// Who may do what. Each member has one role.
+// Who may do what. Each member has one role, and a handler's first parameter says which it needs.
+import error
 import json { Json }
+import server/http { SignedIn }
+import server/verbs { NoDatabase }
 
 // An account stores its role's position here, so never reorder these. The admin has to stay last,
 // since the library only lets staff manage those who rank below them.
@@ -8,4 +11,23 @@ pub Role is Json
 
 pub fn Role.of_rank(rank: Int) -> Role {
   Role.all.get(rank) else panic("an account's rank is the position of a role")
+}
+
+pub check AssetManager {}
+
+pub AssetManager is verbs.Caller<Text> {
+  checks = names_except([:asset_manager])
+  fn admit(take by: SignedIn<Text>, _given: (), edit _tx: NoDatabase) -> AssetManager {
+    check_role(by, [:asset_manager])
+    AssetManager {}
+  }
+}
+
+// A role doesn't include those that rank below it, so an admin is no engineer.
+fn check_role(caller: SignedIn<Text>, allowed: [Role]) {
+  if not allowed.has(Role.of_rank(caller.role)) { fail error.forbidden(code: "wrong_role") }
+}
+
+fn names_except(allowed: [Role]) -> List<Str> {
+  Role.all.filter(role => not allowed.has(role)).map(role => role.name)
 }

@@ -34,3 +34,12 @@ pub fn hire(name: Str, role: Str) -> TestClient {
   expect accept_invitation(code, "{name}'s password").status() == 204
   signed_in(name)
 }
+
+// 80% more load on this transformer, in air at 30 °C, passes 140 °C in the 103rd minute.
+pub fn transformer_json(name: Str, limit: Str = "140", budget: Str = "100") -> Text {
+  """
+    \{"name":{json.quote(name)},"hot_spot_limit_c":{limit},"yearly_aging_budget_hours":{budget},
+     "ratings":\{"normal_load_percent":70,"top_oil_rise_c":55,"hot_spot_rise_c":25,"loss_ratio":5,
+      "oil_time_constant_minutes":180,"winding_time_constant_minutes":5}}
+    """
+}
