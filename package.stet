@@ -5,4 +5,5 @@ limits src/main.stet
   may listen on ($HOST or 127.0.0.1):($PORT or 8080)
   may connect to $DATABASE_URL
 
-  nobody may use db.unchecked
+  // One module writes the books, so that no route can get around their rules.
+  only src/books may use server/tables, server/db_group, db.unchecked

@@ -1,10 +1,12 @@
 // Where the books are stored. Other modules can only read their tables.
+import error
 import sql
 import server/db { Tx }
+import server/db_group
 import server/row
 import server/row_ids
 import server/tables
-import ./book { Transformer }
+import ./book { Book, Signature, Transformer }
 
 pub type Transformers {}
 Transformers is tables.Shared { name = "transformer" }
@@ -14,10 +16,50 @@ pub Transformers is row_ids.Table {
   fn column() -> row_ids.Column { Transformers.whole().ids_in("id") }
 }
 
+pub type Permits {}
+Permits is tables.Shared { name = "permit" }
+
+pub Permits is row_ids.Table {
+  Key = Int
+  fn column() -> row_ids.Column { Permits.whole().ids_in("id") }
+}
+
 pub fn transformers() -> sql.Rows<Transformers> { Transformers.rows().read_only() }
+pub fn permits() -> sql.Rows<Permits> { Permits.rows().read_only() }
 
 // Starts an empty book, and returns the transformer's id.
 pub fn open(edit tx: Tx, transformer: Transformer) -> Int {
   tx.insert(Transformers.rows(), transformer)
   row.required(tx.one<Int>("select id from {transformers()} where name = {transformer.name}"))
+}
+
+// Locks a transformer's book, loads it, has `change` edit it for `member`, and saves the
+// difference. Returns the book as it's now stored.
+pub fn update<E>(
+  edit tx: Tx,
+  transformer_id: Int,
+  member: Str,
+  change: pure fn(edit Book, Signature) fails E | error.Error,
+) -> Book {
+  signature = Signature { by: member, at: Clock.now() }
+  empty = Book { transformer: find_transformer(edit tx, transformer_id) }
+  key = db_group.key(["{transformer_id}"])
+  (_, saved) = db_group.update(
+    edit tx,
+    key,
+    empty,
+    declare_tables,
+    _ => true,
+    book => change(edit book, signature),
+  )
+  saved
+}
+
+fn declare_tables(edit book: Book, edit group: db_group.Tables) {
+  group.required_row("transformer (id)", edit book.transformer)
+  group.rows("permit (transformer_id, id)", edit book.permits)
+}
+
+fn find_transformer(edit tx: Tx, id: Int) -> Transformer {
+  error.found(tx.one<Transformer>("select * from {transformers()} where id = {id}"))
 }

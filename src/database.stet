@@ -1,5 +1,6 @@
 // The tables.
 import server/db
+import server/db_group
 import server/idempotency_sql
 import server/jobs_sql
 import server/members_sql
@@ -32,6 +33,23 @@ pub Migrations is db.Schema {
           loss_ratio numeric(4, 2) not null,
           oil_time_constant_minutes integer not null,
           winding_time_constant_minutes integer not null)
+        """,
+    ),
+    db_group.create_table,
+    db.step(
+      "create_permit",
+      """
+        create table permit (
+          id bigserial primary key,
+          transformer_id bigint not null references transformer,
+          requested_by text not null references st_member,
+          requested_at timestamptz not null,
+          start_minute bigint not null,
+          ambient_c numeric(3, 1) not null,
+          profile jsonb not null,
+          status text not null check (status in ('pending', 'approved', 'refused')));
+        create index permit_by_transformer on permit (transformer_id, id);
+        create index permit_by_status on permit (status, id)
         """,
     ),
   ]

@@ -12,12 +12,14 @@ import server/session
 import server/session_sql
 import ./accounts
 import ./database
+import ./permits
 import ./roles { Role }
 import ./transformers
 
 fn add_routes(edit router: http.Router<Text>) {
   accounts.add_routes(edit router)
   transformers.add_routes(edit router)
+  permits.add_routes(edit router)
   router.health("/healthz", () => true)
 }
 
@@ -33,7 +35,8 @@ fn main() {
   account.reserve_hash_memory()
   session.bearer_only()
 
-  var opened = db.open_from_settings(db.all_serializable())
+  // Every change to a book takes its lock first, so this level is enough.
+  var opened = db.open_from_settings(db.all_read_committed())
   opened.migrate<database.Migrations>()
   with Db = opened { accounts.add_first_admin() }
 

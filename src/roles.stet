@@ -13,6 +13,17 @@ pub fn Role.of_rank(rank: Int) -> Role {
   Role.all.get(rank) else panic("an account's rank is the position of a role")
 }
 
+// Someone who may ask for a permit.
+pub check Requester { pub readonly id: Text }
+
+pub Requester is verbs.Caller<Text> {
+  checks = names_except([:operator, :engineer])
+  fn admit(take by: SignedIn<Text>, _given: (), edit _tx: NoDatabase) -> Requester {
+    check_role(by, [:operator, :engineer])
+    Requester { id: by.id }
+  }
+}
+
 pub check AssetManager {}
 
 pub AssetManager is verbs.Caller<Text> {

@@ -43,3 +43,37 @@ pub fn transformer_json(name: Str, limit: Str = "140", budget: Str = "100") -> T
       "oil_time_constant_minutes":180,"winding_time_constant_minutes":5}}
     """
 }
+
+// A member in each role, and one transformer.
+pub data Desk {
+  operator: TestClient,
+  engineer: TestClient,
+  manager: TestClient,
+  transformer_id: Int,
+}
+
+pub fn open_desk(budget: Str = "100") -> Desk {
+  manager = hire("mia", "asset_manager")
+  transformer_id =
+    manager.post("/transformers", transformer_json("T1", budget: budget)).int_at("id")
+  Desk {
+    operator: hire("olu", "operator"),
+    engineer: hire("eva", "engineer"),
+    manager,
+    transformer_id,
+  }
+}
+
+// A permit for one steady load, in air at 30 °C.
+pub fn permit_json(transformer_id: Int, starts_at: Str, minutes: Int, extra_percent: Int) -> Text {
+  """
+    \{"transformer_id":{transformer_id},"starts_at":"{starts_at}","ambient_c":30,
+     "profile":[\{"minutes":{minutes},"extra_percent":{extra_percent}}]}
+    """
+}
+
+// Has the operator ask for a permit, and returns its id.
+pub fn Desk.ask(self, starts_at: Str, minutes: Int, extra_percent: Int) -> Int {
+  @operator.post("/permits", permit_json(@transformer_id, starts_at, minutes, extra_percent))
+    .int_at("id")
+}

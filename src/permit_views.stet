@@ -1,0 +1,61 @@
+// A permit as clients see it.
+import error
+import json { Json }
+import sql { Row }
+import server/db { Tx }
+import server/members_sql
+import server/row_ids { Id }
+import ./book { Permit, Status }
+import ./books { Permits }
+import ./minutes
+import ./overloads { Profile }
+import ./thermal { Ambient }
+
+pub data NamedPermit is Row {
+  id: Id<Permits>,
+  transformer_id: Int,
+  permit: Permit,
+  requester_name: Text,
+}
+
+pub fn named_permits() -> sql.Rows<NamedPermit> {
+  """
+    select permit.*, requester.name as requester_name
+    from {books.permits()}
+    join {members_sql.member_names()} requester on requester.id = permit.requested_by
+    """
+}
+
+pub data PermitView {
+  id: Id<Permits>,
+  transformer_id: Int,
+  status: Status,
+  starts_at: Moment,
+  ends_at: Moment,
+  ambient_c: Ambient,
+  profile: Profile,
+  requested_by: Text,
+  requested_at: Moment,
+}
+
+pub PermitView is Json
+
+pub fn NamedPermit.view(self) -> PermitView {
+  request = @permit.request
+  span = request.overload().span()
+  PermitView {
+    id: @id,
+    transformer_id: @transformer_id,
+    status: @permit.status,
+    starts_at: minutes.start_of(span.start),
+    ends_at: minutes.start_of(span.end),
+    ambient_c: request.ambient_c,
+    profile: request.profile.value,
+    requested_by: @requester_name,
+    requested_at: request.requested_at,
+  }
+}
+
+pub fn find(edit tx: Tx, id: Int) -> PermitView {
+  error.found(tx.find<NamedPermit>(named_permits(), id)).view()
+}

@@ -1,0 +1,74 @@
+import keys { FakeKeys }
+import server/scenarios { anonymous }
+import ./scenes { hire, open_desk, permit_json, with_server }
+
+with scenarios, Keys, KeyChecks = FakeKeys.with_keys([("DATABASE_URL", "".bytes)])
+
+const noon: Str = "2027-03-01T12:00:00.000Z"
+
+test "an operator asks for a permit, which is then pending" {
+  with_server(() => {
+    desk = open_desk()
+    id = desk.ask("2027-03-01T13:00:00+01:00", 90, 40)
+    permit = desk.engineer.get("/permits/{id}")
+    expect permit.text_at("status") == "pending" and permit.text_at("requested_by") == "olu"
+    expect permit.text_at("starts_at") == noon
+    expect permit.text_at("ends_at") == "2027-03-01T13:30:00.000Z"
+    expect desk.manager.get("/permits?status=pending&transformer_id=1").int_at("items.0.id") == id
+    expect desk.manager.get("/permits?status=approved").int_at("items.size") == 0
+    expect desk.manager.get("/permits?transformer_id=2").int_at("items.size") == 0
+    expect anonymous().get("/permits/{id}").status() == 401
+  })
+}
+
+test "only operators and engineers ask for permits" {
+  with_server(() => {
+    desk = open_desk()
+    body = permit_json(desk.transformer_id, noon, 90, 40)
+    expect desk.engineer.post("/permits", body).status() == 201
+    expect desk.manager.post("/permits", body).status() == 403
+    expect hire("ada", "admin").post("/permits", body).status() == 403
+  })
+}
+
+test "a request needs a real transformer, and whole minutes that haven't passed" {
+  with_server(() => {
+    olu = open_desk().operator
+    expect olu.post("/permits", permit_json(99, noon, 90, 40)).status() == 404
+    for body in [
+      permit_json(1, "2027-03-01T12:00:30Z", 90, 40),
+      permit_json(1, "2027-03-01T08:59:00Z", 90, 40),
+      permit_json(1, "9999-01-01T00:00:00Z", 90, 40),
+      permit_json(1, noon, 0, 40),
+      permit_json(1, noon, 10_081, 40),
+      permit_json(1, noon, 90, -1),
+      permit_json(1, noon, 90, 40).replace(":30,", ":60.1,"),
+    ] {
+      expect olu.post("/permits", body).status() == 400
+    }
+
+    expect olu.post("/permits", permit_json(1, "2027-03-01T09:00:00Z", 90, 40)).status() == 201
+    expect olu.post("/permits", permit_json(1, "9998-12-31T23:59:00Z", 10_080, 40)).status() == 201
+  })
+}
+
+test "a retry doesn't ask twice, even if a reply is lost" {
+  with_server(() => {
+    olu = open_desk().operator.with_header("idempotency-key", "k")
+    body = permit_json(1, noon, 90, 40)
+    _ = simulate(only: [:lost_reply], () => olu.post("/permits", body))
+    expect olu.post("/permits", body).status() == 201
+    expect olu.get("/permits").int_at("items.size") == 1
+  })
+}
+
+test "one member's pending permits are limited, and don't crowd out another's" {
+  set_time_limit(120s)
+  with_server(() => {
+    desk = open_desk()
+    for _ in 0..100 { _ = desk.ask(noon, 1, 1) }
+    body = permit_json(desk.transformer_id, noon, 1, 1)
+    expect desk.operator.post("/permits", body).text_at("code") == "too_many_pending"
+    expect desk.engineer.post("/permits", body).status() == 201
+  })
+}
