@@ -7,8 +7,8 @@ import sql { Row }
 import unicode
 import ./minutes
 import ./overloads { Overload, Profile, StartMinute }
-import ./simulation { BudgetHours, HotSpotLimit }
-import ./thermal { Ambient, Ratings }
+import ./simulation { Aging, Breach, BudgetHours, Cause, HotSpotLimit, Hours, Limits, Scenario }
+import ./thermal { Ambient, Celsius, Model, Ratings }
 
 type Name = Text where 1 <= it.char_count() <= 100 and it == unicode.trim(it)
 
@@ -41,9 +41,98 @@ pub type Status = pending | approved | refused
 pub Status is Json
 pub Status is Row
 
-pub data Permit is Row { request: Request, status: Status = :pending }
+// The first step that fails, beside the limits as they were then. It may be in the minutes of
+// another permit, which this one would have left too little room for.
+pub data FailedStep {
+  starts_at: Moment,
+  exceeds: Cause,
+  hot_spot_c: Celsius,
+  hot_spot_limit_c: Celsius,
+  year: Int,
+  aging_hours: Hours,
+  aging_budget_hours: Hours,
+}
 
-pub data Book { transformer: Transformer, permits: Map<Int, Permit> = Map() }
+pub FailedStep is Json
+
+pub fn FailedStep.explanation(self) -> Text {
+  excess = match @exceeds {
+    :hot_spot => "the hot-spot reaches {@hot_spot_c} °C, over the limit of {@hot_spot_limit_c} °C"
+    :aging =>
+      "aging in {@year} reaches {@aging_hours} h, over the budget of {@aging_budget_hours} h"
+  }
+
+  "In the minute from {@starts_at}, {excess}."
+}
+
+fn FailedStep.new(breach: Breach, limits: Limits) -> FailedStep {
+  year = minutes.year_of(breach.minute)
+  FailedStep {
+    starts_at: minutes.start_of(breach.minute),
+    exceeds: breach.cause,
+    hot_spot_c: breach.hot_spot,
+    hot_spot_limit_c: limits.hot_spot,
+    year,
+    aging_hours: breach.aging.hours(),
+    aging_budget_hours: limits.budget(year),
+  }
+}
+
+// A refusal has the engineer's reason, or else the step that failed.
+pub data Permit {
+  request: Request,
+  status: Status = :pending,
+  decided_by: Text? = none,
+  decided_at: Moment? = none,
+  reason: Text? = none,
+  failed_step: AsText<FailedStep>? = none,
+}
+
+pub Permit is Row
+
+fn Permit.decided(self, status: Status, signature: Signature) -> Permit {
+  Permit { request: @request, status, decided_by: signature.by, decided_at: signature.at }
+}
+
+// `aging` is what the approved permits add up to in each year, kept so that a report on every
+// transformer needn't simulate them all.
+pub data Book {
+  transformer: Transformer,
+  permits: Map<Int, Permit> = Map(),
+  aging: Map<Int, Aging> = Map(),
+}
+
+pub fn Book.limits(self) -> Limits {
+  Limits {
+    hot_spot: @transformer.hot_spot_limit_c,
+    usual_budget: @transformer.yearly_aging_budget_hours,
+    budgets: Map(),
+  }
+}
+
+pub fn Book.scenario(self) -> Scenario {
+  approved = @permits.values().filter(permit => permit.status == :approved)
+  Scenario {
+    model: Model(@transformer.ratings),
+    limits: @limits(),
+    overloads: approved.map(permit => permit.request.overload()),
+  }
+}
+
+// Whether the approved permits stay within the limits, and age the transformer as `aging` says.
+pub fn Book.is_sound(self) -> Bool {
+  @scenario().run() is :within_limits(aging) and aging == @aging
+}
+
+// Simulates the approved permits again, and records their aging if no step fails.
+fn Book.simulate_again(edit self) -> FailedStep? {
+  match @scenario().run() {
+    :within_limits(aging) => @aging = aging
+    :breached(breach) => return FailedStep(breach, @limits())
+  }
+
+  none
+}
 
 // For each member, on each transformer.
 const max_pending = 100
@@ -78,4 +167,34 @@ pub fn Book.add_request(
   }
 
   maps.add(edit @permits, Permit { request })
+}
+
+// Approves a permit, unless the simulation fails with it. The permit is then refused instead.
+pub fn Book.approve(edit self, signature: Signature, id: Int) {
+  permit = @pending_permit(id)
+  if permit.request.requested_by == signature.by {
+    fail error.forbidden("Another engineer has to approve your own permit.", code: "own_permit")
+  }
+
+  if minutes.start_of(permit.request.overload().span().end) <= signature.at {
+    fail error.conflict("This permit's minutes have all passed.", code: "expired")
+  }
+
+  @permits[id] = permit.decided(:approved, signature)
+  if @simulate_again() is some(step) {
+    @permits[id] = Permit { ..permit.decided(:refused, signature), failed_step: AsText(step) }
+  }
+}
+
+pub fn Book.refuse(edit self, signature: Signature, id: Int, reason: Str) {
+  @permits[id] = Permit { ..@pending_permit(id).decided(:refused, signature), reason }
+}
+
+fn Book.pending_permit(self, id: Int) -> Permit {
+  permit = @permits.get(id) else fail error.not_found()
+  if permit.status != :pending {
+    fail error.conflict("This permit is already {permit.status}.", code: "already_decided")
+  }
+
+  permit
 }

@@ -24,6 +24,9 @@ pub Permits is row_ids.Table {
   fn column() -> row_ids.Column { Permits.whole().ids_in("id") }
 }
 
+pub type YearlyAging {}
+YearlyAging is tables.Shared { name = "yearly_aging" }
+
 pub fn transformers() -> sql.Rows<Transformers> { Transformers.rows().read_only() }
 pub fn permits() -> sql.Rows<Permits> { Permits.rows().read_only() }
 
@@ -49,7 +52,7 @@ pub fn update<E>(
     key,
     empty,
     declare_tables,
-    _ => true,
+    Book.is_sound,
     book => change(edit book, signature),
   )
   saved
@@ -58,8 +61,13 @@ pub fn update<E>(
 fn declare_tables(edit book: Book, edit group: db_group.Tables) {
   group.required_row("transformer (id)", edit book.transformer)
   group.rows("permit (transformer_id, id)", edit book.permits)
+  group.rows("yearly_aging (transformer_id, year)", edit book.aging)
 }
 
 fn find_transformer(edit tx: Tx, id: Int) -> Transformer {
   error.found(tx.one<Transformer>("select * from {transformers()} where id = {id}"))
+}
+
+pub fn transformer_id_of(edit tx: Tx, permit_id: Int) -> Int {
+  error.found(tx.one<Int>("select transformer_id from {permits()} where id = {permit_id}"))
 }

@@ -52,5 +52,22 @@ pub Migrations is db.Schema {
         create index permit_by_status on permit (status, id)
         """,
     ),
+    db.step(
+      "add_decisions",
+      """
+        alter table permit
+          add column decided_by text references st_member,
+          add column decided_at timestamptz,
+          add column reason text,
+          add column failed_step jsonb,
+          add constraint decision_is_signed check ((status = 'pending') = (decided_by is null)),
+          add constraint no_self_approval check (status <> 'approved' or decided_by <> requested_by);
+        create table yearly_aging (
+          transformer_id bigint not null references transformer,
+          year bigint not null,
+          ms bigint not null,
+          primary key (transformer_id, year))
+        """,
+    ),
   ]
 }

@@ -12,6 +12,7 @@ import server/session
 import server/session_sql
 import ./accounts
 import ./database
+import ./decisions
 import ./permits
 import ./roles { Role }
 import ./transformers
@@ -20,6 +21,7 @@ fn add_routes(edit router: http.Router<Text>) {
   accounts.add_routes(edit router)
   transformers.add_routes(edit router)
   permits.add_routes(edit router)
+  decisions.add_routes(edit router)
   router.health("/healthz", () => true)
 }
 

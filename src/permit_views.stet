@@ -5,7 +5,7 @@ import sql { Row }
 import server/db { Tx }
 import server/members_sql
 import server/row_ids { Id }
-import ./book { Permit, Status }
+import ./book { FailedStep, Permit, Status }
 import ./books { Permits }
 import ./minutes
 import ./overloads { Profile }
@@ -16,13 +16,15 @@ pub data NamedPermit is Row {
   transformer_id: Int,
   permit: Permit,
   requester_name: Text,
+  decider_name: Text?,
 }
 
 pub fn named_permits() -> sql.Rows<NamedPermit> {
   """
-    select permit.*, requester.name as requester_name
+    select permit.*, requester.name as requester_name, decider.name as decider_name
     from {books.permits()}
     join {members_sql.member_names()} requester on requester.id = permit.requested_by
+    left join {members_sql.member_names()} decider on decider.id = permit.decided_by
     """
 }
 
@@ -36,6 +38,10 @@ pub data PermitView {
   profile: Profile,
   requested_by: Text,
   requested_at: Moment,
+  decided_by: Text?,
+  decided_at: Moment?,
+  reason: Text?,
+  failed_step: FailedStep?,
 }
 
 pub PermitView is Json
@@ -53,6 +59,10 @@ pub fn NamedPermit.view(self) -> PermitView {
     profile: request.profile.value,
     requested_by: @requester_name,
     requested_at: request.requested_at,
+    decided_by: @decider_name,
+    decided_at: @permit.decided_at,
+    reason: @permit.reason,
+    failed_step: @permit.failed_step?.value,
   }
 }
 

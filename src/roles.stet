@@ -24,6 +24,16 @@ pub Requester is verbs.Caller<Text> {
   }
 }
 
+pub check Engineer { pub readonly id: Text }
+
+pub Engineer is verbs.Caller<Text> {
+  checks = names_except([:engineer])
+  fn admit(take by: SignedIn<Text>, _given: (), edit _tx: NoDatabase) -> Engineer {
+    check_role(by, [:engineer])
+    Engineer { id: by.id }
+  }
+}
+
 pub check AssetManager {}
 
 pub AssetManager is verbs.Caller<Text> {

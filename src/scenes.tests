@@ -77,3 +77,7 @@ pub fn Desk.ask(self, starts_at: Str, minutes: Int, extra_percent: Int) -> Int {
   @operator.post("/permits", permit_json(@transformer_id, starts_at, minutes, extra_percent))
     .int_at("id")
 }
+
+pub fn Desk.approve(self, id: Int) -> Reply { @engineer.post("/permits/{id}/approve", "") }
+
+pub fn Desk.status_of(self, id: Int) -> Text { @operator.get("/permits/{id}").text_at("status") }

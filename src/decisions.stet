@@ -1,0 +1,57 @@
+// The routes with which an engineer decides on a permit.
+import json { Json }
+import server/db { Tx }
+import server/http { Response }
+import server/row_ids
+import server/verbs { Verbs }
+import ./book { FailedStep }
+import ./books
+import ./permit_views { PermitView }
+import ./roles { Engineer }
+
+pub fn add_routes(edit router: http.Router<Text>) {
+  router.change("POST /permits/:id/approve", approve)
+  router.change("POST /permits/:id/refuse", refuse)
+}
+
+// The desk's own refusal is saved, but is sent as a 409, so that no client takes it for an
+// approval.
+data Verdict { permit: PermitView }
+Verdict is row_ids.Searchable
+
+Verdict is http.Reply {
+  fn respond(take self) -> Response {
+    step = @permit.failed_step else return http.json(200, json.encode(@permit))
+    over_limit(step).as_saved_refusal()
+  }
+}
+
+data OverLimit is Json { error: Text, code: Text, failed_step: FailedStep }
+
+fn over_limit(step: FailedStep) -> Response {
+  body = OverLimit { error: step.explanation(), code: "over_limit", failed_step: step }
+  http.json(409, json.encode(body))
+}
+
+fn approve(engineer: Engineer, edit tx: Tx, id: Int) -> Verdict {
+  transformer_id = books.transformer_id_of(edit tx, id)
+  _ = books.update(
+    edit tx,
+    transformer_id,
+    engineer.id,
+    (book, signature) => book.approve(signature, id),
+  )
+  Verdict { permit: permit_views.find(edit tx, id) }
+}
+
+type Reason = Text where not it.is_blank() and it.char_count() <= 1_000
+data Refusal is Json { reason: Reason }
+
+fn refuse(engineer: Engineer, edit tx: Tx, id: Int, refusal: Refusal) -> PermitView {
+  transformer_id = books.transformer_id_of(edit tx, id)
+  _ = books.update(edit tx, transformer_id, engineer.id, (book, signature) => {
+    book.refuse(signature, id, refusal.reason)
+  })
+
+  permit_views.find(edit tx, id)
+}

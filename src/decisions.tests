@@ -1,0 +1,137 @@
+import keys { FakeKeys }
+import tasks
+import server/scenarios { wait }
+import ./scenes { hire, open_desk, permit_json, transformer_json, with_server }
+
+with scenarios, Keys, KeyChecks = FakeKeys.with_keys([("DATABASE_URL", "".bytes)])
+
+const noon: Str = "2027-03-01T12:00:00Z"
+
+test "an engineer approves a safe permit, and that's final" {
+  with_server(() => {
+    desk = open_desk()
+    id = desk.ask(noon, 102, 80)
+    approved = desk.approve(id)
+    expect approved.text_at("status") == "approved" and approved.text_at("decided_by") == "eva"
+    expect desk.approve(id).text_at("code") == "already_decided"
+    expect desk.engineer.post("/permits/{id}/refuse", `{"reason":"no"}`).status() == 409
+    expect desk.operator.get("/permits/{id}").body == approved.body
+    expect desk.approve(99).status() == 404
+  })
+}
+
+test "an engineer refuses a permit, which then takes up no room" {
+  with_server(() => {
+    desk = open_desk()
+    id = desk.ask(noon, 102, 80)
+    expect desk.engineer.post("/permits/{id}/refuse", `{"reason":" "}`).status() == 400
+    refused = desk.engineer.post("/permits/{id}/refuse", `{"reason":"Use the spare."}`)
+    expect refused.text_at("status") == "refused" and refused.text_at("reason") == "Use the spare."
+    expect desk.approve(id).text_at("code") == "already_decided"
+    expect desk.approve(desk.ask(noon, 102, 80)).status() == 200
+  })
+}
+
+test "only engineers decide" {
+  with_server(() => {
+    id = open_desk().ask(noon, 10, 10)
+    member = hire("ann", each("operator", "asset_manager", "admin"))
+    expect member.post("/permits/{id}/approve", "").status() == 403
+    expect member.post("/permits/{id}/refuse", `{"reason":"no"}`).status() == 403
+  })
+}
+
+test "an engineer can't approve their own permit, but another can" {
+  with_server(() => {
+    desk = open_desk()
+    id = desk.engineer.post("/permits", permit_json(desk.transformer_id, noon, 10, 10)).int_at("id")
+    own = desk.approve(id)
+    expect own.status() == 403 and own.text_at("code") == "own_permit"
+    expect hire("ed", "engineer").post("/permits/{id}/approve", "").text_at("status") == "approved"
+  })
+}
+
+test "the desk refuses a permit that's too hot, and names the first step that fails" {
+  with_server(() => {
+    desk = open_desk()
+    id = desk.ask(noon, 240, 80)
+    refused = desk.approve(id)
+    expect refused.status() == 409 and refused.text_at("code") == "over_limit"
+    expect refused.text_at("error")
+      == "In the minute from 2027-03-01T13:42:00.000Z, the hot-spot reaches 140.2 °C, over the limit of 140.0 °C."
+    expect refused.text_at("failed_step.starts_at") == "2027-03-01T13:42:00.000Z"
+    expect refused.text_at("failed_step.exceeds") == "hot_spot"
+
+    saved = desk.operator.get("/permits/{id}")
+    expect saved.text_at("status") == "refused"
+    expect saved.json_at("failed_step") == refused.json_at("failed_step")
+  })
+}
+
+test "a permit is refused if its leftover heat would take a later one over the limit" {
+  with_server(() => {
+    desk = open_desk()
+    later = desk.ask("2027-03-01T14:00:00Z", 102, 80)
+    expect desk.approve(later).status() == 200
+    step = desk.approve(desk.ask(noon, 60, 40)).text_at("failed_step.starts_at")
+    expect "2027-03-01T14:00" < step < "2027-03-01T15:42"
+    expect desk.status_of(later) == "approved"
+  })
+}
+
+test "permits months apart share their year's budget, but not the next year's" {
+  with_server(() => {
+    desk = open_desk(budget: "20")
+    expect desk.approve(desk.ask("2027-04-01T12:00:00Z", 100, 80)).status() == 200
+    refused = desk.approve(desk.ask("2027-11-01T12:00:00Z", 100, 80))
+    expect refused.text_at("failed_step.exceeds") == "aging"
+    expect refused.int_at("failed_step.year") == 2027
+    expect refused.json_at("failed_step.aging_budget_hours") == "20.000"
+    expect desk.approve(desk.ask("2028-04-01T12:00:00Z", 100, 80)).status() == 200
+  })
+}
+
+test "another transformer's permits don't count" {
+  with_server(() => {
+    desk = open_desk()
+    other = desk.manager.post("/transformers", transformer_json("T2")).int_at("id")
+    expect desk.approve(desk.ask(noon, 102, 80)).status() == 200
+    id = desk.operator.post("/permits", permit_json(other, noon, 102, 80)).int_at("id")
+    expect desk.approve(id).status() == 200
+  })
+}
+
+test "a permit can be approved after it starts, but not after it ends" {
+  with_server(() => {
+    desk = open_desk()
+    (short, long) =
+      (desk.ask("2027-03-01T09:01:00Z", 4, 10), desk.ask("2027-03-01T09:01:00Z", 5, 10))
+    wait(5m)
+    expect desk.approve(short).text_at("code") == "expired"
+    expect desk.approve(long).status() == 200
+  })
+}
+
+test "of overlapping permits that are approved at once, only as many pass as are safe" {
+  with_server(() => {
+    desk = open_desk()
+    (engineers, ids) =
+      ([desk.engineer, hire("ed", "engineer")], List.filled_by(6, _ => desk.ask(noon, 102, 40)))
+    statuses =
+      tasks.map_index(6, i => engineers[i % 2].post("/permits/{ids[i]}/approve", "").status())
+    expect statuses.sorted() == [200, 200, 409, 409, 409, 409]
+    expect desk.operator.get("/permits?status=approved").int_at("items.size") == 2
+  })
+}
+
+test "a retried approval gets its answer, even if a reply is lost" {
+  with_server(() => {
+    desk = open_desk()
+    (minutes, status, code) = each((102, "approved", 200), (103, "refused", 409))
+    (id, eva) = (desk.ask(noon, minutes, 80), desk.engineer.with_header("idempotency-key", "k"))
+    _ = simulate(only: [:lost_reply], () => eva.post("/permits/{id}/approve", ""))
+    again = eva.post("/permits/{id}/approve", "")
+    expect again.status() == code and again.contains("failed_step") == (code == 409)
+    expect desk.status_of(id) == status
+  })
+}
