@@ -7,7 +7,9 @@ import sql { Row }
 import unicode
 import ./minutes
 import ./overloads { Overload, Profile, StartMinute }
-import ./simulation { Aging, Breach, BudgetHours, Cause, HotSpotLimit, Hours, Limits, Scenario }
+import ./simulation {
+  Aging, Breach, Budget, BudgetHours, Cause, HotSpotLimit, Hours, Limits, Scenario,
+}
 import ./thermal { Ambient, Celsius, Model, Ratings }
 
 type Name = Text where 1 <= it.char_count() <= 100 and it == unicode.trim(it)
@@ -98,6 +100,7 @@ fn Permit.decided(self, status: Status, signature: Signature) -> Permit {
 // transformer needn't simulate them all.
 pub data Book {
   transformer: Transformer,
+  budgets: Map<Int, Budget> = Map(),  // by year
   permits: Map<Int, Permit> = Map(),
   aging: Map<Int, Aging> = Map(),
 }
@@ -106,7 +109,7 @@ pub fn Book.limits(self) -> Limits {
   Limits {
     hot_spot: @transformer.hot_spot_limit_c,
     usual_budget: @transformer.yearly_aging_budget_hours,
-    budgets: Map(),
+    budgets: @budgets,
   }
 }
 
@@ -197,4 +200,15 @@ fn Book.pending_permit(self, id: Int) -> Permit {
   }
 
   permit
+}
+
+// This and `set_budget` fail with a FailedStep if the approved permits would no longer fit.
+pub fn Book.revise(edit self, transformer: Transformer) {
+  @transformer = transformer
+  if @simulate_again() is some(step) { fail step }
+}
+
+pub fn Book.set_budget(edit self, year: Int, budget: Budget) {
+  @budgets[year] = budget
+  if @simulate_again() is some(step) { fail step }
 }

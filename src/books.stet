@@ -24,7 +24,10 @@ pub Permits is row_ids.Table {
   fn column() -> row_ids.Column { Permits.whole().ids_in("id") }
 }
 
-pub type YearlyAging {}
+type YearlyBudgets {}
+YearlyBudgets is tables.Shared { name = "yearly_budget" }
+
+type YearlyAging {}
 YearlyAging is tables.Shared { name = "yearly_aging" }
 
 pub fn transformers() -> sql.Rows<Transformers> { Transformers.rows().read_only() }
@@ -60,6 +63,7 @@ pub fn update<E>(
 
 fn declare_tables(edit book: Book, edit group: db_group.Tables) {
   group.required_row("transformer (id)", edit book.transformer)
+  group.rows("yearly_budget (transformer_id, year)", edit book.budgets)
   group.rows("permit (transformer_id, id)", edit book.permits)
   group.rows("yearly_aging (transformer_id, year)", edit book.aging)
 }

@@ -69,5 +69,15 @@ pub Migrations is db.Schema {
           primary key (transformer_id, year))
         """,
     ),
+    db.step(
+      "create_yearly_budget",
+      """
+        create table yearly_budget (
+          transformer_id bigint not null references transformer,
+          year bigint not null,
+          hours numeric(9, 3) not null,
+          primary key (transformer_id, year))
+        """,
+    ),
   ]
 }

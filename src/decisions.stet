@@ -28,7 +28,7 @@ Verdict is http.Reply {
 
 data OverLimit is Json { error: Text, code: Text, failed_step: FailedStep }
 
-fn over_limit(step: FailedStep) -> Response {
+pub fn over_limit(step: FailedStep) -> Response {
   body = OverLimit { error: step.explanation(), code: "over_limit", failed_step: step }
   http.json(409, json.encode(body))
 }

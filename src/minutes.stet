@@ -12,6 +12,8 @@ pub fn starting_at(moment: Moment) -> Minute? {
 
 pub fn start_of(minute: Minute) -> Moment { Moment.from_seconds(minute * 60) }
 
+pub type Year = Int where 1970 <= it <= 9999
+
 pub fn year_of(minute: Minute) -> Int { time.date(start_of(minute)).year }
 
 // The minutes from `start` up to `end`, which isn't one of them.

@@ -34,13 +34,13 @@ pub Engineer is verbs.Caller<Text> {
   }
 }
 
-pub check AssetManager {}
+pub check AssetManager { pub readonly id: Text }
 
 pub AssetManager is verbs.Caller<Text> {
   checks = names_except([:asset_manager])
   fn admit(take by: SignedIn<Text>, _given: (), edit _tx: NoDatabase) -> AssetManager {
     check_role(by, [:asset_manager])
-    AssetManager {}
+    AssetManager { id: by.id }
   }
 }
 

@@ -4,18 +4,23 @@ import format { Flat }
 import json { Json }
 import sql { Row }
 import server/db { Page, Tx }
-import server/http { Created, SignedIn }
+import server/http { Created, Response, SignedIn }
 import server/owned
 import server/row_ids { Id }
 import server/verbs { Verbs }
-import ./book { Transformer }
+import ./book { FailedStep, Transformer }
 import ./books { Transformers }
+import ./decisions
+import ./minutes { Year }
 import ./roles { AssetManager }
+import ./simulation { Budget }
 
 pub fn add_routes(edit router: http.Router<Text>) {
   router.read("GET /transformers", list)
   router.query("GET /transformers/:id", show)
   router.change("POST /transformers", register)
+  router.change("PUT /transformers/:id", revise)
+  router.change("PUT /transformers/:id/budgets/:year", set_budget)
 }
 
 data Registered is Json, Row { id: Id<Transformers>, transformer: Flat<Transformer> }
@@ -30,6 +35,32 @@ fn show(_: SignedIn<Text>, edit tx: Tx, id: Int) -> Registered { find(edit tx, i
 fn register(_: AssetManager, edit tx: Tx, transformer: Transformer) -> Created<Registered> {
   id = books.open(edit tx, transformer)
   Created(find(edit tx, id))
+}
+
+fn revise(manager: AssetManager, edit tx: Tx, id: Int, transformer: Transformer) -> Response {
+  _ = books.update(
+    edit tx,
+    id,
+    manager.id,
+    (book, _) => book.revise(transformer),
+  ) catch FailedStep(step) {
+    return decisions.over_limit(step)
+  }
+
+  http.empty(204)
+}
+
+fn set_budget(manager: AssetManager, edit tx: Tx, id: Int, year: Year, budget: Budget) -> Response {
+  _ = books.update(
+    edit tx,
+    id,
+    manager.id,
+    (book, _) => book.set_budget(year, budget),
+  ) catch FailedStep(step) {
+    return decisions.over_limit(step)
+  }
+
+  http.empty(204)
 }
 
 fn find(edit tx: Tx, id: Int) -> Registered {

@@ -1,6 +1,7 @@
 import keys { FakeKeys }
+import tasks
 import server/scenarios { anonymous }
-import ./scenes { hire, transformer_json, with_server }
+import ./scenes { hire, open_desk, transformer_json, with_server }
 
 with scenarios, Keys, KeyChecks = FakeKeys.with_keys([("DATABASE_URL", "".bytes)])
 
@@ -17,10 +18,12 @@ test "an asset manager registers a transformer, which any member can see" {
   })
 }
 
-test "no other role registers a transformer" {
+test "no other role registers or changes a transformer" {
   with_server(() => {
     member = hire("ann", each("operator", "engineer", "admin"))
     expect member.post("/transformers", transformer_json("T1")).status() == 403
+    expect member.put("/transformers/1", transformer_json("T1")).status() == 403
+    expect member.put("/transformers/1/budgets/2027", `{"hours":1}`).status() == 403
   })
 }
 
@@ -37,5 +40,51 @@ test "a transformer's figures have to be in range" {
     ] {
       expect mia.post("/transformers", body).status() == 400
     }
+  })
+}
+
+test "a year's own budget replaces the usual one" {
+  with_server(() => {
+    desk = open_desk()
+    expect desk.manager.put("/transformers/1/budgets/2027", `{"hours":1}`).status() == 204
+    expect desk.approve(desk.ask("2027-04-01T12:00:00Z", 100, 80)).text_at("code") == "over_limit"
+    expect desk.approve(desk.ask("2028-04-01T12:00:00Z", 100, 80)).status() == 200
+    expect desk.manager.put("/transformers/1/budgets/2027", `{"hours":50}`).status() == 204
+    expect desk.approve(desk.ask("2027-04-01T12:00:00Z", 100, 80)).status() == 200
+    expect desk.manager.put("/transformers/2/budgets/2027", `{"hours":1}`).status() == 404
+  })
+}
+
+test "a transformer can't be changed so that its approved permits no longer fit" {
+  with_server(() => {
+    desk = open_desk()
+    expect desk.approve(desk.ask("2027-04-01T12:00:00Z", 102, 80)).status() == 200
+    (mia, before) = (desk.manager, desk.manager.get("/transformers/1").body)
+    for (path, body, exceeded) in [
+      ("/transformers/1", transformer_json("T1", limit: "139.9"), "hot_spot"),
+      ("/transformers/1", transformer_json("T1").replace(":70", ":71"), "hot_spot"),
+      ("/transformers/1", transformer_json("T1", budget: "1"), "aging"),
+      ("/transformers/1/budgets/2027", Text(`{"hours":1}`), "aging"),
+    ] {
+      refused = mia.put(path, body)
+      expect refused.status() == 409 and refused.text_at("failed_step.exceeds") == exceeded
+    }
+
+    expect mia.get("/transformers/1").body == before
+    expect mia.put("/transformers/1", transformer_json("T1 north", limit: "150")).status() == 204
+    expect mia.get("/transformers/1").json_at("hot_spot_limit_c") == "150.0"
+  })
+}
+
+test "a budget cut and an approval that race don't both succeed" {
+  with_server(() => {
+    desk = open_desk()
+    id = desk.ask("2027-04-01T12:00:00Z", 100, 80)
+    statuses = simulate(only: [], () => tasks.map_index(2, i => {
+      if i == 0 { return desk.approve(id).status() }
+      desk.manager.put("/transformers/1/budgets/2027", `{"hours":1}`).status()
+    }))
+
+    expect statuses == [200, 409] or statuses == [409, 204]
   })
 }
