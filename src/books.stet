@@ -24,14 +24,16 @@ pub Permits is row_ids.Table {
   fn column() -> row_ids.Column { Permits.whole().ids_in("id") }
 }
 
-type YearlyBudgets {}
+pub type YearlyBudgets {}
 YearlyBudgets is tables.Shared { name = "yearly_budget" }
 
-type YearlyAging {}
+pub type YearlyAging {}
 YearlyAging is tables.Shared { name = "yearly_aging" }
 
 pub fn transformers() -> sql.Rows<Transformers> { Transformers.rows().read_only() }
 pub fn permits() -> sql.Rows<Permits> { Permits.rows().read_only() }
+pub fn yearly_budgets() -> sql.Rows<YearlyBudgets> { YearlyBudgets.rows().read_only() }
+pub fn yearly_aging() -> sql.Rows<YearlyAging> { YearlyAging.rows().read_only() }
 
 // Starts an empty book, and returns the transformer's id.
 pub fn open(edit tx: Tx, transformer: Transformer) -> Int {

@@ -14,6 +14,7 @@ import ./accounts
 import ./database
 import ./decisions
 import ./permits
+import ./reports
 import ./roles { Role }
 import ./transformers
 
@@ -22,6 +23,7 @@ fn add_routes(edit router: http.Router<Text>) {
   transformers.add_routes(edit router)
   permits.add_routes(edit router)
   decisions.add_routes(edit router)
+  reports.add_routes(edit router)
   router.health("/healthz", () => true)
 }
 
