@@ -67,7 +67,7 @@ pub fn FailedStep.explanation(self) -> Text {
   "In the minute from {@starts_at}, {excess}."
 }
 
-fn FailedStep.new(breach: Breach, limits: Limits) -> FailedStep {
+pub fn FailedStep.new(breach: Breach, limits: Limits) -> FailedStep {
   year = minutes.year_of(breach.minute)
   FailedStep {
     starts_at: minutes.start_of(breach.minute),

@@ -1,12 +1,13 @@
 // Where the books are stored. Other modules can only read their tables.
 import error
-import sql
+import sql { Row }
 import server/db { Tx }
 import server/db_group
 import server/row
 import server/row_ids
 import server/tables
-import ./book { Book, Signature, Transformer }
+import ./book { Book, Permit, Signature, Transformer }
+import ./simulation { Aging, Budget }
 
 pub type Transformers {}
 Transformers is tables.Shared { name = "transformer" }
@@ -68,6 +69,27 @@ fn declare_tables(edit book: Book, edit group: db_group.Tables) {
   group.rows("yearly_budget (transformer_id, year)", edit book.budgets)
   group.rows("permit (transformer_id, id)", edit book.permits)
   group.rows("yearly_aging (transformer_id, year)", edit book.aging)
+}
+
+data BudgetRow is Row { year: Int, budget: Budget }
+data PermitRow is Row { id: Int, permit: Permit }
+data AgingRow is Row { year: Int, aging: Aging }
+
+// Loads a book without locking it, for a route that only looks.
+pub fn load(edit tx: Tx, transformer_id: Int) -> Book {
+  transformer = find_transformer(edit tx, transformer_id)
+  budgets =
+    tx.all<BudgetRow>("select * from {yearly_budgets()} where transformer_id = {transformer_id}")
+  aging = tx.all<AgingRow>("select * from {yearly_aging()} where transformer_id = {transformer_id}")
+  rows = tx.all<PermitRow>(
+    "select * from {permits()} where transformer_id = {transformer_id} order by id"
+  )
+  Book {
+    transformer,
+    budgets: Map.of(budgets, line => (line.year, line.budget)),
+    permits: Map.of(rows, line => (line.id, line.permit)),
+    aging: Map.of(aging, line => (line.year, line.aging)),
+  }
 }
 
 fn find_transformer(edit tx: Tx, id: Int) -> Transformer {

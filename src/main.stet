@@ -15,6 +15,7 @@ import ./database
 import ./decisions
 import ./permits
 import ./reports
+import ./reviews
 import ./roles { Role }
 import ./transformers
 
@@ -22,6 +23,7 @@ fn add_routes(edit router: http.Router<Text>) {
   accounts.add_routes(edit router)
   transformers.add_routes(edit router)
   permits.add_routes(edit router)
+  reviews.add_routes(edit router)
   decisions.add_routes(edit router)
   reports.add_routes(edit router)
   router.health("/healthz", () => true)

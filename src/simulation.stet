@@ -40,14 +40,21 @@ pub type Outcome = within_limits(Map<Int, Aging>) | breached(Breach)
 
 pub data Scenario { model: Model, limits: Limits, overloads: List<Overload> }
 
+pub fn Scenario.run(self) -> Outcome {
+  @run_and_watch((_, _) => {})
+}
+
+// Gives `watch` each step in turn, up to and including the first that fails.
+//
 // Only the overloads' windows are simulated. Any heat that's left at the end of one is carried to
 // the next, however far off that is, which errs on the hot side.
-pub fn Scenario.run(self) -> Outcome {
+pub fn Scenario.run_and_watch(self, watch: fn(Minute, Step)) -> Outcome {
   var progress = Progress { heat: @model.at_rest(), aging: Map() }
   for window in minutes.without_repeats(@overloads.map(overload => overload.window())) {
     nearby = @overloads.filter(overload => overload.span().overlaps(window))
     for minute in window.start..window.end {
       step = @model.step(progress.heat, overloads.demand_at(nearby, minute))
+      watch(minute, step)
       if progress.record(step, minute, @limits) is some(breach) { return :breached(breach) }
     }
   }

@@ -79,6 +79,17 @@ test "the first and the last possible minutes can be simulated" {
   expect hours_in(9999, outcome([flat(4_222_846_079, 10_080, 30), flat(0, 1, 30)])) > 0
 }
 
+test "the steps take each minute of the windows once, in order" {
+  all = [flat(5_000, 10, 5), flat(100, 30, 5), flat(110, 5, 5), flat(129, 2, 5)]
+  limits = Limits { hot_spot: 140, usual_budget: 100, budgets: Map() }
+  var seen = List<Int>()
+  _ = Scenario { model: Model(ratings), limits, overloads: all }.run_and_watch(
+    (minute, _) => seen.push(minute)
+  )
+  expect seen
+    == List.filled_by(31 + 1_440, i => 100 + i) + List.filled_by(10 + 1_440, i => 5_000 + i)
+}
+
 // ## A plain model
 // It's written from the standard and NOTES.md, and calls none of the code that it checks.
 

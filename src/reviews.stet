@@ -1,0 +1,66 @@
+// What an engineer looks at before deciding: how a permit would fare beside the approved ones.
+import error
+import json { Json }
+import server/db { Tx }
+import server/http { SignedIn }
+import server/verbs { Verbs }
+import ./book { Book, FailedStep, Status }
+import ./books
+import ./simulation { Hours }
+import ./thermal { Celsius }
+
+pub fn add_routes(edit router: http.Router<Text>) { router.read("GET /permits/:id/review", show) }
+
+data Overlap { id: Int, status: Status }
+data YearTotal { year: Int, aging_hours: Hours, aging_budget_hours: Hours }
+
+data Review is Json {
+  overlaps: List<Overlap>,
+  hot_spots_c: List<Celsius>,  // one for each of the permit's minutes, until a step fails
+  years: List<YearTotal>,      // the transformer's totals, if no step fails
+  failed_step: FailedStep?,
+}
+
+fn show(_: SignedIn<Text>, request: http.Request, id: Int) -> Review {
+  stored = db.snapshot(tx => {
+    transformer_id = books.transformer_id_of(edit tx, id)
+    books.load(edit tx, transformer_id)
+  })
+
+  request.compute(() => review(stored, id))
+}
+
+fn review(stored: Book, id: Int) -> Review {
+  permit = error.found(stored.permits.get(id))
+  overload = permit.request.overload()
+  span = overload.span()
+  overlaps = stored.permits.filter_map((other_id, other) => {
+    if other_id == id or other.status == :refused { return none }
+    if not other.request.overload().span().overlaps(span) { return none }
+    some(Overlap { id: other_id, status: other.status })
+  })
+
+  var scenario = stored.scenario(), hot_spots_c = List<Celsius>()
+  if permit.status != :approved { scenario.overloads.push(overload) }
+  outcome = scenario.run_and_watch((minute, step) => {
+    if span.has(minute) { hot_spots_c.push(step.hot_spot) }
+  })
+
+  match outcome {
+    :within_limits(by_year) => {
+      years = by_year.map((year, aging) => YearTotal {
+        year,
+        aging_hours: aging.hours(),
+        aging_budget_hours: scenario.limits.budget(year),
+      })
+
+      Review { overlaps, hot_spots_c, years, failed_step: none }
+    }
+    :breached(breach) => Review {
+      overlaps,
+      hot_spots_c,
+      years: [],
+      failed_step: FailedStep(breach, scenario.limits),
+    }
+  }
+}
