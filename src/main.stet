@@ -21,11 +21,16 @@ import ./transformers
 
 fn add_routes(edit router: http.Router<Text>) {
   accounts.add_routes(edit router)
-  transformers.add_routes(edit router)
-  permits.add_routes(edit router)
-  reviews.add_routes(edit router)
-  decisions.add_routes(edit router)
-  reports.add_routes(edit router)
+
+  // A change to a book simulates its transformer's whole history, with no pause in which to yield.
+  router.with(http.Options { cpu: 10s }, group => {
+    transformers.add_routes(edit group)
+    permits.add_routes(edit group)
+    reviews.add_routes(edit group)
+    decisions.add_routes(edit group)
+    reports.add_routes(edit group)
+  })
+
   router.health("/healthz", () => true)
 }
 

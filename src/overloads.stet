@@ -14,7 +14,7 @@ pub type StartMinute = Minute where it < 4_222_846_080
 type Length = Int where 1 <= it <= max_minutes
 
 // Load on top of the transformer's normal load, in percent of its nameplate rating.
-pub type ExtraPercent = Int where 0 <= it <= 200
+pub type ExtraPercent = u8 where it <= 200
 
 pub data Segment { minutes: Length, extra_percent: ExtraPercent }
 pub Segment is Json
@@ -26,7 +26,12 @@ fn is_profile(segments: [Segment]) -> Bool {
   1 <= segments.size <= max_minutes and segments.sum(segment => Int(segment.minutes)) <= max_minutes
 }
 
-pub type Overload { start: StartMinute, ambient: Ambient, extra_by_minute: List<ExtraPercent> }
+// The loads are shared, since a simulation copies an overload for each window that it reaches.
+pub type Overload {
+  start: StartMinute,
+  ambient: Ambient,
+  extra_by_minute: Frozen<List<ExtraPercent>>,
+}
   claim 1 <= @extra_by_minute.size <= max_minutes
 
 pub fn Overload.new(start: StartMinute, ambient: Ambient, profile: Profile) -> Overload {
@@ -34,7 +39,7 @@ pub fn Overload.new(start: StartMinute, ambient: Ambient, profile: Profile) -> O
   claim result.span().end == start + profile.sum(segment => Int(segment.minutes))
 
   extra_by_minute = profile.flat_map(segment => List.filled(segment.minutes, segment.extra_percent))
-  Overload { start, ambient, extra_by_minute }
+  Overload { start, ambient, extra_by_minute: Frozen.of(extra_by_minute) }
 }
 
 pub fn Overload.span(self) -> Span { Span { start: @start, end: @start + @extra_by_minute.size } }

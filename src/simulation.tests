@@ -155,7 +155,7 @@ test "the simulation agrees with the plain model" {
   (asked, limit, budget) = (random_permits(edit rng), 100 + rng.below(61), 1 + rng.below(30))
   origin = new_year - 3_000
   all = asked.map(permit => {
-    profile = permit.legs.map(leg => Segment { minutes: leg.length, extra_percent: leg.extra })
+    profile = permit.legs.map(leg => Segment { minutes: leg.length, extra_percent: u8(leg.extra) })
     Overload(origin + permit.start, Celsius.units(permit.ambient * 10), profile)
   })
 

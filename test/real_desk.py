@@ -1,0 +1,130 @@
+#!/usr/bin/env python3
+"""Runs two copies of the built program on one database: a race between them, the largest permit,
+and a transformer with a long history."""
+import json
+import os
+import subprocess
+import time
+import urllib.error
+import urllib.request
+from concurrent.futures import ThreadPoolExecutor
+from datetime import datetime, timedelta, timezone
+
+PORTS = [int(os.environ["PORT"]), int(os.environ["PORT"]) + 1]
+HISTORY = 150
+NEXT_YEAR = datetime(datetime.now(timezone.utc).year + 1, 1, 1, tzinfo=timezone.utc)
+
+
+def call(token, method, path, body=None, copy=0):
+    headers = {"content-type": "application/json"}
+    if token:
+        headers["authorization"] = f"Bearer {token}"
+    data = None if body is None else json.dumps(body, separators=(",", ":")).encode()
+    request = urllib.request.Request(f"http://127.0.0.1:{PORTS[copy]}{path}", data, headers, method=method)
+    try:
+        reply = urllib.request.urlopen(request, timeout=60)
+    except urllib.error.HTTPError as refusal:
+        reply = refusal
+    text = reply.read().decode("utf-8-sig")
+    return reply.status, json.loads(text) if text.startswith("{") else text
+
+
+def ok(*args, **options):
+    status, body = call(*args, **options)
+    assert status < 300, (args[1:3], status, body)
+    return body
+
+
+def wait_until_up(copy):
+    for _ in range(600):
+        try:
+            if call(None, "GET", "/healthz", copy=copy)[0] == 200:
+                return
+        except OSError:
+            pass
+        time.sleep(0.1)
+    raise SystemExit("the server didn't start")
+
+
+def log_in(name):
+    return ok(None, "POST", "/login", {"name": name, "password": f"{name}'s long password"})["token"]
+
+
+def hire(admin, name, role):
+    code = ok(admin, "POST", "/members", {"name": name, "role": role})["code"]
+    ok(None, "POST", "/join", {"code": code, "password": f"{name}'s long password"})
+    return log_in(name)
+
+
+class Desk:
+    def __init__(self):
+        admin = log_in("root")
+        self.operator = hire(admin, "olu", "operator")
+        self.engineer = hire(admin, "eva", "engineer")
+        self.manager = hire(admin, "mia", "asset_manager")
+
+    def register(self, name):
+        ratings = {
+            "normal_load_percent": 70, "top_oil_rise_c": 55, "hot_spot_rise_c": 25, "loss_ratio": 5,
+            "oil_time_constant_minutes": 180, "winding_time_constant_minutes": 5,
+        }
+        body = {"name": name, "hot_spot_limit_c": 140, "yearly_aging_budget_hours": 5000, "ratings": ratings}
+        return ok(self.manager, "POST", "/transformers", body)["id"]
+
+    def ask(self, transformer, start, segments):
+        profile = [{"minutes": minutes, "extra_percent": extra} for minutes, extra in segments]
+        body = {"transformer_id": transformer, "starts_at": start.isoformat(), "ambient_c": 30, "profile": profile}
+        return ok(self.operator, "POST", "/permits", body)["id"]
+
+
+def race_two_copies(desk):
+    transformer = desk.register("raced")
+    permits = [desk.ask(transformer, NEXT_YEAR, [(102, 40)]) for _ in range(20)]
+
+    def approve(permit):
+        status, body = call(desk.engineer, "POST", f"/permits/{permit}/approve", copy=permit % 2)
+        return body["status"] if status == 200 else body["code"]
+
+    with ThreadPoolExecutor(20) as pool:
+        assert sorted(pool.map(approve, permits)) == ["approved"] * 2 + ["over_limit"] * 18
+
+
+def largest_permits(desk):
+    """Seven days in a body of nearly 64 KiB, as many times as one member may have pending."""
+    transformer = desk.register("largest")
+    segments = [(5, i % 2) for i in range(2016)]
+    permits = [desk.ask(transformer, NEXT_YEAR, segments) for _ in range(100)]
+    review = ok(desk.engineer, "GET", f"/permits/{permits[0]}/review")
+    assert len(review["hot_spots_c"]) == 10080 and len(review["overlaps"]) == 99
+    assert ok(desk.engineer, "POST", f"/permits/{permits[0]}/approve")["status"] == "approved"
+    assert len(ok(desk.engineer, "GET", f"/permits?transformer_id={transformer}&limit=100")["items"]) == 100
+
+
+def long_history(desk):
+    transformer = desk.register("veteran")
+    for week in range(HISTORY):
+        permit = desk.ask(transformer, NEXT_YEAR + timedelta(weeks=week), [(120, 35), (240, 45)])
+        began = time.monotonic()
+        ok(desk.engineer, "POST", f"/permits/{permit}/approve")
+    print(f"approval {HISTORY} took {time.monotonic() - began:.3f} s")
+
+    years = ok(desk.engineer, "GET", f"/permits/{permit}/review")["years"]
+    report = ok(desk.manager, "GET", f"/reports/aging/{NEXT_YEAR.year}")
+    assert f"{transformer},veteran,{NEXT_YEAR.year},{years[0]['aging_hours']:.3f},5000.000," in report
+
+
+servers = []
+try:
+    for copy, port in enumerate(PORTS):
+        settings = {"PORT": str(port), "ADMIN_NAME": "root", "ADMIN_PASSWORD": "root's long password"}
+        servers.append(subprocess.Popen([os.environ["PROGRAM"]], env=os.environ | settings))
+        wait_until_up(copy)
+    desk = Desk()
+    for scene in [race_two_copies, largest_permits, long_history]:
+        began = time.monotonic()
+        scene(desk)
+        print(f"{scene.__name__} took {time.monotonic() - began:.1f} s")
+finally:
+    for server in servers:
+        server.terminate()
+        server.wait()
