@@ -2,7 +2,8 @@
 import time
 
 // Minutes are numbered from the start of 1970, in UTC. The last is where the year 9999 ends.
-pub type Minute = Int where 0 <= it <= 4_223_371_680
+pub type Minute = Int where 0 <= it <= end_of_time
+pub const end_of_time = 4_223_371_680
 
 // Returns none unless `moment` is exactly the start of a minute.
 pub fn starting_at(moment: Moment) -> Minute? {

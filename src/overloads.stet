@@ -46,6 +46,8 @@ pub fn Overload.span(self) -> Span { Span { start: @start, end: @start + @extra_
 
 // The overload's own minutes, and then its cool-down.
 pub fn Overload.window(self) -> Span {
+  claim result.start == @span().start and result.end == @span().end + 24 * 60
+
   Span { start: @start, end: @span().end + cool_down_minutes }
 }
 
@@ -76,4 +78,10 @@ pub fn demand_at(overloads: [Overload], minute: Minute) -> Demand? {
 
   ambient = try hottest
   Demand { extra_percent: overloads.sum(overload => Int(overload.extra_at(minute))), ambient }
+}
+
+pub proof fn only_nearby_ones_matter(all: [Overload], window: Span, minute: Minute) {
+  require window.has(minute)
+  claim demand_at(all.filter(overload => overload.span().overlaps(window)), minute)
+    == demand_at(all, minute)
 }

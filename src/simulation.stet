@@ -3,7 +3,9 @@ import json { Json }
 import sql { Row }
 import ./minutes { Minute, Span }
 import ./overloads { Overload }
-import ./thermal { Celsius, Demand, Heat, Model, Step }
+import ./thermal { Celsius, Heat, Model, Step }
+
+part proofs/simulation
 
 pub type HotSpotLimit = Celsius where 1 <= it <= 200
 
@@ -40,7 +42,85 @@ pub type Outcome = within_limits(Map<Int, Aging>) | breached(Breach)
 
 pub data Scenario { model: Model, limits: Limits, overloads: List<Overload> }
 
+// ## What a simulation means
+// These walk through every minute since 1970, with every overload in view.
+
+spec fn Scenario.is_simulated(self, minute: Minute) -> Bool {
+  any overload in @overloads { overload.window().has(minute) }
+}
+
+spec fn Scenario.heat_before(self, minute: Minute) -> Heat {
+  if minute == 0 { return @model.at_rest() }
+  (previous, heat) = (minute - 1, @heat_before(minute - 1))
+  if not @is_simulated(previous) { return heat }
+  @model.step(heat, overloads.demand_at(@overloads, previous)).heat
+}
+
+spec fn Scenario.step_at(self, minute: Minute) -> Step {
+  @model.step(@heat_before(minute), overloads.demand_at(@overloads, minute))
+}
+
+// The year's aging in the steps before this minute.
+spec fn Scenario.aging_before(self, year: Int, minute: Minute) -> Int {
+  if minute == 0 { return 0 }
+  previous = minute - 1
+  counts = @is_simulated(previous) and minutes.year_of(previous) == year
+  @aging_before(year, previous) + if counts { @step_at(previous).aging } else { 0 }
+}
+
+pub spec fn Scenario.total_aging(self, year: Int) -> Int {
+  @aging_before(year, minutes.end_of_time)
+}
+
+pub spec fn Scenario.is_too_hot_at(self, minute: Minute) -> Bool {
+  @is_simulated(minute) and @step_at(minute).hot_spot > @limits.hot_spot
+}
+
+pub spec fn Scenario.is_over_budget(self, year: Int, ms: Int) -> Bool {
+  ms > @limits.budget(year).units * 3_600
+}
+
+pub spec fn Scenario.fails_at(self, minute: Minute) -> Bool {
+  year = minutes.year_of(minute)
+  @is_too_hot_at(minute)
+    or (@is_simulated(minute)
+      and @is_over_budget(year, @aging_before(year, minute) + @step_at(minute).aging))
+}
+
+pub spec fn Scenario.passes_until(self, end: Minute) -> Bool {
+  every minute: Minute {
+    if minute < end { not @fails_at(minute) }
+  }
+}
+
+pub spec fn Scenario.ends_in(self, outcome: Outcome) -> Bool {
+  match outcome {
+    :within_limits(by_year) => @passes_until(minutes.end_of_time)
+      and every year: Int { aging_in(by_year, year).ms == @total_aging(year) }
+    :breached(breach) => @passes_until(breach.minute) and @is_described_by(breach)
+  }
+}
+
+spec fn Scenario.is_described_by(self, breach: Breach) -> Bool {
+  (minute, step) = (breach.minute, @step_at(breach.minute))
+  @fails_at(minute)
+    and (breach.cause == :hot_spot) == @is_too_hot_at(minute)
+    and breach.hot_spot == step.hot_spot
+    and breach.aging.ms == @aging_before(minutes.year_of(minute), minute) + step.aging
+}
+
+// The harm that the desk is there to prevent.
+pub spec fn Scenario.is_safe(self) -> Bool {
+  (every minute: Minute { not @is_too_hot_at(minute) })
+    and every year: Int { not @is_over_budget(year, @total_aging(year)) }
+}
+
+// ## Running one
+
 pub fn Scenario.run(self) -> Outcome {
+  claim @ends_in(result)
+  claim (result is :within_limits(_)) == @is_safe() by { passing_is_safety(self, result) }
+
   @run_and_watch((_, _) => {})
 }
 
@@ -49,32 +129,76 @@ pub fn Scenario.run(self) -> Outcome {
 // Only the overloads' windows are simulated. Any heat that's left at the end of one is carried to
 // the next, however far off that is, which errs on the hot side.
 pub fn Scenario.run_and_watch(self, watch: fn(Minute, Step)) -> Outcome {
+  claim @ends_in(result)
+
+  windows = @windows()
   var progress = Progress { heat: @model.at_rest(), aging: Map() }
-  for window in minutes.without_repeats(@overloads.map(overload => overload.window())) {
-    nearby = @overloads.filter(overload => overload.span().overlaps(window))
-    for minute in window.start..window.end {
-      step = @model.step(progress.heat, overloads.demand_at(nearby, minute))
-      watch(minute, step)
-      if progress.record(step, minute, @limits) is some(breach) { return :breached(breach) }
-    }
+  for at, window in windows {
+    invariant @has_reached(progress, end_of(windows, at))
+
+    proof skip_to_window(self, progress, windows, at)
+    if @run_window(edit progress, window, watch) is some(breach) { return :breached(breach) }
   }
 
+  proof skip_to_window(self, progress, windows, windows.size)
   :within_limits(progress.aging)
+}
+
+fn Scenario.windows(self) -> List<Span> {
+  claim @has_windows(result)
+
+  minutes.without_repeats(@overloads.map(overload => overload.window()))
+}
+
+fn Scenario.run_window(
+  self,
+  edit progress: Progress,
+  window: Span,
+  watch: fn(Minute, Step),
+) -> Breach? {
+  proved require @has_reached(progress, window.start)
+  proved require every minute: Minute {
+    if window.has(minute) { @is_simulated(minute) }
+  }
+
+  claim match result {
+    none => @has_reached(progress, window.end)
+    some(breach) => @ends_in(:breached(breach))
+  }
+
+  nearby = @overloads.filter(overload => overload.span().overlaps(window))
+  for minute in window.start..window.end {
+    invariant @has_reached(progress, minute)
+
+    proof overloads.only_nearby_ones_matter(@overloads, window, minute)
+    step = @model.step(progress.heat, overloads.demand_at(nearby, minute))
+    watch(minute, step)
+    if @record(edit progress, step, minute) is some(breach) { return breach }
+  }
+
+  none
 }
 
 type Progress { heat: Heat, aging: Map<Int, Aging> }
 
 // If a step is over both limits, it's the hot-spot that is named.
-fn Progress.record(edit self, step: Step, minute: Minute, limits: Limits) -> Breach? {
+fn Scenario.record(self, edit progress: Progress, step: Step, minute: Minute) -> Breach? {
+  proved require @has_reached(progress, minute) and @is_simulated(minute)
+  proved require identical(step, @step_at(minute))
+  claim match result {
+    none => @has_reached(progress, minute + 1)
+    some(breach) => @ends_in(:breached(breach))
+  }
+
   year = minutes.year_of(minute)
-  aging = Aging { ms: aging_in(@aging, year).ms + step.aging }
-  @heat = step.heat
-  @aging[year] = aging
-  if step.hot_spot > limits.hot_spot {
+  aging = Aging { ms: aging_in(progress.aging, year).ms + step.aging }
+  progress.heat = step.heat
+  progress.aging[year] = aging
+  if step.hot_spot > @limits.hot_spot {
     return Breach { minute, cause: :hot_spot, hot_spot: step.hot_spot, aging }
   }
 
-  if aging.ms > limits.budget(year).units * ms_per_thousandth_hour {
+  if aging.ms > @limits.budget(year).units * ms_per_thousandth_hour {
     return Breach { minute, cause: :aging, hot_spot: step.hot_spot, aging }
   }
 
