@@ -114,27 +114,45 @@ pub fn Book.limits(self) -> Limits {
 }
 
 pub fn Book.scenario(self) -> Scenario {
-  approved = @permits.values().filter(permit => permit.status == :approved)
+  claim never panics
+  claim every _, permit in @permits {
+    if permit.status == :approved { result.overloads.has(permit.request.overload()) }
+  }
+
   Scenario {
     model: Model(@transformer.ratings),
     limits: @limits(),
-    overloads: approved.map(permit => permit.request.overload()),
+    overloads: approved_requests(@permits.values()).map(request => request.overload()),
   }
 }
 
-// Whether the approved permits stay within the limits, and age the transformer as `aging` says.
+fn approved_requests(permits: [Permit]) -> List<Request> {
+  permits.filter(permit => permit.status == :approved).map(permit => permit.request)
+}
+
+// The book as it would be if this permit were approved too.
+pub fn Book.supposing(self, id: Int) -> Book {
+  require @permits.has(id)
+
+  var supposed = copy self
+  supposed.permits[id].status = :approved
+  supposed
+}
+
+// The approved permits stay within the limits, and age the transformer as `aging` says.
+pub spec fn Book.keeps_limits(self) -> Bool { is_safe_with_totals(@scenario(), @aging) }
+
+spec fn is_safe_with_totals(scenario: Scenario, aging: Map<Int, Aging>) -> Bool {
+  scenario.is_safe() and every year: Int {
+    simulation.aging_in(aging, year).ms == scenario.total_aging(year)
+  }
+}
+
+// The same as a test, which a book also has to pass each time that it's saved.
 pub fn Book.is_sound(self) -> Bool {
+  claim if result { @keeps_limits() }
+
   @scenario().run() is :within_limits(aging) and aging == @aging
-}
-
-// Simulates the approved permits again, and records their aging if no step fails.
-fn Book.simulate_again(edit self) -> FailedStep? {
-  match @scenario().run() {
-    :within_limits(aging) => @aging = aging
-    :breached(breach) => return FailedStep(breach, @limits())
-  }
-
-  none
 }
 
 // For each member, on each transformer.
@@ -147,6 +165,8 @@ pub fn Book.add_request(
   ambient_c: Ambient,
   profile: Profile,
 ) {
+  claim if succeeds and (old self).keeps_limits() { @keeps_limits() }
+
   Signature { by, at } = signature
   if minutes.start_of(start_minute + 1) <= at {
     fail error.bad_request("A permit can't start in the past.", code: "in_the_past")
@@ -170,10 +190,32 @@ pub fn Book.add_request(
   }
 
   maps.add(edit @permits, Permit { request })
+  prove identical(approved_requests(@permits.values()), approved_requests((old @permits).values()))
 }
 
 // Approves a permit, unless the simulation fails with it. The permit is then refused instead.
 pub fn Book.approve(edit self, signature: Signature, id: Int) {
+  claim if succeeds and (old self).keeps_limits() { @keeps_limits() }
+  claim succeeds
+    == ((old @permits).get(id) is some(asked)
+      and asked.status == :pending
+      and asked.request.requested_by != signature.by
+      and signature.at < minutes.start_of(asked.request.overload().span().end))
+
+  claim if succeeds {
+    @permits[id].status
+      == if (old self).supposing(id).scenario().is_safe() {
+        Status.approved
+      } else {
+        Status.refused
+      }
+  }
+
+  claim if succeeds and (old self).supposing(id).scenario().run() is :breached(breach) {
+    @permits[id].failed_step is some(step)
+      and step.value.starts_at == minutes.start_of(breach.minute)
+  }
+
   permit = @pending_permit(id)
   if permit.request.requested_by == signature.by {
     fail error.forbidden("Another engineer has to approve your own permit.", code: "own_permit")
@@ -183,14 +225,25 @@ pub fn Book.approve(edit self, signature: Signature, id: Int) {
     fail error.conflict("This permit's minutes have all passed.", code: "expired")
   }
 
-  @permits[id] = permit.decided(:approved, signature)
-  if @simulate_again() is some(step) {
-    @permits[id] = Permit { ..permit.decided(:refused, signature), failed_step: AsText(step) }
+  match @supposing(id).scenario().run() {
+    :within_limits(aging) => {
+      @permits[id] = permit.decided(:approved, signature)
+      @aging = aging
+      proof same_approvals(@permits.values(), (old self).supposing(id).permits.values())
+    }
+    :breached(breach) => {
+      failed_step = AsText(FailedStep(breach, @limits()))
+      @permits[id] = Permit { ..permit.decided(:refused, signature), failed_step }
+      proof same_approvals(@permits.values(), (old @permits).values())
+    }
   }
 }
 
 pub fn Book.refuse(edit self, signature: Signature, id: Int, reason: Str) {
+  claim if succeeds and (old self).keeps_limits() { @keeps_limits() }
+
   @permits[id] = Permit { ..@pending_permit(id).decided(:refused, signature), reason }
+  proof same_approvals(@permits.values(), (old @permits).values())
 }
 
 fn Book.pending_permit(self, id: Int) -> Permit {
@@ -205,10 +258,39 @@ fn Book.pending_permit(self, id: Int) -> Permit {
 // This and `set_budget` fail with a FailedStep if the approved permits would no longer fit.
 pub fn Book.revise(edit self, transformer: Transformer) {
   @transformer = transformer
-  if @simulate_again() is some(step) { fail step }
+  @simulate_again()
 }
 
 pub fn Book.set_budget(edit self, year: Int, budget: Budget) {
   @budgets[year] = budget
-  if @simulate_again() is some(step) { fail step }
+  @simulate_again()
+}
+
+fn Book.simulate_again(edit self) {
+  claim if succeeds { @keeps_limits() }
+
+  match @scenario().run() {
+    :within_limits(aging) => @aging = aging
+    :breached(breach) => fail FailedStep(breach, @limits())
+  }
+}
+
+// A scenario depends on nothing of the permits but which are approved, and what those ask for.
+proof fn same_approvals(these: [Permit], those: [Permit]) {
+  require these.size == those.size
+  require every i in 0..these.size {
+    (these[i].status == :approved) == (those[i].status == :approved)
+      and identical(these[i].request, those[i].request)
+  }
+
+  claim identical(approved_requests(these), approved_requests(those))
+
+  if these.size > 0 {
+    same_approvals(these[..these.size - 1], those[..those.size - 1])
+  }
+}
+
+// A book starts out within its limits, and books.stet proves that every change keeps it so.
+pub proof fn new_book_keeps_limits(transformer: Transformer) {
+  claim Book { transformer }.keeps_limits()
 }

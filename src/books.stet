@@ -59,9 +59,50 @@ pub fn update<E>(
     empty,
     declare_tables,
     Book.is_sound,
-    book => change(edit book, signature),
+    book => keep_rules(edit book, signature, change),
   )
   saved
+}
+
+// Every change goes through here, so these claims are proved for each, including any added later.
+fn keep_rules<E>(
+  edit book: Book,
+  signature: Signature,
+  change: pure fn(edit Book, Signature) fails E | error.Error,
+) {
+  claim if succeeds and (old book).keeps_limits() { book.keeps_limits() }
+
+  // A permit is approved in the name of whoever makes the change, who isn't its requester.
+  claim every id: Int {
+    if succeeds and is_approved(book, id) and not is_approved(old book, id) {
+      book.permits[id].decided_by == signature.by
+        and book.permits[id].request.requested_by != signature.by
+    }
+  }
+
+  // A new permit is pending, and in the name of whoever makes the change.
+  claim every id: Int {
+    if succeeds and book.permits.get(id) is some(permit) and not (old book).permits.has(id) {
+      permit.status == :pending and permit.request.requested_by == signature.by
+    }
+  }
+
+  // No permit is lost or reworded, and a decision is final.
+  claim every id: Int {
+    if succeeds and (old book).permits.get(id) is some(before) {
+      book.permits.get(id) is some(after)
+        and after.request == before.request
+        and (before.status == :pending or after == before)
+    }
+  }
+
+  // A new table won't compile until it's listed here. Decide what its rules are then.
+  Book { transformer: _, budgets: _, permits: _, aging: _ } = book
+  change(edit book, signature)
+}
+
+spec fn is_approved(book: Book, id: Int) -> Bool {
+  book.permits.get(id) is some(permit) and permit.status == :approved
 }
 
 fn declare_tables(edit book: Book, edit group: db_group.Tables) {

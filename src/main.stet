@@ -11,6 +11,7 @@ import server/http
 import server/session
 import server/session_sql
 import ./accounts
+import ./books
 import ./database
 import ./decisions
 import ./permits
@@ -18,6 +19,9 @@ import ./reports
 import ./reviews
 import ./roles { Role }
 import ./transformers
+
+// Only these functions write to the desk's own tables.
+claim never uses Db.write except [books.open, books.update]
 
 fn add_routes(edit router: http.Router<Text>) {
   accounts.add_routes(edit router)

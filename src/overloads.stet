@@ -35,10 +35,17 @@ pub type Overload {
   claim 1 <= @extra_by_minute.size <= max_minutes
 
 pub fn Overload.new(start: StartMinute, ambient: Ambient, profile: Profile) -> Overload {
+  claim never panics
   claim result.span().start == start
   claim result.span().end == start + profile.sum(segment => Int(segment.minutes))
 
-  extra_by_minute = profile.flat_map(segment => List.filled(segment.minutes, segment.extra_percent))
+  var extra_by_minute = List<ExtraPercent>()
+  for at, segment in profile {
+    invariant extra_by_minute.size == profile[..at].sum(done => Int(done.minutes))
+
+    extra_by_minute.grow_by(segment.minutes, segment.extra_percent)
+  }
+
   Overload { start, ambient, extra_by_minute: Frozen.of(extra_by_minute) }
 }
 

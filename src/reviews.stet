@@ -32,16 +32,15 @@ fn show(_: SignedIn<Text>, request: http.Request, id: Int) -> Review {
 
 fn review(stored: Book, id: Int) -> Review {
   permit = error.found(stored.permits.get(id))
-  overload = permit.request.overload()
-  span = overload.span()
+  span = permit.request.overload().span()
   overlaps = stored.permits.filter_map((other_id, other) => {
     if other_id == id or other.status == :refused { return none }
     if not other.request.overload().span().overlaps(span) { return none }
     some(Overlap { id: other_id, status: other.status })
   })
 
-  var scenario = stored.scenario(), hot_spots_c = List<Celsius>()
-  if permit.status != :approved { scenario.overloads.push(overload) }
+  scenario = stored.supposing(id).scenario()
+  var hot_spots_c = List<Celsius>()
   outcome = scenario.run_and_watch((minute, step) => {
     if span.has(minute) { hot_spots_c.push(step.hot_spot) }
   })
