@@ -1,0 +1,83 @@
+// Tests of the server as a whole: crashes, the database's own rule, and every route's roles.
+import error
+import keys { FakeKeys }
+import sql
+import tasks
+import server/access_test { Customer }
+import server/scenarios
+import server/test_db
+import ./scenes { hire, open_desk, permit_json, signed_in, transformer_json, with_server }
+
+with scenarios, Keys, KeyChecks = FakeKeys.with_keys([("DATABASE_URL", "".bytes)])
+
+const noon: Str = "2027-03-01T12:00:00Z"
+
+test "whatever fails, an approval is saved along with its aging, or not at all" {
+  set_time_limit(5m)
+  with_server(() => {
+    desk = open_desk()
+    id = desk.ask(noon, 100, 80)
+    reply = simulate(() => desk.approve(id))
+    is_approved = test_db.rows("select id from permit where status = 'approved'").size == 1
+    expect is_approved == (test_db.rows("select ms from yearly_aging").size == 1)
+    if reply.end is :status(200) { expect is_approved }
+  })
+}
+
+test "a permit that's approved and refused at once gets just one decision" {
+  with_server(() => {
+    desk = open_desk()
+    (id, ed) = (desk.ask(noon, 100, 80), hire("ed", "engineer"))
+    statuses = simulate(only: [], () => tasks.map_index(2, i => {
+      if i == 0 { return desk.approve(id).status() }
+      ed.post("/permits/{id}/refuse", `{"reason":"no"}`).status()
+    }))
+
+    expect statuses.sorted() == [200, 409]
+    expect desk.status_of(id) == if statuses[0] == 200 { "approved" } else { "refused" }
+  })
+}
+
+test "the database itself refuses a self-approval" {
+  with_server(() => {
+    _ = open_desk().ask(noon, 10, 10)
+    with db.Pool = db.new_pool(), Db = test_db.of_scene() {
+      expect db.transaction(tx => {
+        tx.execute("update permit set status = 'approved', decided_by = requested_by")
+      }) fails error.Error { .. }
+
+      db.transaction(
+        tx => tx.execute("update permit set status = 'refused', decided_by = requested_by")
+      )
+    }
+  })
+}
+
+fn set_up_staff(name: Str) -> Customer {
+  (manager, operator) = (hire("{name}-m", "asset_manager"), hire("{name}-o", "operator"))
+  (engineer, admin) = (hire("{name}-e", "engineer"), signed_in("root"))
+  id = manager.post("/transformers", transformer_json(name)).int_at("id")
+  _ = manager.put("/transformers/{id}", transformer_json(name, limit: "150"))
+  _ = manager.put("/transformers/{id}/budgets/2027", `{"hours":50}`)
+  permits =
+    List.filled_by(3, _ => operator.post("/permits", permit_json(id, noon, 10, 10)).int_at("id"))
+  _ = engineer.post("/permits/{permits[0]}/approve", "")
+  _ = engineer.post("/permits/{permits[1]}/refuse", `{"reason":"no"}`)
+  _ = manager.get("/reports/aging/2027")
+  decisions: Sql = "select id, status from permit where status <> 'pending'"
+  Customer {
+    people: [manager, engineer, operator, admin],
+    never_changes: [
+      ([operator, manager, admin], decisions),
+      ([operator, engineer, admin], "select * from transformer"),
+      ([operator, engineer, admin], "select * from yearly_budget"),
+    ],
+  }
+}
+
+// This finds each route by itself, including any that's added later. Everyone works for one
+// utility, so the routes keep roles apart, and not people.
+test "no route lets a role change what isn't theirs" {
+  set_time_limit(5m)
+  access_test.run(with_server, set_up_staff, [:shared("/*")], read_rows: test_db.rows)
+}
