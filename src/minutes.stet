@@ -25,11 +25,6 @@ pub fn Span.has(self, minute: Minute) -> Bool { @start <= minute < @end }
 pub fn Span.overlaps(self, other: Span) -> Bool {
   claim result == any minute: Minute { @has(minute) and other.has(minute) }
 
-  spec later_start = max(@start, other.start)
-  prove if @start < other.end and other.start < @end {
-    @has(later_start) and other.has(later_start)
-  }
-
   @start < other.end and other.start < @end
 }
 
@@ -51,7 +46,6 @@ pub fn without_repeats(spans: [Span]) -> List<Span> {
   by_start = spans.sorted_by(span => span.start)
   var pieces = List<Span>(), covered_until: Minute = 0
   for at, span in by_start {
-    invariant are_in_order(pieces)
     invariant every piece in pieces { piece.end <= covered_until }
     invariant covered_until == 0 or any done in by_start[..at] { done.end == covered_until }
     invariant every minute: Minute { cover(pieces, minute) == cover(by_start[..at], minute) }

@@ -134,6 +134,7 @@ pub fn Scenario.run_and_watch(self, watch: fn(Minute, Step)) -> Outcome {
   windows = @windows()
   var progress = Progress { heat: @model.at_rest(), aging: Map() }
   for at, window in windows {
+    // Nothing is simulated between two windows, so this also holds where the next one starts.
     invariant @has_reached(progress, end_of(windows, at))
 
     proof skip_to_window(self, progress, windows, at)
@@ -168,6 +169,7 @@ fn Scenario.run_window(
 
   nearby = @overloads.filter(overload => overload.span().overlaps(window))
   for minute in window.start..window.end {
+    // Each earlier minute has had exactly one step, and none of those failed.
     invariant @has_reached(progress, minute)
 
     proof overloads.only_nearby_ones_matter(@overloads, window, minute)
