@@ -15,3 +15,21 @@
 5. No engineer approves a permit that they requested themselves.
 6. When the desk refuses a permit, it names the first step that fails.
 7. A permit says what was asked for, and once it's decided, it never changes.
+
+## Other rules
+- A step is one minute, and is judged by the hot-spot at its end. Hot-spots are rounded up to 0.1 °C, and reported aging to 0.001 h. Reaching a limit exactly is allowed.
+- A permit that ends at 13:00 doesn't overlap one that starts at 13:00, but its heat carries over to it. So the step that fails may be in a later permit that's already approved.
+- The simulation starts from the heat of normal load. While no permit runs, the air stays as it was in the last minute of one. Any heat that's left after 24 hours is carried to the next permit, however far off that is.
+- Pending and refused permits take up no room, so of two that don't fit together, the first to be approved wins.
+- If a step is over both limits, the refusal names the hot-spot.
+- A permit starts on a whole minute that hasn't passed, before the year 9999, and lasts at most 7 days. It adds 0 to 200% of the nameplate rating, in air of -60 to 60 °C. It needn't take the load over 100%.
+- A permit can be approved after it has started, but not after it has ended. It then stays pending until an engineer refuses it.
+- An engineer may refuse their own permit.
+- A member may have 100 permits pending on each transformer.
+- A year with no budget of its own has the transformer's `yearly_aging_budget_hours`.
+- A transformer has one set of figures for all time, so revising it restates past years too. A revision or a budget that the approved permits wouldn't fit gets 409 `over_limit`, and changes nothing.
+- A transformer's name is unique. Its normal load is at most 100%, its hot-spot limit 200 °C, its budget 200,000 h, and its time constants 360 minutes for the oil and 60 for the winding.
+- Each member has one role, and no role includes another's rights, so an admin can't approve a permit. An admin can't change another admin.
+- An invitation works once, for 7 days, and can be sent again until it's used. A session lasts 24 hours.
+- The desk knows people by their accounts, and trusts the admin to give each person just one.
+- An admin can't set a password, since they could then decide in an engineer's name. Someone who forgets theirs is disabled, and invited under a new name.

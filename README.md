@@ -1,3 +1,81 @@
 # Overload Permit Desk
 
-An HTTP service, on Postgres, where operators request temporary overload permits for transformers and engineers approve them.
+An HTTP service, on Postgres, where operators request temporary overload permits for transformers and engineers approve them. Before an approval, the desk runs the permit and all of that transformer's approved permits through a thermal model (IEEE C57.91), one minute at a time. If the hot-spot limit or a year's aging budget would be exceeded, it refuses the permit and names the first step that fails. NOTES.md has the choices that the spec left open.
+
+## Running it
+`stet build` writes the program to tmp/main. It needs Postgres 14 or later, and creates its own tables.
+
+    export ADMIN_NAME=root ADMIN_PASSWORD='choose a long secret'
+    kit/bin/with-database tmp/main
+
+That serves http://127.0.0.1:8080 on a development database. To use your own, set `DATABASE_URL`. `HOST` and `PORT` say where it listens, and `HOSTS` lists the names that it answers to. Any number of copies can share a database.
+
+## A first permit
+In another shell, invite three people, and sign each in:
+
+    post() { curl -s "127.0.0.1:8080$1" -H "Authorization: Bearer $2" -H 'Content-Type: application/json' -d "$3"; echo; }
+    field() { python3 -c "import json, sys; print(json.load(sys.stdin)['$1'])"; }
+    log_in() { post /login "" "{\"name\": \"$1\", \"password\": \"$2\"}" | field token; }
+    hire() {
+      code=$(post /members "$root" "{\"name\": \"$1\", \"role\": \"$2\"}" | field code)
+      post /join "" "{\"code\": \"$code\", \"password\": \"the secret of $1\"}" > /dev/null
+      log_in "$1" "the secret of $1"
+    }
+    root=$(log_in root 'choose a long secret')
+    mia=$(hire mia asset_manager); olu=$(hire olu operator); eva=$(hire eva engineer)
+
+Register a transformer, and ask for two permits that overlap:
+
+    post /transformers "$mia" '{"name": "Mill Lane T1", "hot_spot_limit_c": 140, "yearly_aging_budget_hours": 100,
+      "ratings": {"normal_load_percent": 70, "top_oil_rise_c": 55, "hot_spot_rise_c": 25, "loss_ratio": 5,
+        "oil_time_constant_minutes": 180, "winding_time_constant_minutes": 5}}'
+    post /permits "$olu" '{"transformer_id": 1, "starts_at": "2040-07-01T12:00:00Z", "ambient_c": 30,
+      "profile": [{"minutes": 60, "extra_percent": 35}, {"minutes": 180, "extra_percent": 45}]}'
+    post /permits "$olu" '{"transformer_id": 1, "starts_at": "2040-07-01T13:00:00Z", "ambient_c": 32,
+      "profile": [{"minutes": 120, "extra_percent": 45}]}'
+
+The first is approved, and the second is refused with the step that fails. Then download the year's aging:
+
+    post /permits/1/approve "$eva"
+    post /permits/2/approve "$eva"
+    curl -s 127.0.0.1:8080/reports/aging/2040 -H "Authorization: Bearer $mia"
+
+Loads are in percent of the nameplate rating, and `extra_percent` is on top of the normal load, so the first permit runs at 105% and then 115%. The rises are those at nameplate load: the top oil's over the air, and the hot spot's over the top oil. Aging is in hours of insulation life at 110 °C.
+
+## Routes
+| Route | Who | What it does |
+|-|-|-|
+| `POST /permits` | operator, engineer | Asks for a permit |
+| `GET /permits`, `GET /permits/:id` | any member | Shows permits. The list takes `transformer_id`, and a `status` of `pending`, `approved` or `refused` |
+| `GET /permits/:id/review` | any member | Simulates it beside the approved permits, and saves nothing. Shows the permits that it overlaps, each minute's hot-spot, and each year's aging or else the `failed_step` |
+| `POST /permits/:id/approve` | engineer | Approves it. If a step fails, the permit is refused for good, and the reply is 409 `over_limit` with the `failed_step` |
+| `POST /permits/:id/refuse` | engineer | Refuses it, with a `reason` |
+| `GET /transformers`, `GET /transformers/:id` | any member | Shows transformers |
+| `POST /transformers`, `PUT /transformers/:id` | asset_manager | Registers or revises one |
+| `PUT /transformers/:id/budgets/:year` | asset_manager | Gives one year a budget of its own, in `hours` |
+| `GET /reports/aging/:year` | asset_manager | Downloads each transformer's aging against its budget, as CSV |
+| `POST /members`, `GET /members` | admin | Invites someone by `name` and `role`, and replies with a `code` to hand over. Lists the members |
+| `PUT /members/:id` | admin | Sets a member's `role`, and whether they're `disabled` |
+| `POST /join`, `POST /login` | anyone | Sets a `password` with a `code`. Gives a bearer `token` for a `name` and `password` |
+| `POST /password`, `POST /logout` | any member | Replaces an `old_password` with a `new_password`. Ends the session |
+| `GET /healthz` | anyone | Says whether the server is ready |
+
+A list takes `limit`, and `after` with the last page's `next`. Send an `Idempotency-Key` header to retry a request or a decision safely.
+
+## What's proved
+These hold for every change that the program makes to a transformer, its budgets or its permits.
+- The approved permits never give a simulated hot-spot above the limit at any step, and their aging in a year never exceeds that year's budget. The yearly totals that are saved for the download are the simulation's. This is also checked each time that a change is saved.
+- The simulation takes exactly one step for each minute of every approved permit and of the 24 hours after it. Each step has the summed load of all the permits that are running, and the hottest of their ambient temperatures.
+- An engineer's approval of someone else's pending permit, which hasn't ended, goes through exactly when that's safe. Otherwise the saved refusal names the first step that fails.
+- The test for overlap is true exactly when two ranges share a minute.
+- Nobody approves a permit that they requested. The database refuses that too.
+- No permit is lost or reworded, and a decision is final.
+
+## What's only tested
+- The proofs take the thermal equations as given. Those are tested against the standard's aging factors, closed-form results and a separate plain model.
+- Which of a profile's loads falls on each minute, which year a minute is in, and which budget a year gets.
+- Signing in, who has which role, and passing the right member to each change.
+- Locking and saving, under races between two servers, crashes and lost replies.
+- What the replies, the review and the download show.
+
+An approval simulates the transformer's whole history. That took 0.07 s with 150 permits of six hours each, and 1.5 s with 3,000. A request is stopped after 10 s of CPU time.
