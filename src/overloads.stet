@@ -26,6 +26,16 @@ fn is_profile(segments: [Segment]) -> Bool {
   1 <= segments.size <= max_minutes and segments.sum(segment => Int(segment.minutes)) <= max_minutes
 }
 
+pub spec fn length_of(segments: [Segment]) -> Int { segments.sum(segment => Int(segment.minutes)) }
+
+// The load of the segment that's running this many minutes after the first began, or 0 if none is.
+pub spec fn load_after(segments: [Segment], elapsed: Int) -> Int {
+  last = segments.last() else return 0
+  earlier = segments[..segments.size - 1]
+  if length_of(earlier) <= elapsed < length_of(segments) { return last.extra_percent }
+  load_after(earlier, elapsed)
+}
+
 // The loads are shared, since a simulation copies an overload for each window that it reaches.
 pub type Overload {
   start: StartMinute,
@@ -34,14 +44,24 @@ pub type Overload {
 }
   claim 1 <= @extra_by_minute.size <= max_minutes
 
+// It runs in just the minutes that were asked for, in that air, and each has its segment's load.
+pub spec fn Overload.is_as_asked(self, start: Int, ambient: Ambient, profile: [Segment]) -> Bool {
+  @span().start == start
+    and @span().end == start + length_of(profile)
+    and @ambient == ambient
+    and every minute: Minute { @extra_at(minute) == load_after(profile, minute - start) }
+}
+
 pub fn Overload.new(start: StartMinute, ambient: Ambient, profile: Profile) -> Overload {
   claim never panics
-  claim result.span().start == start
-  claim result.span().end == start + profile.sum(segment => Int(segment.minutes))
+  claim result.is_as_asked(start, ambient, profile)
 
   var extra_by_minute = List<ExtraPercent>()
   for at, segment in profile {
     invariant extra_by_minute.size == profile[..at].sum(done => Int(done.minutes))
+    invariant every elapsed: Int {
+      load_after(profile[..at], elapsed) == (extra_by_minute.get(elapsed) else 0)
+    }
 
     extra_by_minute.grow_by(segment.minutes, segment.extra_percent)
   }
