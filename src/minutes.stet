@@ -7,15 +7,64 @@ pub const end_of_time = 4_223_371_680
 
 // Returns none unless `moment` is exactly the start of a minute.
 pub fn starting_at(moment: Moment) -> Minute? {
-  minute = try Minute.of(moment.seconds() / 60)
-  if start_of(minute) == moment { minute } else { none }
+  claim every minute: Minute { (result == minute) == (moment == start_of(minute)) }
+
+  whole = try Minute.of(moment.seconds() / 60)
+  if start_of(whole) == moment { whole } else { none }
 }
 
-pub fn start_of(minute: Minute) -> Moment { Moment.from_seconds(minute * 60) }
+pub fn start_of(minute: Minute) -> Moment {
+  claim result.micros() == minute * 60_000_000
+
+  Moment.from_seconds(minute * 60)
+}
 
 pub type Year = Int where 1970 <= it <= 9999
 
-pub fn year_of(minute: Minute) -> Int { time.date(start_of(minute)).year }
+// The first minute of a year. Every fourth year has a leap day, except three centuries in four.
+spec fn new_year(year: Int) -> Int {
+  leap_days = (year - 1969) / 4 - (year - 1901) / 100 + (year - 1601) / 400
+  ((year - 1970) * 365 + leap_days) * 24 * 60
+}
+
+pub spec fn is_in_year(minute: Minute, year: Int) -> Bool {
+  year >= 1970 and new_year(year) <= minute < new_year(year + 1)
+}
+
+pub fn year_of(minute: Minute) -> Int {
+  claim every year: Int {
+    if minute < end_of_time { (result == year) == is_in_year(minute, year) }
+  } by {
+    date_is_in_its_year(minute)
+    years_are_in_order(year, result)
+    years_are_in_order(result, year)
+  }
+
+  time.date(start_of(minute)).year
+}
+
+proof fn date_is_in_its_year(minute: Minute) {
+  claim if minute < end_of_time { is_in_year(minute, time.date_of(start_of(minute)).year) }
+
+  if minute < end_of_time {
+    day = minute / (24 * 60)
+    date = time.date_of_epoch_day(day)
+    prove time.date_of(start_of(minute)) == date
+    time.date_round_trip_from_day(day)
+    days_of_year(date)
+  }
+}
+
+proof fn days_of_year(date: time.Date) {
+  require time.epoch_day(date) >= 0
+  claim date.year >= 1970
+  claim new_year(date.year) <= time.epoch_day(date) * 24 * 60
+  claim (time.epoch_day(date) + 1) * 24 * 60 <= new_year(date.year + 1)
+}
+
+proof fn years_are_in_order(earlier: Int, later: Int) {
+  claim if 1970 <= earlier < later { new_year(earlier + 1) <= new_year(later) }
+}
 
 // The minutes from `start` up to `end`, which isn't one of them.
 pub data Span { start: Minute, end: Minute } where start < end

@@ -11,6 +11,8 @@ expect minute_at("1969-12-31T23:59:30Z") is none
 
 expect minute_at("2028-12-31T23:59:00Z").map(year_of) == 2028
 expect minute_at("2029-01-01T00:00:00Z").map(year_of) == 2029
+expect minute_at("2100-12-31T23:59:00Z").map(year_of) == 2100
+expect minute_at("2101-01-01T00:00:00Z").map(year_of) == 2101
 expect minute_at("9999-12-31T23:59:00Z").map(year_of) == 9999
 
 test "spans that only touch don't overlap" {

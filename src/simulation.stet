@@ -21,7 +21,13 @@ pub data Budget is Json, Row { hours: BudgetHours }
 pub data Limits { hot_spot: HotSpotLimit, usual_budget: BudgetHours, budgets: Map<Int, Budget> }
 
 pub fn Limits.budget(self, year: Int) -> BudgetHours {
+  claim result == @allowed_in(year)
+
   @budgets.get(year)?.hours else @usual_budget
+}
+
+pub spec fn Limits.allowed_in(self, year: Int) -> BudgetHours {
+  if @budgets.has(year) { @budgets[year].hours } else { @usual_budget }
 }
 
 pub data Aging is Row { ms: Int }
@@ -30,6 +36,8 @@ pub data Aging is Row { ms: Int }
 pub fn Aging.hours(self) -> Hours { Hours.units(@ms.ceil_div(ms_per_thousandth_hour)) }
 
 pub fn aging_in(by_year: Map<Int, Aging>, year: Int) -> Aging {
+  claim result.ms == if by_year.has(year) { by_year[year].ms } else { 0 }
+
   by_year.get(year) else Aging { ms: 0 }
 }
 
@@ -64,7 +72,7 @@ spec fn Scenario.step_at(self, minute: Minute) -> Step {
 spec fn Scenario.aging_before(self, year: Int, minute: Minute) -> Int {
   if minute == 0 { return 0 }
   previous = minute - 1
-  counts = @is_simulated(previous) and minutes.year_of(previous) == year
+  counts = @is_simulated(previous) and minutes.is_in_year(previous, year)
   @aging_before(year, previous) + if counts { @step_at(previous).aging } else { 0 }
 }
 
@@ -77,7 +85,7 @@ pub spec fn Scenario.is_too_hot_at(self, minute: Minute) -> Bool {
 }
 
 pub spec fn Scenario.is_over_budget(self, year: Int, ms: Int) -> Bool {
-  ms > @limits.budget(year).units * 3_600
+  ms > @limits.allowed_in(year).units * 3_600
 }
 
 pub spec fn Scenario.fails_at(self, minute: Minute) -> Bool {
