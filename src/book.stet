@@ -5,12 +5,14 @@ import json { AsText, Json }
 import maps
 import sql { Row }
 import unicode
-import ./minutes
+import ./minutes { Minute }
 import ./overloads { Overload, Profile, StartMinute }
 import ./simulation {
   Aging, Breach, Budget, BudgetHours, Cause, HotSpotLimit, Hours, Limits, Scenario,
 }
-import ./thermal { Ambient, Celsius, Model, Ratings }
+import ./thermal { Ambient, Celsius, Demand, Model, Ratings }
+
+part book_specs, proofs/book
 
 type Name = Text where 1 <= it.char_count() <= 100 and it == unicode.trim(it)
 
@@ -115,8 +117,15 @@ pub fn Book.limits(self) -> Limits {
 
 pub fn Book.scenario(self) -> Scenario {
   claim never panics
-  claim every _, permit in @permits {
-    if permit.status == :approved { result.overloads.has(permit.request.overload()) }
+  claim identical(result.model, Model(@transformer.ratings))
+  claim result.limits.hot_spot == @transformer.hot_spot_limit_c
+  claim every year: Int { result.limits.allowed_in(year) == @allowed_in(year) }
+  claim has_each_approved_once(result.overloads, @permits.values())
+  claim every minute: Minute {
+    result.is_simulated(minute) == needs_step(@permits.values(), minute)
+      and is_demand_of(overloads.demand_at(result.overloads, minute), @permits.values(), minute)
+  } by {
+    steps_follow_the_permits(result, @permits.values(), minute)
   }
 
   Scenario {
@@ -133,6 +142,12 @@ fn approved_requests(permits: [Permit]) -> List<Request> {
 // The book as it would be if this permit were approved too.
 pub fn Book.supposing(self, id: Int) -> Book {
   require @permits.has(id)
+  claim identical(result, Book { ..self, permits: result.permits })
+  claim result.permits.keys() == @permits.keys()
+  claim every other_id, permit in @permits {
+    result.permits[other_id]
+      == if other_id == id { Permit { ..permit, status: :approved } } else { permit }
+  }
 
   var supposed = copy self
   supposed.permits[id].status = :approved
@@ -272,21 +287,6 @@ fn Book.simulate_again(edit self) {
   match @scenario().run() {
     :within_limits(aging) => @aging = aging
     :breached(breach) => fail FailedStep(breach, @limits())
-  }
-}
-
-// A scenario depends on nothing of the permits but which are approved, and what those ask for.
-proof fn same_approvals(these: [Permit], those: [Permit]) {
-  require these.size == those.size
-  require every i in 0..these.size {
-    (these[i].status == :approved) == (those[i].status == :approved)
-      and identical(these[i].request, those[i].request)
-  }
-
-  claim identical(approved_requests(these), approved_requests(those))
-
-  if these.size > 0 {
-    same_approvals(these[..these.size - 1], those[..those.size - 1])
   }
 }
 

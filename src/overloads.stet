@@ -78,7 +78,7 @@ pub fn Overload.window(self) -> Span {
   Span { start: @start, end: @span().end + cool_down_minutes }
 }
 
-fn Overload.extra_at(self, minute: Minute) -> ExtraPercent {
+pub fn Overload.extra_at(self, minute: Minute) -> ExtraPercent {
   if @span().has(minute) { @extra_by_minute[minute - @start] } else { 0 }
 }
 

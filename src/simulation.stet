@@ -53,7 +53,7 @@ pub data Scenario { model: Model, limits: Limits, overloads: List<Overload> }
 // ## What a simulation means
 // These walk through every minute since 1970, with every overload in view.
 
-spec fn Scenario.is_simulated(self, minute: Minute) -> Bool {
+pub spec fn Scenario.is_simulated(self, minute: Minute) -> Bool {
   any overload in @overloads { overload.window().has(minute) }
 }
 

@@ -1,0 +1,47 @@
+// The terms of the claims about a book. They're worded from what's saved, and don't share the code
+// that turns a book into a scenario.
+part of book
+
+spec fn Book.allowed_in(self, year: Int) -> BudgetHours {
+  if @budgets.has(year) { @budgets[year].hours } else { @transformer.yearly_aging_budget_hours }
+}
+
+// There's one overload for each approved permit, even if two are alike, and none for any other.
+spec fn has_each_approved_once(simulated: [Overload], permits: [Permit]) -> Bool {
+  approved = permits.filter(permit => permit.status == :approved)
+  simulated.size == approved.size and every i in 0..approved.size {
+    Request { start_minute, ambient_c, profile, .. } = approved[i].request
+    simulated[i].is_as_asked(start_minute, ambient_c, profile.value)
+  }
+}
+
+spec fn Request.end(self) -> Int { @start_minute + overloads.length_of(@profile.value) }
+
+// A minute is simulated if it's in an approved permit, or in the 24 hours after one.
+spec fn needs_step(permits: [Permit], minute: Minute) -> Bool {
+  any permit in permits {
+    permit.status == :approved
+      and permit.request.start_minute <= minute < permit.request.end() + 24 * 60
+  }
+}
+
+spec fn Permit.runs_in(self, minute: Minute) -> Bool {
+  @status == :approved and @request.start_minute <= minute < @request.end()
+}
+
+spec fn Permit.load_in(self, minute: Minute) -> Int {
+  if @status != :approved { return 0 }
+  overloads.load_after(@request.profile.value, minute - @request.start_minute)
+}
+
+// The approved permits that are running add up their loads, and the hottest of their airs applies.
+spec fn is_demand_of(simulated: Demand?, permits: [Permit], minute: Minute) -> Bool {
+  demand = simulated else return every permit in permits { not permit.runs_in(minute) }
+  demand.extra_percent == permits.sum(permit => permit.load_in(minute))
+    and (every permit in permits {
+      if permit.runs_in(minute) { permit.request.ambient_c <= demand.ambient }
+    })
+    and any permit in permits {
+      permit.runs_in(minute) and permit.request.ambient_c == demand.ambient
+    }
+}
