@@ -226,9 +226,13 @@ pub fn Book.approve(edit self, signature: Signature, id: Int) {
       }
   }
 
-  claim if succeeds and (old self).supposing(id).scenario().run() is :breached(breach) {
-    @permits[id].failed_step is some(step)
-      and step.value.starts_at == minutes.start_of(breach.minute)
+  claim if succeeds {
+    match @permits[id].failed_step {
+      none => @permits[id].status == :approved
+      some(step) => @permits[id].status == :refused
+        and (old self).supposing(id).first_fails_at(step.value)
+        and step.value.shows_an_excess()
+    }
   }
 
   permit = @pending_permit(id)

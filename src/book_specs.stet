@@ -45,3 +45,32 @@ spec fn is_demand_of(simulated: Demand?, permits: [Permit], minute: Minute) -> B
       permit.runs_in(minute) and permit.request.ambient_c == demand.ambient
     }
 }
+
+// No earlier step of the book's simulation fails, this one does, and its figures are the true ones.
+pub spec fn Book.first_fails_at(self, step: FailedStep) -> Bool {
+  is_first_failure(step, @scenario())
+}
+
+spec fn is_first_failure(step: FailedStep, scenario: Scenario) -> Bool {
+  minute = minutes.starting_at(step.starts_at) else return false
+  simulated = scenario.step_at(minute)
+  scenario.passes_until(minute)
+    and scenario.fails_at(minute)
+    and (step.exceeds == :hot_spot) == scenario.is_too_hot_at(minute)
+    and step.hot_spot_c == simulated.hot_spot
+    and step.hot_spot_limit_c == scenario.limits.hot_spot
+    and minutes.is_in_year(minute, step.year)
+    and simulation.is_rounded_up(
+      step.aging_hours,
+      scenario.aging_before(step.year, minute) + simulated.aging,
+    )
+    and step.aging_budget_hours == scenario.limits.allowed_in(step.year)
+}
+
+// Nobody is refused with figures that look as if they were within the limit.
+pub spec fn FailedStep.shows_an_excess(self) -> Bool {
+  match @exceeds {
+    :hot_spot => @hot_spot_c > @hot_spot_limit_c
+    :aging => @aging_hours > @aging_budget_hours
+  }
+}

@@ -87,6 +87,19 @@ fn keep_rules<E>(
     }
   }
 
+  // A refusal has the engineer's reason, or else the first step that fails if the permit is
+  // approved.
+  claim every id: Int {
+    if succeeds and is_refused(book, id) and not is_refused(old book, id) {
+      (old book).permits.has(id)
+        and book.permits[id].decided_by == signature.by
+        and match book.permits[id].failed_step {
+          none => book.permits[id].reason is not none
+          some(step) => (old book).supposing(id).first_fails_at(step.value)
+        }
+    }
+  }
+
   // No permit is lost or reworded, and a decision is final.
   claim every id: Int {
     if succeeds and (old book).permits.get(id) is some(before) {
@@ -103,6 +116,10 @@ fn keep_rules<E>(
 
 spec fn is_approved(book: Book, id: Int) -> Bool {
   book.permits.get(id) is some(permit) and permit.status == :approved
+}
+
+spec fn is_refused(book: Book, id: Int) -> Bool {
+  book.permits.get(id) is some(permit) and permit.status == :refused
 }
 
 fn declare_tables(edit book: Book, edit group: db_group.Tables) {

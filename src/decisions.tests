@@ -87,6 +87,8 @@ test "permits months apart share their year's budget, but not the next year's" {
     expect refused.text_at("failed_step.exceeds") == "aging"
     expect refused.int_at("failed_step.year") == 2027
     expect refused.json_at("failed_step.aging_budget_hours") == "20.000"
+    expect refused.text_at("error")
+      == "In the minute from 2027-11-01T13:22:00.000Z, aging in 2027 reaches 20.085 h, over the budget of 20.000 h."
     expect desk.approve(desk.ask("2028-04-01T12:00:00Z", 100, 80)).status() == 200
   })
 }

@@ -33,7 +33,15 @@ pub spec fn Limits.allowed_in(self, year: Int) -> BudgetHours {
 pub data Aging is Row { ms: Int }
 
 // Rounded up, so that aging which is over a budget never looks as if it's within it.
-pub fn Aging.hours(self) -> Hours { Hours.units(@ms.ceil_div(ms_per_thousandth_hour)) }
+pub fn Aging.hours(self) -> Hours {
+  claim is_rounded_up(result, @ms)
+
+  Hours.units(@ms.ceil_div(ms_per_thousandth_hour))
+}
+
+pub spec fn is_rounded_up(hours: Hours, ms: Int) -> Bool {
+  (hours.units - 1) * 3_600 < ms <= hours.units * 3_600
+}
 
 pub fn aging_in(by_year: Map<Int, Aging>, year: Int) -> Aging {
   claim result.ms == if by_year.has(year) { by_year[year].ms } else { 0 }
@@ -64,12 +72,12 @@ spec fn Scenario.heat_before(self, minute: Minute) -> Heat {
   @model.step(heat, overloads.demand_at(@overloads, previous)).heat
 }
 
-spec fn Scenario.step_at(self, minute: Minute) -> Step {
+pub spec fn Scenario.step_at(self, minute: Minute) -> Step {
   @model.step(@heat_before(minute), overloads.demand_at(@overloads, minute))
 }
 
 // The year's aging in the steps before this minute.
-spec fn Scenario.aging_before(self, year: Int, minute: Minute) -> Int {
+pub spec fn Scenario.aging_before(self, year: Int, minute: Minute) -> Int {
   if minute == 0 { return 0 }
   previous = minute - 1
   counts = @is_simulated(previous) and minutes.is_in_year(previous, year)
