@@ -181,6 +181,23 @@ pub fn Book.add_request(
   profile: Profile,
 ) {
   claim if succeeds and (old self).keeps_limits() { @keeps_limits() }
+  claim succeeds
+    == (signature.at < minutes.start_of(start_minute + 1)
+      and (old self).pending_count(signature.by) < 100)
+
+  // The request is added as it was given, and nothing else changes.
+  claim if succeeds {
+    asked = Request {
+      requested_by: signature.by,
+      requested_at: signature.at,
+      start_minute,
+      ambient_c,
+      profile: AsText(profile),
+    }
+
+    @permits.values() == (old @permits).values() + [Permit { request: asked }]
+      and identical(self, Book { ..old self, permits: @permits })
+  }
 
   Signature { by, at } = signature
   if minutes.start_of(start_minute + 1) <= at {
@@ -215,7 +232,9 @@ pub fn Book.approve(edit self, signature: Signature, id: Int) {
     == ((old @permits).get(id) is some(asked)
       and asked.status == :pending
       and asked.request.requested_by != signature.by
-      and signature.at < minutes.start_of(asked.request.overload().span().end))
+      and signature.at < minutes.start_of(asked.request.end()))
+
+  claim if succeeds { @has_only_decided(old self, id, signature) }
 
   claim if succeeds {
     @permits[id].status
@@ -260,6 +279,11 @@ pub fn Book.approve(edit self, signature: Signature, id: Int) {
 
 pub fn Book.refuse(edit self, signature: Signature, id: Int, reason: Str) {
   claim if succeeds and (old self).keeps_limits() { @keeps_limits() }
+  claim succeeds == ((old @permits).get(id) is some(asked) and asked.status == :pending)
+  claim if succeeds { @has_only_decided(old self, id, signature) }
+  claim if succeeds {
+    @permits[id].status == :refused and @permits[id].reason == reason
+  }
 
   @permits[id] = Permit { ..@pending_permit(id).decided(:refused, signature), reason }
   proof same_approvals(@permits.values(), (old @permits).values())
@@ -276,11 +300,28 @@ fn Book.pending_permit(self, id: Int) -> Permit {
 
 // This and `set_budget` fail with a FailedStep if the approved permits would no longer fit.
 pub fn Book.revise(edit self, transformer: Transformer) {
+  spec revised = Book { ..old self, transformer }
+  claim succeeds == revised.scenario().is_safe()
+  claim if succeeds {
+    identical(self, Book { ..revised, aging: @aging }) and @keeps_limits()
+  }
+
+  claim if fails FailedStep(step) { revised.first_fails_at(step) }
+
   @transformer = transformer
   @simulate_again()
 }
 
 pub fn Book.set_budget(edit self, year: Int, budget: Budget) {
+  claim @budgets.get(year) == budget
+  claim every other: Int {
+    other == year or @budgets.get(other) == (old @budgets).get(other)
+  }
+
+  claim identical(self, Book { ..old self, budgets: @budgets, aging: @aging })
+  claim succeeds == @scenario().is_safe()
+  claim if fails FailedStep(step) { @first_fails_at(step) }
+
   @budgets[year] = budget
   @simulate_again()
 }

@@ -74,3 +74,19 @@ pub spec fn FailedStep.shows_an_excess(self) -> Bool {
     :aging => @aging_hours > @aging_budget_hours
   }
 }
+
+spec fn Book.pending_count(self, member: Str) -> Int {
+  @permits.values()
+    .count(permit => permit.status == :pending and permit.request.requested_by == member)
+}
+
+// This permit has this signature on its decision. Nothing else differs, except perhaps the aging.
+spec fn Book.has_only_decided(self, before: Book, id: Int, signature: Signature) -> Bool {
+  identical(self, Book { ..before, permits: @permits, aging: @aging })
+    and (every other: Int {
+      other == id or @permits.get(other) == before.permits.get(other)
+    })
+    and @permits.get(id) is some(permit)
+    and permit.decided_by == signature.by
+    and permit.decided_at == signature.at
+}
