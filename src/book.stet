@@ -165,6 +165,7 @@ spec fn is_safe_with_totals(scenario: Scenario, aging: Map<Int, Aging>) -> Bool 
 
 // The same as a test, which a book also has to pass each time that it's saved.
 pub fn Book.is_sound(self) -> Bool {
+  claim never panics
   claim if result { @keeps_limits() }
 
   @scenario().run() is :within_limits(aging) and aging == @aging
@@ -180,6 +181,7 @@ pub fn Book.add_request(
   ambient_c: Ambient,
   profile: Profile,
 ) {
+  claim never panics except [maps.next_temporary_key]
   claim if succeeds and (old self).keeps_limits() { @keeps_limits() }
   claim succeeds
     == (signature.at < minutes.start_of(start_minute + 1)
@@ -227,6 +229,7 @@ pub fn Book.add_request(
 
 // Approves a permit, unless the simulation fails with it. The permit is then refused instead.
 pub fn Book.approve(edit self, signature: Signature, id: Int) {
+  claim never panics
   claim if succeeds and (old self).keeps_limits() { @keeps_limits() }
   claim succeeds
     == ((old @permits).get(id) is some(asked)
@@ -278,6 +281,7 @@ pub fn Book.approve(edit self, signature: Signature, id: Int) {
 }
 
 pub fn Book.refuse(edit self, signature: Signature, id: Int, reason: Str) {
+  claim never panics
   claim if succeeds and (old self).keeps_limits() { @keeps_limits() }
   claim succeeds == ((old @permits).get(id) is some(asked) and asked.status == :pending)
   claim if succeeds { @has_only_decided(old self, id, signature) }
@@ -301,6 +305,7 @@ fn Book.pending_permit(self, id: Int) -> Permit {
 // This and `set_budget` fail with a FailedStep if the approved permits would no longer fit.
 pub fn Book.revise(edit self, transformer: Transformer) {
   spec revised = Book { ..old self, transformer }
+  claim never panics
   claim succeeds == revised.scenario().is_safe()
   claim if succeeds {
     identical(self, Book { ..revised, aging: @aging }) and @keeps_limits()
@@ -313,6 +318,7 @@ pub fn Book.revise(edit self, transformer: Transformer) {
 }
 
 pub fn Book.set_budget(edit self, year: Int, budget: Budget) {
+  claim never panics
   claim @budgets.get(year) == budget
   claim every other: Int {
     other == year or @budgets.get(other) == (old @budgets).get(other)

@@ -209,6 +209,7 @@ fn Scenario.record(self, edit progress: Progress, step: Step, minute: Minute) ->
   }
 
   year = minutes.year_of(minute)
+  proof stays_within_budget(self, year, minute)
   aging = Aging { ms: aging_in(progress.aging, year).ms + step.aging }
   progress.heat = step.heat
   progress.aging[year] = aging
