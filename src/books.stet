@@ -50,6 +50,9 @@ pub fn update<E>(
   member: Str,
   change: pure fn(edit Book, Signature) fails E | error.Error,
 ) -> Book {
+  claim if succeeds { keep_rules returned _ }
+  claim before keep_rules(_, signed, _) { signed.by == member }
+
   signature = Signature { by: member, at: Clock.now() }
   empty = Book { transformer: find_transformer(edit tx, transformer_id) }
   key = db_group.key(["{transformer_id}"])

@@ -4,7 +4,7 @@ import server/db { Tx }
 import server/http { Response }
 import server/row_ids
 import server/verbs { Verbs }
-import ./book { FailedStep }
+import ./book { Book, FailedStep }
 import ./books
 import ./permit_views { PermitView }
 import ./roles { Engineer }
@@ -34,6 +34,9 @@ pub fn over_limit(step: FailedStep) -> Response {
 }
 
 fn approve(engineer: Engineer, edit tx: Tx, id: Int) -> Verdict {
+  claim before Book.approve(_, signed, decided) { signed.by == engineer.id and decided == id }
+  claim if succeeds { Book.approve returned _ }
+
   transformer_id = books.transformer_id_of(edit tx, id)
   _ = books.update(
     edit tx,
@@ -48,6 +51,12 @@ type Reason = Text where not it.is_blank() and it.char_count() <= 1_000
 data Refusal is Json { reason: Reason }
 
 fn refuse(engineer: Engineer, edit tx: Tx, id: Int, refusal: Refusal) -> PermitView {
+  claim before Book.refuse(_, signed, decided, reason) {
+    signed.by == engineer.id and decided == id and reason == refusal.reason
+  }
+
+  claim if succeeds { Book.refuse returned _ }
+
   transformer_id = books.transformer_id_of(edit tx, id)
   _ = books.update(edit tx, transformer_id, engineer.id, (book, signature) => {
     book.refuse(signature, id, refusal.reason)

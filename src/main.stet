@@ -11,6 +11,7 @@ import server/http
 import server/session
 import server/session_sql
 import ./accounts
+import ./book { Book }
 import ./books
 import ./database
 import ./decisions
@@ -22,6 +23,9 @@ import ./transformers
 
 // Only these functions write to the desk's own tables.
 claim never uses Db.write except [books.open, books.update]
+
+// Only this handler calls `Book.approve`, and it takes an Engineer.
+claim never uses Book.approve except [decisions.approve]
 
 fn add_routes(edit router: http.Router<Text>) {
   accounts.add_routes(edit router)

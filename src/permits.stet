@@ -6,7 +6,7 @@ import server/db { Page, Tx }
 import server/http { Created, SignedIn }
 import server/owned
 import server/verbs { Verbs }
-import ./book { Status }
+import ./book { Book, Status }
 import ./books
 import ./minutes
 import ./overloads { Profile, StartMinute }
@@ -40,6 +40,16 @@ data NewPermit is Json {
 }
 
 fn request(requester: Requester, edit tx: Tx, new: NewPermit) -> Created<PermitView> {
+  claim before books.update(_, transformer_id, _, _) { transformer_id == new.transformer_id }
+  claim before Book.add_request(_, signed, start_minute, ambient, profile) {
+    signed.by == requester.id
+      and minutes.start_of(start_minute) == new.starts_at
+      and ambient == new.ambient_c
+      and profile == new.profile
+  }
+
+  claim if succeeds { Book.add_request returned _ }
+
   start = error.check_field(
     "starts_at",
     start_minute_at(new.starts_at),

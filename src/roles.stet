@@ -19,6 +19,10 @@ pub check Requester { pub readonly id: Text }
 pub Requester is verbs.Caller<Text> {
   checks = names_except([:operator, :engineer])
   fn admit(take by: SignedIn<Text>, _given: (), edit _tx: NoDatabase) -> Requester {
+    claim if succeeds {
+      (by.role == Int(Role.operator) or by.role == Int(Role.engineer)) and result.id == by.id
+    }
+
     check_role(by, [:operator, :engineer])
     Requester { id: by.id }
   }
@@ -29,6 +33,8 @@ pub check Engineer { pub readonly id: Text }
 pub Engineer is verbs.Caller<Text> {
   checks = names_except([:engineer])
   fn admit(take by: SignedIn<Text>, _given: (), edit _tx: NoDatabase) -> Engineer {
+    claim if succeeds { by.role == Int(Role.engineer) and result.id == by.id }
+
     check_role(by, [:engineer])
     Engineer { id: by.id }
   }
@@ -39,6 +45,8 @@ pub check AssetManager { pub readonly id: Text }
 pub AssetManager is verbs.Caller<Text> {
   checks = names_except([:asset_manager])
   fn admit(take by: SignedIn<Text>, _given: (), edit _tx: NoDatabase) -> AssetManager {
+    claim if succeeds { by.role == Int(Role.asset_manager) and result.id == by.id }
+
     check_role(by, [:asset_manager])
     AssetManager { id: by.id }
   }

@@ -8,7 +8,7 @@ import server/http { Created, Response, SignedIn }
 import server/owned
 import server/row_ids { Id }
 import server/verbs { Verbs }
-import ./book { FailedStep, Transformer }
+import ./book { Book, FailedStep, Transformer }
 import ./books { Transformers }
 import ./decisions
 import ./minutes { Year }
@@ -38,6 +38,10 @@ fn register(_: AssetManager, edit tx: Tx, transformer: Transformer) -> Created<R
 }
 
 fn revise(manager: AssetManager, edit tx: Tx, id: Int, transformer: Transformer) -> Response {
+  claim before books.update(_, changed, _, _) { changed == id }
+  claim before Book.revise(_, revised) { revised == transformer }
+  claim if succeeds { (result.status == 204) == (Book.revise returned _) }
+
   _ = books.update(
     edit tx,
     id,
@@ -51,6 +55,10 @@ fn revise(manager: AssetManager, edit tx: Tx, id: Int, transformer: Transformer)
 }
 
 fn set_budget(manager: AssetManager, edit tx: Tx, id: Int, year: Year, budget: Budget) -> Response {
+  claim before books.update(_, changed, _, _) { changed == id }
+  claim before Book.set_budget(_, for_year, given) { for_year == year and given == budget }
+  claim if succeeds { (result.status == 204) == (Book.set_budget returned _) }
+
   _ = books.update(
     edit tx,
     id,
