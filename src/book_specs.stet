@@ -2,7 +2,7 @@
 // that turns a book into a scenario.
 part of book
 
-spec fn Book.allowed_in(self, year: Int) -> BudgetHours {
+pub spec fn Book.allowed_in(self, year: Int) -> BudgetHours {
   if @budgets.has(year) { @budgets[year].hours } else { @transformer.yearly_aging_budget_hours }
 }
 
@@ -17,6 +17,8 @@ spec fn has_each_approved_once(simulated: [Overload], permits: [Permit]) -> Bool
 
 spec fn Request.end(self) -> Int { @start_minute + overloads.length_of(@profile.value) }
 
+pub spec fn Request.has(self, minute: Minute) -> Bool { @start_minute <= minute < @end() }
+
 // A minute is simulated if it's in an approved permit, or in the 24 hours after one.
 spec fn needs_step(permits: [Permit], minute: Minute) -> Bool {
   any permit in permits {
@@ -26,7 +28,7 @@ spec fn needs_step(permits: [Permit], minute: Minute) -> Bool {
 }
 
 spec fn Permit.runs_in(self, minute: Minute) -> Bool {
-  @status == :approved and @request.start_minute <= minute < @request.end()
+  @status == :approved and @request.has(minute)
 }
 
 spec fn Permit.load_in(self, minute: Minute) -> Int {

@@ -6,6 +6,7 @@ import server/http { SignedIn }
 import server/verbs { Verbs }
 import ./book { Book, FailedStep, Status }
 import ./books
+import ./minutes { Minute }
 import ./simulation { Hours }
 import ./thermal { Celsius }
 
@@ -31,6 +32,31 @@ fn show(_: SignedIn<Text>, request: http.Request, id: Int) -> Review {
 }
 
 fn review(stored: Book, id: Int) -> Review {
+  claim succeeds == stored.permits.has(id)
+  claim every other_id: Int {
+    if succeeds {
+      (any overlap in result.overlaps { overlap.id == other_id })
+        == is_live_overlap(stored, id, other_id)
+    }
+  }
+
+  // It foretells the desk's verdict.
+  claim if succeeds {
+    match result.failed_step {
+      none => stored.supposing(id).scenario().is_safe()
+      some(step) => stored.supposing(id).first_fails_at(step)
+    }
+  }
+
+  claim if succeeds {
+    every total in result.years {
+      simulation.is_rounded_up(
+        total.aging_hours,
+        stored.supposing(id).scenario().total_aging(total.year),
+      ) and total.aging_budget_hours == stored.allowed_in(total.year)
+    }
+  }
+
   permit = error.found(stored.permits.get(id))
   span = permit.request.overload().span()
   overlaps = stored.permits.filter_map((other_id, other) => {
@@ -62,4 +88,13 @@ fn review(stored: Book, id: Int) -> Review {
       failed_step: FailedStep(breach, scenario.limits),
     }
   }
+}
+
+// The other permit hasn't been refused, and shares a minute with this one.
+spec fn is_live_overlap(stored: Book, id: Int, other_id: Int) -> Bool {
+  permit = stored.permits.get(id) else return false
+  other = stored.permits.get(other_id) else return false
+  other_id != id
+    and other.status != :refused
+    and any minute: Minute { permit.request.has(minute) and other.request.has(minute) }
 }

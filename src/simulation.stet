@@ -135,7 +135,7 @@ pub spec fn Scenario.is_safe(self) -> Bool {
 
 pub fn Scenario.run(self) -> Outcome {
   claim @ends_in(result)
-  claim (result is :within_limits(_)) == @is_safe() by { passing_is_safety(self, result) }
+  claim (result is :within_limits(_)) == @is_safe()
 
   @run_and_watch((_, _) => {})
 }
@@ -146,6 +146,7 @@ pub fn Scenario.run(self) -> Outcome {
 // the next, however far off that is, which errs on the hot side.
 pub fn Scenario.run_and_watch(self, watch: fn(Minute, Step)) -> Outcome {
   claim @ends_in(result)
+  claim (result is :within_limits(_)) == @is_safe() by { passing_is_safety(self, result) }
 
   windows = @windows()
   var progress = Progress { heat: @model.at_rest(), aging: Map() }
