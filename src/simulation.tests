@@ -1,6 +1,6 @@
 import random
 import ./overloads { ExtraPercent, Segment }
-import ./thermal { Ambient, Ratings }
+import ./thermal { Ambient, Ratings, Ratio }
 
 const ratings = Ratings {
   normal_load_percent: 70,
@@ -23,9 +23,10 @@ fn outcome(
   hot_spot: HotSpotLimit = 140,
   usual_budget: BudgetHours = 1_000,
   budgets: Map<Int, Budget> = Map(),
+  rated: Ratings = ratings,
 ) -> Outcome {
   limits = Limits { hot_spot, usual_budget, budgets }
-  Scenario { model: Model(ratings), limits, overloads: all }.run()
+  Scenario { model: Model(rated), limits, overloads: all }.run()
 }
 
 fn hours_in(year: Int, result: Outcome) -> Hours {
@@ -57,6 +58,21 @@ test "overloads that are safe alone fail together" {
 test "heat carries over to an overload that doesn't overlap" {
   expect outcome([flat(summer, 100, 80), flat(summer + 130, 100, 80)]) is :breached(_)
   expect outcome([flat(summer, 100, 80), flat(summer + 2_000, 100, 80)]) is :within_limits(_)
+}
+
+test "heat that's left after 24 hours is carried to the next overload, however far off" {
+  slow = Ratings { ..ratings, oil_time_constant_minutes: 360 }
+  (earlier, later) = (flat(summer, 600, 60), flat(new_year + 200_000, 100, 80))
+  expect hours_in(2028, outcome([earlier, later], rated: slow))
+    > hours_in(2028, outcome([later], rated: slow))
+}
+
+test "a step that's over both limits names the hot-spot" {
+  all = [flat(summer, 10, 80)]
+  expect outcome(all, usual_budget: 0)
+    is :breached(Breach { minute: simulation.summer, cause: :aging, .. })
+  expect outcome(all, hot_spot: 50, usual_budget: 0)
+    is :breached(Breach { minute: simulation.summer, cause: :hot_spot, .. })
 }
 
 test "aging adds up over a year, and may use all of its budget" {
@@ -96,10 +112,30 @@ test "the steps take each minute of the windows once, in order" {
 data Leg { length: Int, extra: Int }
 data Asked { start: Int, ambient: Int, legs: List<Leg> }
 
+// A transformer's ratings, in whole numbers.
+data Plate {
+  normal: Int,
+  oil: Int,
+  winding: Int,
+  losses: Int,
+  oil_minutes: Int,
+  winding_minutes: Int,
+}
+
+const usual_plate = Plate {
+  normal: 70,
+  oil: 55,
+  winding: 25,
+  losses: 5,
+  oil_minutes: 180,
+  winding_minutes: 5,
+}
+
 type Verdict = hours(List<F64>) | fails_at(Int)
 
-fn plain_verdict(asked: [Asked], limit: F64, budget: F64) -> Verdict {
-  var load = List.filled(9_000, 0.7), is_simulated = List.filled(9_000, false)
+fn plain_verdict(plate: Plate, asked: [Asked], limit: F64, budget: F64) -> Verdict {
+  normal = F64(plate.normal) / 100.0
+  var load = List.filled(9_000, normal), is_simulated = List.filled(9_000, false)
   var air: List<F64?> = List.filled(9_000, none)
   for permit in asked {
     var at = permit.start
@@ -114,16 +150,17 @@ fn plain_verdict(asked: [Asked], limit: F64, budget: F64) -> Verdict {
     for minute in permit.start..at + 1_440 { is_simulated[minute] = true }
   }
 
-  var oil = plain_oil(0.7), winding = plain_winding(0.7), ambient = 0.0
+  var oil = plate.oil_rise(normal), winding = plate.winding_rise(normal), ambient = 0.0
   var hours: List<F64> = [0.0, 0.0]
   for minute in 0..9_000 {
     if not is_simulated[minute] { continue }
     ambient = air[minute] else ambient
-    oil += (plain_oil(load[minute]) - oil) * (1.0 - (-1.0 / 180.0).exp())
-    winding += (plain_winding(load[minute]) - winding) * (1.0 - (-1.0 / 5.0).exp())
+    oil += (plate.oil_rise(load[minute]) - oil) * (1.0 - (-1.0 / F64(plate.oil_minutes)).exp())
+    winding += (plate.winding_rise(load[minute]) - winding)
+      * (1.0 - (-1.0 / F64(plate.winding_minutes)).exp())
     var rate = plain_rate(ambient + oil + winding)
     if air[minute] is none {
-      rate -= plain_rate(ambient + plain_oil(0.7) + plain_winding(0.7))
+      rate -= plain_rate(ambient + plate.oil_rise(normal) + plate.winding_rise(normal))
     }
 
     year = if minute < 3_000 { 0 } else { 1 }
@@ -134,8 +171,11 @@ fn plain_verdict(asked: [Asked], limit: F64, budget: F64) -> Verdict {
   :hours(hours)
 }
 
-fn plain_oil(load: F64) -> F64 { 55.0 * ((5.0 * load.powi(2) + 1.0) / 6.0).pow(0.8) }
-fn plain_winding(load: F64) -> F64 { 25.0 * load.pow(1.6) }
+fn Plate.oil_rise(self, load: F64) -> F64 {
+  F64(@oil) * ((F64(@losses) * load.powi(2) + 1.0) / F64(@losses + 1)).pow(0.8)
+}
+
+fn Plate.winding_rise(self, load: F64) -> F64 { F64(@winding) * load.pow(1.6) }
 fn plain_rate(hot_spot: F64) -> F64 { (15_000.0 / 383.0 - 15_000.0 / (hot_spot + 273.0)).exp() }
 
 // Generated values lean small, and seldom fail a limit. These are spread evenly around a new year.
@@ -150,17 +190,41 @@ fn random_permits(edit rng: random.Rng) -> List<Asked> {
   })
 }
 
+fn random_plate(edit rng: random.Rng) -> Plate {
+  Plate {
+    normal: rng.below(101),
+    oil: 30 + rng.below(36),
+    winding: 10 + rng.below(26),
+    losses: 1 + rng.below(50),
+    oil_minutes: 1 + rng.below(360),
+    winding_minutes: 1 + rng.below(60),
+  }
+}
+
+fn Plate.ratings(self) -> Ratings {
+  Ratings {
+    normal_load_percent: @normal,
+    top_oil_rise_c: Celsius.units(@oil * 10),
+    hot_spot_rise_c: Celsius.units(@winding * 10),
+    loss_ratio: Ratio.units(@losses * 100),
+    oil_time_constant_minutes: @oil_minutes,
+    winding_time_constant_minutes: @winding_minutes,
+  }
+}
+
 test "the simulation agrees with the plain model" {
   var rng = random.new(u64(each(0..200)))
   (asked, limit, budget) = (random_permits(edit rng), 100 + rng.below(61), 1 + rng.below(30))
+  plate = each(usual_plate, random_plate(edit rng))
   origin = new_year - 3_000
   all = asked.map(permit => {
     profile = permit.legs.map(leg => Segment { minutes: leg.length, extra_percent: u8(leg.extra) })
     Overload(origin + permit.start, Celsius.units(permit.ambient * 10), profile)
   })
 
-  result = outcome(all, Celsius.units(limit * 10), Hours.units(budget * 1_000))
-  match plain_verdict(asked, F64(limit), F64(budget)) {
+  result =
+    outcome(all, Celsius.units(limit * 10), Hours.units(budget * 1_000), rated: plate.ratings())
+  match plain_verdict(plate, asked, F64(limit), F64(budget)) {
     :fails_at(minute) => expect result is :breached(breach) and breach.minute == origin + minute
     :hours(hours) => for i, expected in hours {
       // The reported hours are rounded up to a thousandth.
