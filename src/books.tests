@@ -1,0 +1,225 @@
+// The proofs stop at a book in memory. This plays random days at the desk on the real server and on
+// plain books, to check what lies between: requests, saving, loading, replies and the report.
+import json
+import keys { FakeKeys }
+import maps
+import random
+import server/scenarios { Reply, TestClient, kill, start }
+import ./book { FailedStep }
+import ./minutes
+import ./overloads { Profile, Segment }
+import ./scenes { hire, with_server }
+import ./simulation { Hours }
+import ./thermal { Celsius, Ratings, Ratio }
+
+with scenarios, Keys, KeyChecks = FakeKeys.with_keys([("DATABASE_URL", "".bytes)])
+
+const new_year = 30_504_960  // 2028-01-01T00:00:00Z
+
+data Member { name: Text, client: TestClient }
+
+// A permit's id on the server, which book it's in, and its key there.
+data Filed { id: Int, book: Int, key: Int }
+
+// A transformer's id is one more than its book's position.
+type Mirror {
+  rng: random.Rng,
+  manager: TestClient,
+  engineers: List<Member>,
+  books: List<Book> = [],
+  filed: List<Filed> = [],
+}
+
+fn random_transformer(edit rng: random.Rng, name: Str) -> Transformer {
+  Transformer {
+    name,
+    hot_spot_limit_c: Celsius.units(1_100 + rng.below(600)),
+    yearly_aging_budget_hours: Hours.units(rng.below(40_000)),
+    ratings: Ratings {
+      normal_load_percent: 50 + rng.below(40),
+      top_oil_rise_c: Celsius.units(450 + rng.below(200)),
+      hot_spot_rise_c: Celsius.units(150 + rng.below(200)),
+      loss_ratio: Ratio.units(200 + rng.below(800)),
+      oil_time_constant_minutes: 60 + rng.below(200),
+      winding_time_constant_minutes: 1 + rng.below(20),
+    },
+  }
+}
+
+fn Member.signature(self) -> Signature { Signature { by: @name, at: Clock.now() } }
+
+// Makes a change to one book, unless it fails, and expects the server to have said the same.
+fn Mirror.follow(
+  edit self,
+  at: Int,
+  reply: Reply,
+  change: fn(edit Book) -> Int fails error.Error | FailedStep,
+) {
+  var changed = copy @books[at]
+  status = change(edit changed) catch e {
+    match e {
+      error.Error(refusal) => expect reply.status() == refusal.status
+      FailedStep(step) =>
+        expect reply.status() == 409 and reply.json_at("failed_step") == json.encode(step)
+    }
+
+    return
+  }
+
+  expect reply.status() == status
+  @books[at] = changed
+}
+
+fn Mirror.ask(edit self, at: Int, member: Member) {
+  (first, ambient) = (new_year - 600 + @rng.below(1_200), Celsius.units(@rng.below(500) - 50))
+  profile: Profile = List.filled_by(1 + @rng.below(3), _ => Segment {
+    minutes: 1 + @rng.below(120),
+    extra_percent: u8(@rng.below(80)),
+  })
+
+  body = json.object()
+    .put("transformer_id", at + 1)
+    .put("starts_at", minutes.start_of(first))
+    .put("ambient_c", ambient)
+    .put("profile", profile)
+  reply = member.client.post("/permits", body.finish())
+  @follow(at, reply, book => {
+    book.add_request(member.signature(), first, ambient, profile)
+    201
+  })
+
+  @filed.push(Filed { id: reply.int_at("id"), book: at, key: maps.last_key(@books[at].permits) })
+}
+
+fn Mirror.approve(edit self, permit: Filed, member: Member) {
+  @follow(permit.book, member.client.post("/permits/{permit.id}/approve", ""), book => {
+    book.approve(member.signature(), permit.key)
+    if book.permits[permit.key].status == :approved { 200 } else { 409 }
+  })
+}
+
+fn Mirror.refuse(edit self, permit: Filed, member: Member) {
+  reason = "Reason \"{@rng.below(100)}\" °"
+  body = json.object().put("reason", reason).finish()
+  @follow(permit.book, member.client.post("/permits/{permit.id}/refuse", body), book => {
+    book.refuse(member.signature(), permit.key, reason)
+    200
+  })
+}
+
+fn Mirror.revise(edit self, at: Int) {
+  revised = random_transformer(edit @rng, "T{at}-{@rng.below(100)}")
+  @follow(at, @manager.put("/transformers/{at + 1}", json.encode(revised)), book => {
+    book.revise(revised)
+    204
+  })
+}
+
+fn Mirror.set_budget(edit self, at: Int) {
+  (year, budget) = (2027 + @rng.below(2), Budget { hours: Hours.units(@rng.below(5_000)) })
+  @follow(at, @manager.put("/transformers/{at + 1}/budgets/{year}", json.encode(budget)), book => {
+    book.set_budget(year, budget)
+    204
+  })
+}
+
+fn Mirror.act(edit self) {
+  (at, member) = (@rng.below(2), copy @engineers[@rng.below(2)])
+  latest = @filed.last_items(3)
+  permit = copy @rng.choice(latest) else return @ask(at, member)
+  match @rng.below(20) {
+    0..=5 => @ask(at, member)
+    6..=13 => @approve(permit, member)
+    14 => @refuse(permit, member)
+    15..=16 => @revise(at)
+    17..=18 => @set_budget(at)
+    else => {
+      kill()
+      start([])
+    }
+  }
+}
+
+fn Mirror.check_report(self, year: Int) {
+  lines = @manager.get("/reports/aging/{year}").body.lines()[1..].map(line => Text(line))
+  expect lines.size == @books.size
+  for at, book in @books {
+    (used, budget) = (simulation.aging_in(book.aging, year).hours(), book.limits().budget(year))
+    expect lines[at] == "{at + 1},{book.transformer.name},{year},{used},{budget},{budget - used}"
+    expect used <= budget
+  }
+}
+
+// The parts of a permit's JSON that don't depend on the clock.
+data Shown is json.Json {
+  transformer_id: Int,
+  status: book.Status,
+  starts_at: Moment,
+  ends_at: Moment,
+  ambient_c: Celsius,
+  profile: Profile,
+  requested_by: Text,
+  decided_by: Text?,
+  reason: Text?,
+  failed_step: FailedStep?,
+}
+
+fn Mirror.check_permit(self, filed: Filed) {
+  stored = @books[filed.book]
+  permit = stored.permits[filed.key]
+  (request, profile) = (permit.request, permit.request.profile.value)
+  expect json.decode<Shown>(@manager.get("/permits/{filed.id}").body) == Shown {
+    transformer_id: filed.book + 1,
+    status: permit.status,
+    starts_at: minutes.start_of(request.start_minute),
+    ends_at: minutes.start_of(request.start_minute + profile.sum(segment => Int(segment.minutes))),
+    ambient_c: request.ambient_c,
+    profile,
+    requested_by: request.requested_by,
+    decided_by: permit.decided_by,
+    reason: permit.reason,
+    failed_step: permit.failed_step?.value,
+  }
+
+  // A review loads the book in its own way.
+  review = @manager.get("/permits/{filed.id}/review")
+  match stored.supposing(filed.key).scenario().run() {
+    :breached(breach) =>
+      expect review.json_at("failed_step") == json.encode(FailedStep(breach, stored.limits()))
+    :within_limits(by_year) => {
+      expect review.int_at("years.size") == by_year.size
+      for at, year in by_year.keys() {
+        expect review.json_at("years.{at}.aging_hours") == "{by_year[year].hours()}"
+      }
+    }
+  }
+}
+
+test "the server agrees with plain books, through changes of every kind and restarts" {
+  set_time_limit(120s)
+  seed = each(0..8)
+  with_server(() => {
+    var mirror = Mirror {
+      rng: random.new(u64(seed)),
+      manager: hire("mia", "asset_manager"),
+      engineers: ["eva", "ed"].map(name => Member { name, client: hire(name, "engineer") }),
+    }
+
+    for at in 0..2 {
+      transformer = random_transformer(edit mirror.rng, "T{at}")
+      expect mirror.manager.post("/transformers", json.encode(transformer)).int_at("id") == at + 1
+      mirror.books.push(Book { transformer })
+    }
+
+    for _ in 0..50 {
+      mirror.act()
+      for year in [2027, 2028] { mirror.check_report(year) }
+    }
+
+    for filed in mirror.filed { mirror.check_permit(filed) }
+    for at, book in mirror.books {
+      expect json.decode<Transformer>(mirror.manager.get("/transformers/{at + 1}").body)
+        == book.transformer
+    }
+  })
+}
