@@ -1,6 +1,9 @@
 import keys { FakeKeys }
-import server/scenarios { as_user, day, kill, start, wait }
-import ./scenes { hire, send_invitation, accept_invitation, try_login, signed_in, with_server }
+import server/scenarios { anonymous, as_user, day, kill, start, wait }
+import server/two_worlds
+import ./scenes {
+  hire, member_id, send_invitation, accept_invitation, try_login, signed_in, with_server,
+}
 
 // The test database accepts any client, so its password is empty.
 with scenarios, Keys, KeyChecks = FakeKeys.with_keys([("DATABASE_URL", "".bytes)])
@@ -73,4 +76,56 @@ test "a new password or a logout ends a session" {
     expect again.post("/logout", "").status() == 204
     expect again.post("/logout", "").status() == 401
   })
+}
+
+test "an admin can't change another admin" {
+  with_server(() => {
+    ada = hire("ada", "admin")
+    access = each(`{"role":"operator","disabled":false}`, `{"role":"admin","disabled":true}`)
+    expect signed_in("root").put("/members/{member_id("ada")}", access).status() == 403
+    expect ada.get("/members").status() == 200
+  })
+}
+
+test "a session lasts 24 hours, even if it's in use" {
+  with_server(() => {
+    ann = hire("ann", "operator")
+    wait(day - 1m)
+    expect ann.get("/permits").status() == 200
+    wait(2m)
+    expect ann.get("/permits").status() == 401
+  })
+}
+
+test "an invitation that's sent again ends the first one" {
+  with_server(() => {
+    first = send_invitation(signed_in("root"), "ann", "engineer").text_at("code")
+    second = send_invitation(signed_in("root"), "ann", "operator").text_at("code")
+    expect accept_invitation(first, "ann's password").status() == 403
+    expect accept_invitation(second, "ann's password").status() == 204
+    expect try_login("ann", "ann's password").text_at("role") == "operator"
+  })
+}
+
+// Whoever learned an engineer's password could decide in their name. Only signing in may tell.
+test "no reply to anyone else depends on a member's password" {
+  set_time_limit(5m)
+  two_worlds.run(
+    with_server,
+    worlds => {
+      (root, eva) = (signed_in("root"), hire("eva", "engineer"))
+      _ = worlds.secretly_either(
+        owner: eva,
+        outsiders: [root, anonymous()],
+        () => eva.post("/password", password_change("a first secret")),
+        () => eva.post("/password", password_change("quite another secret")),
+      )
+      _ = eva.post("/login", `{"name":"eva","password":"a first secret"}`)
+    },
+    except: ["POST /login"],
+  )
+}
+
+fn password_change(chosen: Str) -> Text {
+  json.object().put("old_password", "eva's password").put("new_password", chosen).finish()
 }

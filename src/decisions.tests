@@ -1,7 +1,7 @@
 import keys { FakeKeys }
 import tasks
 import server/scenarios { wait }
-import ./scenes { hire, open_desk, permit_json, transformer_json, with_server }
+import ./scenes { hire, open_desk, permit_json, set_role, signed_in, transformer_json, with_server }
 
 with scenarios, Keys, KeyChecks = FakeKeys.with_keys([("DATABASE_URL", "".bytes)])
 
@@ -48,6 +48,27 @@ test "an engineer can't approve their own permit, but another can" {
     own = desk.approve(id)
     expect own.status() == 403 and own.text_at("code") == "own_permit"
     expect hire("ed", "engineer").post("/permits/{id}/approve", "").text_at("status") == "approved"
+  })
+}
+
+test "an operator who becomes an engineer can't approve what they asked for, but can refuse it" {
+  with_server(() => {
+    id = open_desk().ask(noon, 10, 10)
+    set_role("olu", "engineer")
+    olu = signed_in("olu")
+    expect olu.post("/permits/{id}/approve", "").text_at("code") == "own_permit"
+    expect olu.post("/permits/{id}/refuse", `{"reason":"no"}`).text_at("status") == "refused"
+  })
+}
+
+test "an engineer who loses that role can't approve with a session from before" {
+  with_server(() => {
+    desk = open_desk()
+    (first, second) = (desk.ask(noon, 10, 10), desk.ask(noon, 10, 10))
+    expect desk.approve(first).status() == 200
+    set_role("eva", "operator")
+    expect desk.approve(second).status() == 403
+    expect desk.status_of(second) == "pending" and desk.status_of(first) == "approved"
   })
 }
 
@@ -111,6 +132,8 @@ test "a permit can be approved after it starts, but not after it ends" {
     wait(5m)
     expect desk.approve(short).text_at("code") == "expired"
     expect desk.approve(long).status() == 200
+    expect desk.status_of(short) == "pending"
+    expect desk.engineer.post("/permits/{short}/refuse", `{"reason":"late"}`).status() == 200
   })
 }
 

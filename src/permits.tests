@@ -1,6 +1,6 @@
 import keys { FakeKeys }
 import server/scenarios { anonymous }
-import ./scenes { hire, open_desk, permit_json, with_server }
+import ./scenes { hire, open_desk, permit_json, transformer_json, with_server }
 
 with scenarios, Keys, KeyChecks = FakeKeys.with_keys([("DATABASE_URL", "".bytes)])
 
@@ -70,5 +70,15 @@ test "one member's pending permits are limited, and don't crowd out another's" {
     body = permit_json(desk.transformer_id, noon, 1, 1)
     expect desk.operator.post("/permits", body).text_at("code") == "too_many_pending"
     expect desk.engineer.post("/permits", body).status() == 201
+  })
+}
+
+test "text that the database can't hold is the sender's mistake" {
+  with_server(() => {
+    desk = open_desk()
+    id = desk.ask(noon, 10, 10)
+    expect desk.engineer.post("/permits/{id}/refuse", `{"reason":"a\u0000b"}`).status() == 400
+    expect desk.manager.put("/transformers/1", transformer_json("a\u{0}b")).status() == 400
+    expect desk.status_of(id) == "pending"
   })
 }

@@ -35,6 +35,13 @@ pub fn hire(name: Str, role: Str) -> TestClient {
   signed_in(name)
 }
 
+pub fn member_id(name: Str) -> Text { try_login(name, "{name}'s password").text_at("id") }
+
+pub fn set_role(name: Str, role: Str) {
+  access = json.object().put("role", role).put("disabled", false).finish()
+  expect signed_in("root").put("/members/{member_id(name)}", access).status() == 204
+}
+
 // 80% more load on this transformer, in air at 30 °C, passes 140 °C in the 103rd minute.
 pub fn transformer_json(name: Str, limit: Str = "140", budget: Str = "100") -> Text {
   """

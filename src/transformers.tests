@@ -88,3 +88,18 @@ test "a budget cut and an approval that race don't both succeed" {
     expect statuses == [200, 409] or statuses == [409, 204]
   })
 }
+
+test "a revision and an approval that race don't both succeed" {
+  with_server(() => {
+    desk = open_desk()
+    id = desk.ask("2027-04-01T12:00:00Z", 100, 80)
+    statuses = simulate(only: [], () => tasks.map_index(2, i => {
+      if i == 0 { return desk.approve(id).status() }
+      desk.manager.put("/transformers/1", transformer_json("T1", limit: "120")).status()
+    }))
+
+    expect statuses == [200, 409] or statuses == [409, 204]
+    expect desk.manager.get("/transformers/1").json_at("hot_spot_limit_c")
+      == if statuses[0] == 200 { "140.0" } else { "120.0" }
+  })
+}
