@@ -1,5 +1,5 @@
 #!/usr/bin/env python3
-"""Runs two copies of the built program on one database: a race between them, the largest permit,
+"""Runs two copies of the built program on one database: races between them, the largest permit,
 and a transformer with a long history."""
 import json
 import os
@@ -56,6 +56,14 @@ def hire(admin, name, role):
     return log_in(name)
 
 
+def figures(name, limit=140):
+    ratings = {
+        "normal_load_percent": 70, "top_oil_rise_c": 55, "hot_spot_rise_c": 25, "loss_ratio": 5,
+        "oil_time_constant_minutes": 180, "winding_time_constant_minutes": 5,
+    }
+    return {"name": name, "hot_spot_limit_c": limit, "yearly_aging_budget_hours": 5000, "ratings": ratings}
+
+
 class Desk:
     def __init__(self):
         admin = log_in("root")
@@ -64,12 +72,7 @@ class Desk:
         self.manager = hire(admin, "mia", "asset_manager")
 
     def register(self, name):
-        ratings = {
-            "normal_load_percent": 70, "top_oil_rise_c": 55, "hot_spot_rise_c": 25, "loss_ratio": 5,
-            "oil_time_constant_minutes": 180, "winding_time_constant_minutes": 5,
-        }
-        body = {"name": name, "hot_spot_limit_c": 140, "yearly_aging_budget_hours": 5000, "ratings": ratings}
-        return ok(self.manager, "POST", "/transformers", body)["id"]
+        return ok(self.manager, "POST", "/transformers", figures(name))["id"]
 
     def ask(self, transformer, start, segments):
         profile = [{"minutes": minutes, "extra_percent": extra} for minutes, extra in segments]
@@ -87,6 +90,25 @@ def race_two_copies(desk):
 
     with ThreadPoolExecutor(20) as pool:
         assert sorted(pool.map(approve, permits)) == ["approved"] * 2 + ["over_limit"] * 18
+
+
+def race_an_approval_with_its_rivals(desk):
+    """One copy approves a permit while the other takes a change that rules it out. Just one wins."""
+    for turn in range(60):
+        name = f"contested {turn}"
+        transformer = desk.register(name)
+        permit = desk.ask(transformer, NEXT_YEAR, [(100, 80)])
+        rival, success = [
+            ((desk.manager, "PUT", f"/transformers/{transformer}", figures(name, limit=120)), 204),
+            ((desk.manager, "PUT", f"/transformers/{transformer}/budgets/{NEXT_YEAR.year}", {"hours": 1}), 204),
+            ((desk.engineer, "POST", f"/permits/{permit}/refuse", {"reason": "no"}), 200),
+        ][turn % 3]
+        with ThreadPoolExecutor(2) as pool:
+            approval = pool.submit(call, desk.engineer, "POST", f"/permits/{permit}/approve")
+            other = pool.submit(call, *rival, copy=1)
+        statuses = (approval.result()[0], other.result()[0])
+        saved = ok(desk.engineer, "GET", f"/permits/{permit}")["status"]
+        assert (statuses, saved) in [((200, 409), "approved"), ((409, success), "refused")], (turn, statuses, saved)
 
 
 def largest_permits(desk):
@@ -120,7 +142,7 @@ try:
         servers.append(subprocess.Popen([os.environ["PROGRAM"]], env=os.environ | settings))
         wait_until_up(copy)
     desk = Desk()
-    for scene in [race_two_copies, largest_permits, long_history]:
+    for scene in [race_two_copies, race_an_approval_with_its_rivals, largest_permits, long_history]:
         began = time.monotonic()
         scene(desk)
         print(f"{scene.__name__} took {time.monotonic() - began:.1f} s")
