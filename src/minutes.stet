@@ -36,13 +36,12 @@ pub fn year_of(minute: Minute) -> Int {
     if minute < end_of_time { (result == year) == is_in_year(minute, year) }
   } by {
     date_is_in_its_year(minute)
-    years_are_in_order(year, result)
-    years_are_in_order(result, year)
   }
 
   time.date(start_of(minute)).year
 }
 
+// The time library counts days from the year 0, and this ties those to minutes from 1970.
 proof fn date_is_in_its_year(minute: Minute) {
   claim if minute < end_of_time { is_in_year(minute, time.date_of(start_of(minute)).year) }
 
@@ -50,20 +49,7 @@ proof fn date_is_in_its_year(minute: Minute) {
     day = minute / (24 * 60)
     date = time.date_of_epoch_day(day)
     prove time.date_of(start_of(minute)) == date
-    time.date_round_trip_from_day(day)
-    days_of_year(date)
   }
-}
-
-proof fn days_of_year(date: time.Date) {
-  require time.epoch_day(date) >= 0
-  claim date.year >= 1970
-  claim new_year(date.year) <= time.epoch_day(date) * 24 * 60
-  claim (time.epoch_day(date) + 1) * 24 * 60 <= new_year(date.year + 1)
-}
-
-proof fn years_are_in_order(earlier: Int, later: Int) {
-  claim if 1970 <= earlier < later { new_year(earlier + 1) <= new_year(later) }
 }
 
 // The minutes from `start` up to `end`, which isn't one of them.
@@ -95,6 +81,7 @@ pub fn without_repeats(spans: [Span]) -> List<Span> {
   by_start = spans.sorted_by(span => span.start)
   var pieces = List<Span>(), covered_until: Minute = 0
   for at, span in by_start {
+    // So the next piece can't repeat a minute.
     invariant every piece in pieces { piece.end <= covered_until }
     invariant covered_until == 0 or any done in by_start[..at] { done.end == covered_until }
     invariant every minute: Minute { cover(pieces, minute) == cover(by_start[..at], minute) }

@@ -59,6 +59,8 @@ pub fn Overload.new(start: StartMinute, ambient: Ambient, profile: Profile) -> O
   var extra_by_minute = List<ExtraPercent>()
   for at, segment in profile {
     invariant extra_by_minute.size == profile[..at].sum(done => Int(done.minutes))
+
+    // Each minute so far has its segment's load.
     invariant every elapsed: Int {
       load_after(profile[..at], elapsed) == (extra_by_minute.get(elapsed) else 0)
     }
