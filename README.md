@@ -63,19 +63,40 @@ Loads are in percent of the nameplate rating, and `extra_percent` is on top of t
 A list takes `limit`, and `after` with the last page's `next`. Send an `Idempotency-Key` header to retry a request or a decision safely.
 
 ## What's proved
-These hold for every change that the program makes to a transformer, its budgets or its permits.
-- The approved permits never give a simulated hot-spot above the limit at any step, and their aging in a year never exceeds that year's budget. The yearly totals that are saved for the download are the simulation's. This is also checked each time that a change is saved.
-- The simulation takes exactly one step for each minute of every approved permit and of the 24 hours after it. Each step has the summed load of all the permits that are running, and the hottest of their ambient temperatures.
-- An engineer's approval of someone else's pending permit, which hasn't ended, goes through exactly when that's safe. Otherwise the saved refusal names the first step that fails.
-- The test for overlap is true exactly when two ranges share a minute.
-- Nobody approves a permit that they requested. The database refuses that too.
+The proofs are about a transformer's *book*, which is its figures, budgets, permits and yearly totals as they're loaded for a change.
+
+**For every change that the program makes to a book:**
+- If the book was within its limits, as a new one is, it stays so. The approved permits never give a simulated hot-spot above the limit at any step, their aging in a year never exceeds that year's budget, and the yearly totals are the simulation's.
+- Nobody approves a permit that they requested.
+- A refusal has the engineer's reason, or else names the first step that fails. Its minute, cause, hot-spot, year, aging, limit and budget are all that step's.
 - No permit is lost or reworded, and a decision is final.
 
+**Of the simulation:**
+- It runs on the transformer's own ratings, limit and budgets. It counts each approved permit once, even if two are alike, and no pending or refused one except the permit that's being judged.
+- Until a step fails, it takes exactly one step for each minute of those permits and of the 24 hours after each. A step has the summed load of the profile segments that fall on its minute, and the hottest ambient temperature of the permits that are running.
+- A minute's aging goes to its calendar year in UTC, and is held against that year's own budget, or else the usual one.
+- Two permits overlap exactly when they share a minute.
+
+**Of what's accepted:**
+- A request is accepted exactly when its first minute hasn't passed and its requester has fewer than 100 pending on that transformer. It's added as it was given.
+- An engineer's approval of someone else's pending permit, which hasn't ended, goes through exactly when that's safe. Otherwise the permit is refused, with figures that are over the limit as they're shown. Any pending permit can be refused with a reason. Neither decision touches another permit, the transformer or a budget.
+- A revision or a budget is accepted exactly when the approved permits fit it, and goes into the book as it was given. Otherwise it fails with the first step that would.
+- None of those changes panics, unless a request finds no temporary key left for its row.
+
+**Of the routes:**
+- The routes that ask, approve and refuse act in the caller's name. They and the routes that revise and set a budget give their change the values that were read from the request.
+- The check for each of the operator's, engineer's and asset manager's routes lets in no other role, except that engineers may also ask.
+- A review lists exactly the other pending and approved permits that share a minute with its own. It names the first step that would fail, or none if the permit is safe, and any yearly total that it shows is the simulation's.
+
+## What's checked as it runs
+- Each time that a book is saved, it's simulated again, and has to be within its limits and match its yearly totals.
+- The database refuses a self-approval, and a decision with no decider, whichever program writes it.
+- A request's figures are checked against their ranges as they're read.
+
 ## What's only tested
-- The proofs take the thermal equations as given. Those are tested against the standard's aging factors, closed-form results and a separate plain model.
-- Which of a profile's loads falls on each minute, which year a minute is in, and which budget a year gets.
-- Signing in, who has which role, and passing the right member to each change.
-- Locking and saving, under races between two servers, crashes and lost replies.
-- What the replies, the review and the download show.
+- **The thermal equations,** which the proofs take as given, along with their rounding and what they count during a cool-down. They're tested against the standard's aging factors, closed-form results, and a separate plain model on 200 random transformers.
+- **Locking, loading and saving,** and that the check on saving turns away no good change. The server is compared with books in memory over random changes and restarts, and is tried under crashes, lost replies and races between two copies.
+- **Signing in, and which role a member has and a route asks for.** Another test finds that no reply to an admin or a stranger, except to a sign-in, depends on a member's password.
+- **What's sent:** the replies' JSON, a review's list of hot-spots and that it leaves out no year, and the download.
 
 An approval simulates the transformer's whole history. That took 0.07 s with 150 permits of six hours each, and 1.5 s with 3,000. A request is stopped after 10 s of CPU time.
