@@ -30,6 +30,7 @@
 - A transformer has one set of figures for all time, so revising it restates past years too. A revision or a budget that the approved permits wouldn't fit gets 409 `over_limit`, and changes nothing.
 - A transformer's name is unique. Its normal load is at most 100%, its hot-spot limit 200 °C, its budget 200,000 h, and its time constants 360 minutes for the oil and 60 for the winding.
 - Each member has one role, and no role includes another's rights, so an admin can't approve a permit. An admin can't change another admin.
+- Setting a member's role signs them out, and stops any write of theirs that's under way.
 - An invitation works once, for 7 days, and can be sent again until it's used, which ends the earlier code. A session lasts 24 hours.
 - The desk knows people by their accounts, and trusts the admin to give each person just one.
 - An admin can't set a password, since they could then decide in an engineer's name. Someone who forgets theirs is disabled, and invited under a new name.

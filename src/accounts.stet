@@ -103,5 +103,8 @@ fn set_access(admin: Staff<Text>, edit tx: Tx, id: Str, access: Access) {
     members.enable(edit tx, id, permission, accounts)
   }
 
+  // A write that's under way was let in by the old role. The library stops it if the rank went down
+  // or the session has ended, but here a higher rank loses rights too.
+  members.end_sessions(edit tx, id, permission, accounts)
   members.set_role(edit tx, id, Int(access.role), permission, accounts)
 }

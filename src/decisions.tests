@@ -67,7 +67,8 @@ test "an engineer who loses that role can't approve with a session from before" 
     (first, second) = (desk.ask(noon, 10, 10), desk.ask(noon, 10, 10))
     expect desk.approve(first).status() == 200
     set_role("eva", "operator")
-    expect desk.approve(second).status() == 403
+    expect desk.approve(second).status() == 401
+    expect signed_in("eva").post("/permits/{second}/approve", "").status() == 403
     expect desk.status_of(second) == "pending" and desk.status_of(first) == "approved"
   })
 }
