@@ -1,7 +1,9 @@
 import keys { FakeKeys }
 import tasks
 import server/scenarios { wait }
-import ./scenes { hire, open_desk, permit_json, set_role, signed_in, transformer_json, with_server }
+import ./scenes {
+  hire, open_desk, permit_json, set_role, signed_in, transformer_json, while_locked, with_server,
+}
 
 with scenarios, Keys, KeyChecks = FakeKeys.with_keys([("DATABASE_URL", "".bytes)])
 
@@ -177,5 +179,15 @@ test "an engineer who becomes an asset manager can't finish an approval that the
     })
 
     expect desk.status_of(id) == "pending"
+  })
+}
+
+test "a permit that ends while its approval waits for the book isn't approved" {
+  with_server(() => {
+    desk = open_desk()
+    id = desk.ask("2027-03-01T09:00:00Z", 1, 10)
+    wait(45s)
+    expect while_locked(desk.transformer_id, 20s, () => desk.approve(id)).text_at("code")
+      == "expired"
   })
 }

@@ -1,9 +1,11 @@
 // Helpers for tests that run the real server beside an empty database, on a simulated network and
 // clock. The clock starts just after 2027-03-01T09:00:00Z.
 import json
+import tasks
 import server/db { Schema }
-import server/scenarios { Reply, TestClient, anonymous, as_user }
+import server/scenarios { Reply, TestClient, anonymous, as_user, wait }
 import server/test_db
+import ./books
 import ./database
 import ./main
 
@@ -88,3 +90,24 @@ pub fn Desk.ask(self, starts_at: Str, minutes: Int, extra_percent: Int) -> Int {
 pub fn Desk.approve(self, id: Int) -> Reply { @engineer.post("/permits/{id}/approve", "") }
 
 pub fn Desk.status_of(self, id: Int) -> Text { @operator.get("/permits/{id}").text_at("status") }
+
+// Makes a call while another change, which takes this long, has the transformer's book.
+pub fn while_locked(transformer_id: Int, time: Duration, call: fn() -> Reply) -> Reply {
+  (reply, _) = tasks.all(
+    () => {
+      wait(1s)
+      call()
+    },
+    () => with db.Pool = db.new_pool(), db.Db = test_db.of_scene() {
+      db.transaction_no_retry(tx => {
+        _ = books.update(edit tx, transformer_id, "", (_, _) => {})
+        for _ in 0..time.seconds() {
+          _ = tasks.sleep(1s)
+          _ = tx.one<Int>("select 1")  // An idle transaction would be ended.
+        }
+      })
+    },
+  )
+
+  reply
+}
