@@ -8,7 +8,7 @@ import server/scenarios { Reply, TestClient, kill, start }
 import ./book { FailedStep }
 import ./minutes
 import ./overloads { Profile, Segment }
-import ./scenes { hire, with_server }
+import ./scenes { hire, open_desk, permit_json, while_locked, with_server }
 import ./simulation { Hours }
 import ./thermal { Celsius, Ratings, Ratio }
 
@@ -221,5 +221,21 @@ test "the server agrees with plain books, through changes of every kind and rest
       expect json.decode<Transformer>(mirror.manager.get("/transformers/{at + 1}").body)
         == book.transformer
     }
+  })
+}
+
+test "a change that waits for the book is dated when it has it" {
+  (path, body, field) = each(
+    ("/permits", permit_json(1, "2027-03-01T12:00:00Z", 10, 10), "requested_at"),
+    ("/permits/1/approve", Text(""), "decided_at"),
+    ("/permits/1/refuse", Text(`{"reason":"no"}`), "decided_at"),
+  )
+
+  with_server(() => {
+    desk = open_desk()
+    _ = desk.ask("2027-03-01T12:00:00Z", 10, 10)
+    free_at = Clock.now() + 20s
+    reply = while_locked(desk.transformer_id, 20s, () => desk.engineer.post(path, body))
+    expect free_at <= json.decode<Moment>(reply.json_at(field)) <= Clock.now()
   })
 }
