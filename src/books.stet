@@ -53,12 +53,11 @@ pub fn update<E>(
   claim if succeeds { keep_rules returned _ }
   claim before keep_rules(_, signed, _) { signed.by == member }
 
+  empty = Book { transformer: lock(edit tx, transformer_id) }
   signature = Signature { by: member, at: Clock.now() }
-  empty = Book { transformer: find_transformer(edit tx, transformer_id) }
-  key = db_group.key(["{transformer_id}"])
   (_, saved) = db_group.update(
     edit tx,
-    key,
+    key_of(transformer_id),
     empty,
     declare_tables,
     Book.is_sound,
@@ -66,6 +65,22 @@ pub fn update<E>(
   )
   saved
 }
+
+// Waits for the book's lock, which is then held until the commit. Returns the transformer.
+fn lock(edit tx: Tx, transformer_id: Int) -> Transformer {
+  missing: Transformer? = none
+  (_, found) = db_group.update(
+    edit tx,
+    key_of(transformer_id),
+    missing,
+    (transformer, group) => group.row("transformer (id)", edit transformer),
+    _ => true,
+    _ => {},
+  )
+  error.found(found)
+}
+
+fn key_of(transformer_id: Int) -> db_group.Key { db_group.key(["{transformer_id}"]) }
 
 // Every change goes through here, so these claims are proved for each, including any added later.
 fn keep_rules<E>(
