@@ -1,6 +1,6 @@
 #!/usr/bin/env python3
 """Runs two copies of the built program on one database: races between them, the largest permit,
-and a transformer with a long history."""
+a pile of refused ones, and a transformer with a long history."""
 import json
 import os
 import subprocess
@@ -12,6 +12,7 @@ from datetime import datetime, timedelta, timezone
 
 PORTS = [int(os.environ["PORT"]), int(os.environ["PORT"]) + 1]
 HISTORY = 150
+LARGEST_PROFILE = [(5, i % 2) for i in range(2016)]
 NEXT_YEAR = datetime(datetime.now(timezone.utc).year + 1, 1, 1, tzinfo=timezone.utc)
 
 
@@ -114,12 +115,24 @@ def race_an_approval_with_its_rivals(desk):
 def largest_permits(desk):
     """Seven days in a body of nearly 64 KiB, as many times as one member may have pending."""
     transformer = desk.register("largest")
-    segments = [(5, i % 2) for i in range(2016)]
-    permits = [desk.ask(transformer, NEXT_YEAR, segments) for _ in range(100)]
+    permits = [desk.ask(transformer, NEXT_YEAR, LARGEST_PROFILE) for _ in range(100)]
     review = ok(desk.engineer, "GET", f"/permits/{permits[0]}/review")
     assert len(review["hot_spots_c"]) == 10080 and len(review["overlaps"]) == 99
     assert ok(desk.engineer, "POST", f"/permits/{permits[0]}/approve")["status"] == "approved"
     assert len(ok(desk.engineer, "GET", f"/permits?transformer_id={transformer}&limit=100")["items"]) == 100
+
+
+def pile_of_refusals(desk):
+    """Refused permits are kept for ever, and any engineer can add more."""
+    transformer = desk.register("pestered")
+    refused = desk.ask(transformer, NEXT_YEAR, LARGEST_PROFILE)
+    ok(desk.engineer, "POST", f"/permits/{refused}/refuse", {"reason": "no"})
+    columns = "transformer_id, requested_by, requested_at, start_minute, ambient_c, profile, status, decided_by, reason"
+    copy = f"insert into permit ({columns}) select {columns} from permit, generate_series(1, 1000) where id = {refused}"
+    subprocess.run(["psql", "--quiet", os.environ["DATABASE_URL"], "--command", copy], check=True)
+
+    permit = desk.ask(transformer, NEXT_YEAR, [(100, 80)])
+    assert ok(desk.engineer, "POST", f"/permits/{permit}/approve")["status"] == "approved"
 
 
 def long_history(desk):
@@ -142,7 +155,7 @@ try:
         servers.append(subprocess.Popen([os.environ["PROGRAM"]], env=os.environ | settings))
         wait_until_up(copy)
     desk = Desk()
-    for scene in [race_two_copies, race_an_approval_with_its_rivals, largest_permits, long_history]:
+    for scene in [race_two_copies, race_an_approval_with_its_rivals, largest_permits, pile_of_refusals, long_history]:
         began = time.monotonic()
         scene(desk)
         print(f"{scene.__name__} took {time.monotonic() - began:.1f} s")
