@@ -5,10 +5,11 @@ import keys { FakeKeys }
 import maps
 import random
 import server/scenarios { Reply, TestClient, kill, start }
+import server/test_db
 import ./book { FailedStep }
 import ./minutes
 import ./overloads { Profile, Segment }
-import ./scenes { hire, open_desk, permit_json, while_locked, with_server }
+import ./scenes { hire, open_desk, permit_json, transformer_json, while_locked, with_server }
 import ./simulation { Hours }
 import ./thermal { Celsius, Ratings, Ratio }
 
@@ -237,5 +238,38 @@ test "a change that waits for the book is dated when it has it" {
     free_at = Clock.now() + 20s
     reply = while_locked(desk.transformer_id, 20s, () => desk.engineer.post(path, body))
     expect free_at <= json.decode<Moment>(reply.json_at(field)) <= Clock.now()
+  })
+}
+
+// No request can read this permit any more, so one that succeeds can't have loaded it.
+fn spoil_permit(id: Int) {
+  with db.Pool = db.new_pool(), db.Db = test_db.of_scene() {
+    db.transaction(tx => tx.execute("update permit set profile = '[]' where id = {id}"))
+  }
+}
+
+// Refused permits pile up for ever, and pending ones with the number of members.
+test "no change loads a refused permit or another member's pending one, unless it's about it" {
+  with_server(() => {
+    desk = open_desk()
+    (eva, ed, mia) = (desk.engineer, hire("ed", "engineer"), desk.manager)
+    body = permit_json(1, "2027-03-01T12:00:00Z", 10, 10)
+    refused = ed.post("/permits", body).int_at("id")
+    pending = desk.operator.post("/permits", body).int_at("id")
+    expect eva.post("/permits/{refused}/refuse", `{"reason":"no"}`).status() == 200
+
+    // A review lists the pending permits that overlap, so it has to load those.
+    spoil_permit(refused)
+    expect eva.get("/permits/{pending}/review").status() == 200
+
+    spoil_permit(pending)
+    for (decision, sent) in [("approve", ""), ("refuse", `{"reason":"no"}`)] {
+      id = ed.post("/permits", body).int_at("id")
+      expect eva.post("/permits/{id}/{decision}", sent).status() == 200
+    }
+
+    expect mia.put("/transformers/1", transformer_json("T2")).status() == 204
+    expect mia.put("/transformers/1/budgets/2027", `{"hours":50}`).status() == 204
+    for id in [refused, pending] { expect desk.approve(id).status() == 500 }
   })
 }
