@@ -98,8 +98,9 @@ fn Permit.decided(self, status: Status, signature: Signature) -> Permit {
   Permit { request: @request, status, decided_by: signature.by, decided_at: signature.at }
 }
 
-// `aging` is what the approved permits add up to in each year, kept so that a report on every
-// transformer needn't simulate them all.
+// `permits` has every approved permit, and may leave out any other. `aging` is what the approved
+// ones add up to in each year, kept so that a report on every transformer needn't simulate them
+// all.
 pub data Book {
   transformer: Transformer,
   budgets: Map<Int, Budget> = Map(),  // by year

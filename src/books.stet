@@ -44,32 +44,39 @@ pub fn open(edit tx: Tx, transformer: Transformer) -> Int {
 
 // Locks a transformer's book, loads it, has `change` edit it for `member`, and saves the
 // difference. Returns the book as it's now stored.
+//
+// Besides the approved permits, the book has only the member's own pending ones and the one that's
+// being decided. The rest take no part in a change, and could pile up until it ran out of memory.
 pub fn update<E>(
   edit tx: Tx,
   transformer_id: Int,
   member: Str,
+  deciding: Int?,
   change: pure fn(edit Book, Signature) fails E | error.Error,
 ) -> Book {
   claim if succeeds { keep_rules returned _ }
   claim before keep_rules(_, signed, _) { signed.by == member }
 
-  empty = Book { transformer: lock(edit tx, transformer_id) }
+  lock(edit tx, transformer_id)
   signature = Signature { by: member, at: Clock.now() }
-  (_, saved) = db_group.update(
-    edit tx,
-    key_of(transformer_id),
-    empty,
-    declare_tables,
-    Book.is_sound,
-    book => keep_rules(edit book, signature, change),
+  needed = permits().where(
+    "status = 'approved' or (status = 'pending' and requested_by = {member}) or id = {deciding}"
   )
-  saved
+
+  before = load(edit tx, transformer_id, needed)
+  var changed = copy before
+  keep_rules(edit changed, signature, change)
+
+  save_permits(edit tx, transformer_id, before.permits, changed.permits)
+  saved = load_permits(edit tx, transformer_id, needed)
+  if saved.values() != changed.permits.values() { panic("permits read back as they were saved") }
+  save_figures(edit tx, transformer_id, Book { ..changed, permits: saved })
 }
 
-// Waits for the book's lock, which is then held until the commit. Returns the transformer.
-fn lock(edit tx: Tx, transformer_id: Int) -> Transformer {
+// Waits for the lock of the book's group, which is then held until the commit.
+fn lock(edit tx: Tx, transformer_id: Int) {
   missing: Transformer? = none
-  (_, found) = db_group.update(
+  _ = db_group.update(
     edit tx,
     key_of(transformer_id),
     missing,
@@ -77,7 +84,6 @@ fn lock(edit tx: Tx, transformer_id: Int) -> Transformer {
     _ => true,
     _ => {},
   )
-  error.found(found)
 }
 
 fn key_of(transformer_id: Int) -> db_group.Key { db_group.key(["{transformer_id}"]) }
@@ -140,32 +146,70 @@ spec fn is_refused(book: Book, id: Int) -> Bool {
   book.permits.get(id) is some(permit) and permit.status == :refused
 }
 
-fn declare_tables(edit book: Book, edit group: db_group.Tables) {
+data BudgetRow is Row { year: Int, budget: Budget }
+data PermitRow is Row { id: Int, permit: Permit }
+data NewPermitRow is Row { transformer_id: Int, permit: Permit }
+data AgingRow is Row { year: Int, aging: Aging }
+
+// A group would load every row of its transformer, so the permits are saved apart from it.
+fn save_permits(
+  edit tx: Tx,
+  transformer_id: Int,
+  before: Map<Int, Permit>,
+  after: Map<Int, Permit>,
+) {
+  for id, permit in after {
+    match before.get(id) {
+      none => tx.insert(Permits.rows(), NewPermitRow { transformer_id, permit })
+      some(was) => if was != permit {
+        tx.save(Permits.rows(), PermitRow { id, permit: was }, PermitRow { id, permit })
+      }
+    }
+  }
+}
+
+// Saves the rest of a book, and fails unless the whole of it is sound.
+fn save_figures(edit tx: Tx, transformer_id: Int, changed: Book) -> Book {
+  (_, saved) = db_group.update(
+    edit tx,
+    key_of(transformer_id),
+    Book { transformer: changed.transformer, permits: changed.permits },
+    declare_figures,
+    Book.is_sound,
+    book => book = changed,
+  )
+  saved
+}
+
+fn declare_figures(edit book: Book, edit group: db_group.Tables) {
   group.required_row("transformer (id)", edit book.transformer)
   group.rows("yearly_budget (transformer_id, year)", edit book.budgets)
-  group.rows("permit (transformer_id, id)", edit book.permits)
   group.rows("yearly_aging (transformer_id, year)", edit book.aging)
 }
 
-data BudgetRow is Row { year: Int, budget: Budget }
-data PermitRow is Row { id: Int, permit: Permit }
-data AgingRow is Row { year: Int, aging: Aging }
+// Loads a permit's book without locking it, and without any other permit that was refused.
+pub fn load_for_review(edit tx: Tx, permit_id: Int) -> Book {
+  transformer_id = transformer_id_of(edit tx, permit_id)
+  load(edit tx, transformer_id, permits().where("status <> 'refused' or id = {permit_id}"))
+}
 
-// Loads a book without locking it, for a route that only looks.
-pub fn load(edit tx: Tx, transformer_id: Int) -> Book {
+fn load(edit tx: Tx, transformer_id: Int, needed: sql.Rows<Permits>) -> Book {
   transformer = find_transformer(edit tx, transformer_id)
   budgets =
     tx.all<BudgetRow>("select * from {yearly_budgets()} where transformer_id = {transformer_id}")
   aging = tx.all<AgingRow>("select * from {yearly_aging()} where transformer_id = {transformer_id}")
-  rows = tx.all<PermitRow>(
-    "select * from {permits()} where transformer_id = {transformer_id} order by id"
-  )
   Book {
     transformer,
     budgets: Map.of(budgets, line => (line.year, line.budget)),
-    permits: Map.of(rows, line => (line.id, line.permit)),
+    permits: load_permits(edit tx, transformer_id, needed),
     aging: Map.of(aging, line => (line.year, line.aging)),
   }
+}
+
+fn load_permits(edit tx: Tx, transformer_id: Int, needed: sql.Rows<Permits>) -> Map<Int, Permit> {
+  rows =
+    tx.all<PermitRow>("select * from {needed} where transformer_id = {transformer_id} order by id")
+  Map.of(rows, line => (line.id, line.permit))
 }
 
 fn find_transformer(edit tx: Tx, id: Int) -> Transformer {

@@ -182,7 +182,7 @@ fn Mirror.check_permit(self, filed: Filed) {
     failed_step: permit.failed_step?.value,
   }
 
-  // A review loads the book in its own way.
+  // A review loads other permits than a change does.
   review = @manager.get("/permits/{filed.id}/review")
   match stored.supposing(filed.key).scenario().run() {
     :breached(breach) =>
@@ -271,5 +271,19 @@ test "no change loads a refused permit or another member's pending one, unless i
     expect mia.put("/transformers/1", transformer_json("T2")).status() == 204
     expect mia.put("/transformers/1/budgets/2027", `{"hours":50}`).status() == 204
     for id in [refused, pending] { expect desk.approve(id).status() == 500 }
+  })
+}
+
+test "no change is saved to a book whose yearly totals don't match its permits" {
+  with_server(() => {
+    desk = open_desk()
+    expect desk.approve(desk.ask("2027-03-01T12:00:00Z", 100, 80)).status() == 200
+    with db.Pool = db.new_pool(), db.Db = test_db.of_scene() {
+      db.transaction(tx => tx.execute("update yearly_aging set ms = ms - 1"))
+    }
+
+    expect desk.operator.post("/permits", permit_json(1, "2027-03-02T12:00:00Z", 1, 1)).status()
+      == 500
+    expect test_db.rows("select id from permit").size == 1
   })
 }

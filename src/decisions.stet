@@ -42,6 +42,7 @@ fn approve(engineer: Engineer, edit tx: Tx, id: Int) -> Verdict {
     edit tx,
     transformer_id,
     engineer.id,
+    id,
     (book, signature) => book.approve(signature, id),
   )
   Verdict { permit: permit_views.find(edit tx, id) }
@@ -58,7 +59,7 @@ fn refuse(engineer: Engineer, edit tx: Tx, id: Int, refusal: Refusal) -> PermitV
   claim if succeeds { Book.refuse returned _ }
 
   transformer_id = books.transformer_id_of(edit tx, id)
-  _ = books.update(edit tx, transformer_id, engineer.id, (book, signature) => {
+  _ = books.update(edit tx, transformer_id, engineer.id, id, (book, signature) => {
     book.refuse(signature, id, refusal.reason)
   })
 

@@ -40,7 +40,7 @@ data NewPermit is Json {
 }
 
 fn request(requester: Requester, edit tx: Tx, new: NewPermit) -> Created<PermitView> {
-  claim before books.update(_, transformer_id, _, _) { transformer_id == new.transformer_id }
+  claim before books.update(_, transformer_id, _, _, _) { transformer_id == new.transformer_id }
   claim before Book.add_request(_, signed, start_minute, ambient, profile) {
     signed.by == requester.id
       and minutes.start_of(start_minute) == new.starts_at
@@ -56,7 +56,7 @@ fn request(requester: Requester, edit tx: Tx, new: NewPermit) -> Created<PermitV
     "must be a whole minute, from 1970 to 9998",
   )
 
-  saved = books.update(edit tx, new.transformer_id, requester.id, (book, signature) => {
+  saved = books.update(edit tx, new.transformer_id, requester.id, none, (book, signature) => {
     book.add_request(signature, start, new.ambient_c, new.profile)
   })
 

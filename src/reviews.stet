@@ -23,11 +23,7 @@ data Review is Json {
 }
 
 fn show(_: SignedIn<Text>, request: http.Request, id: Int) -> Review {
-  stored = db.snapshot(tx => {
-    transformer_id = books.transformer_id_of(edit tx, id)
-    books.load(edit tx, transformer_id)
-  })
-
+  stored = db.snapshot(tx => books.load_for_review(edit tx, id))
   request.compute(() => review(stored, id))
 }
 

@@ -100,7 +100,7 @@ pub fn while_locked(transformer_id: Int, time: Duration, call: fn() -> Reply) ->
     },
     () => with db.Pool = db.new_pool(), db.Db = test_db.of_scene() {
       db.transaction_no_retry(tx => {
-        _ = books.update(edit tx, transformer_id, "", (_, _) => {})
+        _ = books.update(edit tx, transformer_id, "", none, (_, _) => {})
         for _ in 0..time.seconds() {
           _ = tasks.sleep(1s)
           _ = tx.one<Int>("select 1")  // An idle transaction would be ended.

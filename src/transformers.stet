@@ -38,7 +38,7 @@ fn register(_: AssetManager, edit tx: Tx, transformer: Transformer) -> Created<R
 }
 
 fn revise(manager: AssetManager, edit tx: Tx, id: Int, transformer: Transformer) -> Response {
-  claim before books.update(_, changed, _, _) { changed == id }
+  claim before books.update(_, changed, _, _, _) { changed == id }
   claim before Book.revise(_, revised) { revised == transformer }
   claim if succeeds { (result.status == 204) == (Book.revise returned _) }
 
@@ -46,6 +46,7 @@ fn revise(manager: AssetManager, edit tx: Tx, id: Int, transformer: Transformer)
     edit tx,
     id,
     manager.id,
+    none,
     (book, _) => book.revise(transformer),
   ) catch FailedStep(step) {
     return decisions.over_limit(step)
@@ -55,7 +56,7 @@ fn revise(manager: AssetManager, edit tx: Tx, id: Int, transformer: Transformer)
 }
 
 fn set_budget(manager: AssetManager, edit tx: Tx, id: Int, year: Year, budget: Budget) -> Response {
-  claim before books.update(_, changed, _, _) { changed == id }
+  claim before books.update(_, changed, _, _, _) { changed == id }
   claim before Book.set_budget(_, for_year, given) { for_year == year and given == budget }
   claim if succeeds { (result.status == 204) == (Book.set_budget returned _) }
 
@@ -63,6 +64,7 @@ fn set_budget(manager: AssetManager, edit tx: Tx, id: Int, year: Year, budget: B
     edit tx,
     id,
     manager.id,
+    none,
     (book, _) => book.set_budget(year, budget),
   ) catch FailedStep(step) {
     return decisions.over_limit(step)
