@@ -2,7 +2,8 @@ import keys { FakeKeys }
 import tasks
 import server/scenarios { wait }
 import ./scenes {
-  hire, open_desk, permit_json, set_role, signed_in, transformer_json, while_locked, with_server,
+  disable, hire, open_desk, permit_json, set_role, signed_in, transformer_json, while_locked,
+  with_server,
 }
 
 with scenarios, Keys, KeyChecks = FakeKeys.with_keys([("DATABASE_URL", "".bytes)])
@@ -189,5 +190,15 @@ test "a permit that ends while its approval waits for the book isn't approved" {
     wait(45s)
     expect while_locked(desk.transformer_id, 20s, () => desk.approve(id)).text_at("code")
       == "expired"
+  })
+}
+
+test "an engineer who's invited again under a new name can't approve what they asked for" {
+  with_server(() => {
+    desk = open_desk()
+    id = desk.engineer.post("/permits", permit_json(desk.transformer_id, noon, 10, 10)).int_at("id")
+    disable("eva", "engineer")
+    _ = hire("eva2", "engineer").post("/permits/{id}/approve", "")
+    expect desk.status_of(id) == "pending"
   })
 }

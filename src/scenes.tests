@@ -44,6 +44,11 @@ pub fn set_role(name: Str, role: Str) {
   expect signed_in("root").put("/members/{member_id(name)}", access).status() == 204
 }
 
+pub fn disable(name: Str, role: Str) {
+  access = json.object().put("role", role).put("disabled", true).finish()
+  expect signed_in("root").put("/members/{member_id(name)}", access).status() == 204
+}
+
 // 80% more load on this transformer, in air at 30 °C, passes 140 °C in the 103rd minute.
 pub fn transformer_json(name: Str, limit: Str = "140", budget: Str = "100") -> Text {
   """
