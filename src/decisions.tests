@@ -2,8 +2,8 @@ import keys { FakeKeys }
 import tasks
 import server/scenarios { wait }
 import ./scenes {
-  disable, hire, open_desk, permit_json, set_role, signed_in, transformer_json, while_locked,
-  with_server,
+  disable, hire, member_id, open_desk, permit_json, set_role, signed_in, transformer_json,
+  while_locked, with_server,
 }
 
 with scenarios, Keys, KeyChecks = FakeKeys.with_keys([("DATABASE_URL", "".bytes)])
@@ -200,5 +200,28 @@ test "an engineer who's invited again under a new name can't approve what they a
     disable("eva", "engineer")
     _ = hire("eva2", "engineer").post("/permits/{id}/approve", "")
     expect desk.status_of(id) == "pending"
+  })
+}
+
+// The desk can't tell whether a disabled member has come back as someone else.
+test "a permit can be approved just while its requester's account is enabled" {
+  (role, is_enabled_again) = (each("operator", "engineer"), each(false, true))
+  with_server(() => {
+    desk = open_desk()
+    (ann, ann_id) = (hire("ann", role), member_id("ann"))
+    ids = List.filled_by(2, _ => ann.post("/permits", permit_json(1, noon, 10, 10)).int_at("id"))
+    expect desk.approve(ids[0]).status() == 200
+    disable("ann", role)
+    if is_enabled_again {
+      access = json.object().put("role", "asset_manager").put("disabled", false).finish()
+      expect signed_in("root").put("/members/{ann_id}", access).status() == 204
+      expect desk.approve(ids[1]).status() == 200
+    } else {
+      expect desk.approve(ids[1]).text_at("code") == "requester_disabled"
+      expect desk.engineer.post("/permits/{ids[1]}/refuse", `{"reason":"no"}`).status() == 200
+    }
+
+    expect desk.approve(ids[0]).text_at("code") == "already_decided"
+    expect desk.status_of(ids[0]) == "approved"
   })
 }
