@@ -34,3 +34,4 @@
 - An invitation works once, for 7 days, and can be sent again until it's used, which ends the earlier code. A session lasts 24 hours.
 - The desk knows people by their accounts, and trusts the admin to give each person just one.
 - An admin can't set a password, since they could then decide in an engineer's name. Someone who forgets theirs is disabled, and invited under a new name.
+- While an account is disabled, its pending permits can be refused but not approved (409 `requester_disabled`), since the approver might be the same person. Its approved permits stand.

@@ -219,3 +219,9 @@ fn find_transformer(edit tx: Tx, id: Int) -> Transformer {
 pub fn transformer_id_of(edit tx: Tx, permit_id: Int) -> Int {
   error.found(tx.one<Int>("select transformer_id from {permits()} where id = {permit_id}"))
 }
+
+// The library's own lookups of a member can't be made in a transaction, so this reads its table.
+pub fn is_requester_disabled(edit tx: Tx, permit_id: Int) -> Bool {
+  member = error.found(tx.one<Text>("select requested_by from {permits()} where id = {permit_id}"))
+  row.required(tx.one<Bool>(db.unchecked("select disabled from st_member where id = {member}")))
+}

@@ -1,4 +1,5 @@
 // The routes with which an engineer decides on a permit.
+import error
 import json { Json }
 import server/db { Tx }
 import server/http { Response }
@@ -36,6 +37,7 @@ pub fn over_limit(step: FailedStep) -> Response {
 fn approve(engineer: Engineer, edit tx: Tx, id: Int) -> Verdict {
   claim before Book.approve(_, signed, decided) { signed.by == engineer.id and decided == id }
   claim if succeeds { Book.approve returned _ }
+  claim if succeeds { books.is_requester_disabled(permit_id: id) returned false }
 
   transformer_id = books.transformer_id_of(edit tx, id)
   _ = books.update(
@@ -45,6 +47,16 @@ fn approve(engineer: Engineer, edit tx: Tx, id: Int) -> Verdict {
     id,
     (book, signature) => book.approve(signature, id),
   )
+
+  // Someone who's lost a password comes back under a new name, and might be this engineer. This
+  // undoes the decision, and comes last so that a permit that's already decided says so.
+  if books.is_requester_disabled(edit tx, id) {
+    fail error.conflict(
+      "The account that asked for this permit is disabled, so it has to be asked for again.",
+      code: "requester_disabled",
+    )
+  }
+
   Verdict { permit: permit_views.find(edit tx, id) }
 }
 
