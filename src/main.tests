@@ -81,3 +81,13 @@ test "no route lets a role change what isn't theirs" {
   set_time_limit(5m)
   access_test.run(with_server, set_up_staff, [:shared("/*")], read_rows: test_db.rows)
 }
+
+test "whatever fails, an approval that's sent again with its key goes through" {
+  set_time_limit(5m)
+  with_server(() => {
+    desk = open_desk()
+    (id, eva) = (desk.ask(noon, 100, 80), desk.engineer.with_header("idempotency-key", "k"))
+    _ = simulate(() => eva.post("/permits/{id}/approve", ""))
+    expect eva.post("/permits/{id}/approve", "").text_at("status") == "approved"
+  })
+}

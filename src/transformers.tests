@@ -103,3 +103,12 @@ test "a revision and an approval that race don't both succeed" {
       == if statuses[0] == 200 { "140.0" } else { "120.0" }
   })
 }
+
+test "a transformer can't be given another's name" {
+  with_server(() => {
+    mia = open_desk().manager
+    id = mia.post("/transformers", transformer_json("T2")).int_at("id")
+    expect mia.put("/transformers/{id}", transformer_json("T1")).status() == 409
+    expect mia.get("/transformers/{id}").text_at("name") == "T2"
+  })
+}
