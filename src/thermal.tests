@@ -57,3 +57,8 @@ test "more load or hotter air never gives a cooler step" (
   expect mild.ambient < low.hot_spot <= high.hot_spot
   expect 0 < low.aging <= high.aging
 }
+
+test "a hot-spot of exactly 110 °C isn't rounded up to 110.1" {
+  model = Model(Ratings { ..ratings_at(100), top_oil_rise_c: 55.2, hot_spot_rise_c: 24.7 })
+  expect model.step(model.at_rest(), Demand { extra_percent: 0, ambient: 30.1 }).hot_spot == 110
+}
