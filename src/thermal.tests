@@ -62,3 +62,13 @@ test "a hot-spot of exactly 110 °C isn't rounded up to 110.1" {
   model = Model(Ratings { ..ratings_at(100), top_oil_rise_c: 55.2, hot_spot_rise_c: 24.7 })
   expect model.step(model.at_rest(), Demand { extra_percent: 0, ambient: 30.1 }).hot_spot == 110
 }
+
+// That's what the ratings mean, and it's the one load at which the answer needs no rounding.
+test "at nameplate load, the hot-spot is the air plus the two rated rises" (
+  given: Ratings,
+  ambient: Ambient,
+) {
+  model = Model(Ratings { ..given, normal_load_percent: 100 })
+  expect model.step(model.at_rest(), Demand { extra_percent: 0, ambient }).hot_spot
+    == ambient + given.top_oil_rise_c + given.hot_spot_rise_c
+}
