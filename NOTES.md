@@ -17,7 +17,7 @@
 7. A permit says what was asked for, and once it's decided, it never changes.
 
 ## Other rules
-- A step is one minute, and is judged by the hot-spot at its end. Hot-spots are rounded up to 0.1 °C, and reported aging to 0.001 h. Reaching a limit exactly is allowed.
+- A step is one minute, and is judged by the hot-spot at its end. Hot-spots are rounded up to 0.1 °C, each step's aging to a millisecond, and reported aging to 0.001 h. Those rounded figures may reach a limit exactly.
 - A permit that ends at 13:00 doesn't overlap one that starts at 13:00, but its heat carries over to it. So the step that fails may be in a later permit that's already approved.
 - The simulation starts from the heat of normal load. While no permit runs, the air stays as it was in the last minute of one. Any heat that's left after 24 hours is carried to the next permit, however far off that is.
 - Pending and refused permits take up no room, so of two that don't fit together, the first to be approved wins.

@@ -31,6 +31,9 @@ const winding_exponent = 0.8
 const aging_constant = 15_000.0
 const rated_hot_spot = 110.0
 
+// In degrees. Floats can add up to a hair over a whole tenth, which isn't a reason to round up.
+const float_noise = 1e-9
+
 // What the permits that are running ask of a transformer.
 pub data Demand { extra_percent: Int, ambient: Ambient }
 
@@ -81,7 +84,7 @@ pub fn Model.step(self, before: Heat, demand: Demand?) -> Step {
   aging = (aging_rate(hot_spot) - ordinary_rate) * 60_000.0
   Step {
     heat: Heat { rises, ambient },
-    hot_spot: Celsius.units((hot_spot * 10.0).ceil().to_int_clamped()),
+    hot_spot: Celsius.units(((hot_spot - float_noise) * 10.0).ceil().to_int_clamped()),
     aging: aging.ceil().to_int_clamped(0, max_step_aging),
   }
 }
