@@ -167,9 +167,12 @@ spec fn is_safe_with_totals(scenario: Scenario, aging: Map<Int, Aging>) -> Bool 
 // The same as a test, which a book also has to pass each time that it's saved.
 pub fn Book.is_sound(self) -> Bool {
   claim never panics
-  claim if result { @keeps_limits() }
+  claim result == @keeps_limits()
 
-  @scenario().run() is :within_limits(aging) and aging == @aging
+  :within_limits(aging) = @scenario().run() else return false
+  (aging.keys() + @aging.keys()).all(
+    year => simulation.aging_in(aging, year) == simulation.aging_in(@aging, year)
+  )
 }
 
 // For each member, on each transformer.
