@@ -82,14 +82,15 @@ pub fn FailedStep.new(breach: Breach, limits: Limits) -> FailedStep {
   }
 }
 
-// A refusal has the engineer's reason, or else the step that failed.
-pub data Permit {
-  request: Request,
-  status: Status = :pending,
-  decided_by: Text? = none,
-  decided_at: Moment? = none,
-  reason: Text? = none,
-  failed_step: AsText<FailedStep>? = none,
+// A refusal has the engineer's reason, or else the step that failed. No other module can make a
+// permit or edit one, so none can get around `approve` and `refuse`.
+pub type Permit {
+  pub readonly request: Request,
+  pub readonly status: Status = :pending,
+  pub readonly decided_by: Text? = none,
+  pub readonly decided_at: Moment? = none,
+  pub readonly reason: Text? = none,
+  pub readonly failed_step: AsText<FailedStep>? = none,
 }
 
 pub Permit is Row

@@ -24,8 +24,12 @@ import ./transformers
 // Only these functions write to the desk's own tables.
 claim never uses Db.write except [books.open, books.update]
 
-// Only this handler calls `Book.approve`, and it takes an Engineer.
+// Each change to a book has one handler, whose first parameter says which role it's for.
+claim never uses Book.add_request except [permits.request]
 claim never uses Book.approve except [decisions.approve]
+claim never uses Book.refuse except [decisions.refuse]
+claim never uses Book.revise except [transformers.revise]
+claim never uses Book.set_budget except [transformers.set_budget]
 
 fn add_routes(edit router: http.Router<Text>) {
   accounts.add_routes(edit router)
