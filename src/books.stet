@@ -133,6 +133,12 @@ fn keep_rules<E>(
     }
   }
 
+  // No change makes room for a permit by moving the limits along with it.
+  claim if succeeds {
+    identical(book.permits, (old book).permits)
+      or (book.transformer == (old book).transformer and book.budgets == (old book).budgets)
+  }
+
   // A new table won't compile until it's listed here. Decide what its rules are then.
   Book { transformer: _, budgets: _, permits: _, aging: _ } = book
   change(edit book, signature)
