@@ -55,21 +55,22 @@ Loads are in percent of the nameplate rating, and `extra_percent` is on top of t
 | `PUT /transformers/:id/budgets/:year` | asset_manager | Gives one year a budget of its own, in `hours` |
 | `GET /reports/aging/:year` | asset_manager | Downloads each transformer's aging against its budget, as CSV |
 | `POST /members`, `GET /members` | admin | Invites someone by `name` and `role`, and replies with a `code` to hand over. Lists the members |
-| `PUT /members/:id` | admin | Sets a member's `role`, and whether they're `disabled` |
+| `PUT /members/:id` | admin | Sets a member's `role`, and whether they're `disabled`, and signs them out |
 | `POST /join`, `POST /login` | anyone | Sets a `password` with a `code`. Gives a bearer `token` for a `name` and `password` |
 | `POST /password`, `POST /logout` | any member | Replaces an `old_password` with a `new_password`. Ends the session |
-| `GET /healthz` | anyone | Says whether the server is ready |
+| `GET /healthz` | anyone | Says whether the server is ready, without asking the database |
 
 A list takes `limit`, and `after` with the last page's `next`. Send an `Idempotency-Key` header to retry a request or a decision safely.
 
 ## What's proved
-The proofs are about a transformer's *book*, which is its figures, budgets, permits and yearly totals as they're loaded for a change.
+The proofs are about a transformer's *book*, which is its figures, budgets, permits and yearly totals as they're loaded. A change loads the approved permits, the caller's own pending ones and the one that's being decided, and a review loads all but the other refused ones.
 
 **For every change that the program makes to a book:**
 - If the book was within its limits, as a new one is, it stays so. The approved permits never give a simulated hot-spot above the limit at any step, their aging in a year never exceeds that year's budget, and the yearly totals are the simulation's.
 - Nobody approves a permit that they requested.
 - A refusal has the engineer's reason, or else names the first step that fails. Its minute, cause, hot-spot, year, aging, limit and budget are all that step's.
 - No permit is lost or reworded, and a decision is final.
+- It doesn't alter both the permits and the transformer or its budgets.
 
 **Of the simulation:**
 - It runs on the transformer's own ratings, limit and budgets. It counts each approved permit once, even if two are alike, and no pending or refused one except the permit that's being judged.
@@ -79,24 +80,26 @@ The proofs are about a transformer's *book*, which is its figures, budgets, perm
 
 **Of what's accepted:**
 - A request is accepted exactly when its first minute hasn't passed and its requester has fewer than 100 pending on that transformer. It's added as it was given.
-- An engineer's approval of someone else's pending permit, which hasn't ended, goes through exactly when that's safe. Otherwise the permit is refused, with figures that are over the limit as they're shown. Any pending permit can be refused with a reason. Neither decision touches another permit, the transformer or a budget.
+- The book takes an engineer's approval of someone else's pending permit, which hasn't ended, exactly when that's safe. Otherwise the permit is refused, with figures that are over the limit as they're shown. Any pending permit can be refused with a reason. Neither decision touches another permit, the transformer or a budget.
 - A revision or a budget is accepted exactly when the approved permits fit it, and goes into the book as it was given. Otherwise it fails with the first step that would.
 - None of those changes panics, unless a request finds no temporary key left for its row.
 
 **Of the routes:**
 - The routes that ask, approve and refuse act in the caller's name. They and the routes that revise and set a budget give their change the values that were read from the request.
+- Each kind of change has just one route, and no route can make or edit a permit by itself.
+- An approval succeeds only if the requester's account was found to be enabled.
 - The check for each of the operator's, engineer's and asset manager's routes lets in no other role, except that engineers may also ask.
 - A review lists exactly the other pending and approved permits that share a minute with its own. It names the first step that would fail, or none if the permit is safe, and any yearly total that it shows is the simulation's.
 
 ## What's checked as it runs
-- Each time that a book is saved, it's simulated again, and has to be within its limits and match its yearly totals.
+- Each time that a book is saved, it's simulated again, and has to be within its limits and match its yearly totals. That check is proved to pass exactly those books. Its permits also have to read back as they were saved.
 - The database refuses a self-approval, and a decision with no decider, whichever program writes it.
 - A request's figures are checked against their ranges as they're read.
 
 ## What's only tested
 - **The thermal equations,** which the proofs take as given, along with their rounding and what they count during a cool-down. They're tested against the standard's aging factors, closed-form results, and a separate plain model on 200 random transformers.
-- **Locking, loading and saving,** and that the check on saving turns away no good change. The server is compared with books in memory over random changes and restarts, and is tried under crashes, lost replies and races between two copies.
-- **Signing in, and which role a member has and a route asks for.** Another test finds that no reply to an admin or a stranger, except to a sign-in, depends on a member's password.
+- **Locking, loading and saving,** including which permits are loaded, and that a change is dated after its wait for the lock. The server is compared with books in memory over random changes and restarts, and is tried under crashes, lost replies and races between two copies.
+- **Signing in, which role a member has and a route asks for, and finding whether an account is disabled.** Each write is tried while its sender's role is being changed. Another test finds that no reply to an admin or a stranger, except to a sign-in, depends on a member's password.
 - **What's sent:** the replies' JSON, a review's list of hot-spots and that it leaves out no year, and the download.
 
-An approval simulates the transformer's whole history. That took 0.07 s with 150 permits of six hours each, and 1.5 s with 3,000. A request is stopped after 10 s of CPU time.
+Every change simulates all of the transformer's approved permits. An approval took 0.14 s with 150 permits of six hours each, 2 s with 3,000 and 4 s with 6,000. The database ends a transaction that computes for 3 s at a stretch, so with 10,000 of those, or 800 of the largest that a request can hold, a transformer took no more changes. Refused permits don't count toward that.
