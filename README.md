@@ -86,7 +86,7 @@ The proofs are about a transformer's *book*, which is its figures, budgets, perm
 
 **Of the routes:**
 - The routes that ask, approve and refuse act in the caller's name. They and the routes that revise and set a budget give their change the values that were read from the request.
-- Each kind of change has just one route, and no route can make or edit a permit by itself.
+- Asking, approving and refusing each have just one handler, and no handler can make or edit a permit by itself.
 - An approval succeeds only if the requester's account was found to be enabled.
 - The check for each of the operator's, engineer's and asset manager's routes lets in no other role, except that engineers may also ask.
 - A review lists exactly the other pending and approved permits that share a minute with its own. It names the first step that would fail, or none if the permit is safe, and any yearly total that it shows is the simulation's.
