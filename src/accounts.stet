@@ -1,5 +1,6 @@
 // Signing in, and the accounts of the people who use the desk. An admin invites each of them, and
 // never learns the password that they choose.
+import error
 import json { Json }
 import server/account { Password }
 import server/auth
@@ -76,11 +77,13 @@ fn change_password(caller: SignedIn<Text>, request: Request, form: NewPassword) 
 }
 
 // ## What an admin does
+// The library's `as_staff` covers only lower ranks, and here admins manage each other.
 
 data Invitation is Json { name: Text, role: Role }
 
-fn invite(admin: Staff<Text>, edit tx: Tx, new: Invitation) -> Response {
-  (code, permission) = (auth.new_token(), members.as_staff(admin))
+// The name of anyone who has joined gets 409, so this can't change the caller or open an account.
+fn invite(_: Staff<Text>, edit tx: Tx, new: Invitation) -> Response {
+  (code, permission) = (auth.new_token(), members.allowed_by_app())
   member = password_reset.invite_by_hand(edit tx, new.name, code, permission, accounts)
   members.set_role(edit tx, member.id, Int(new.role), permission, accounts)
   invited = MemberView { ..view(member), role: new.role }
@@ -95,8 +98,12 @@ fn list_members(_: Staff<Text>, paging: owned.Wanted<100>) -> Page<MemberView> {
 
 data Access is Json { role: Role, disabled: Bool }
 
+// The caller is the admin who's always left. The library holds their account until the commit, so
+// of two admins who remove each other, one is run again and finds that they've been signed out.
 fn set_access(admin: Staff<Text>, edit tx: Tx, id: Str, access: Access) {
-  permission = members.as_staff(admin)
+  if id == admin.id { fail error.forbidden(code: "outranked") }
+
+  permission = members.allowed_by_app()
   if access.disabled {
     members.disable(edit tx, id, permission, accounts)
   } else {

@@ -1,4 +1,5 @@
 import keys { FakeKeys }
+import tasks
 import server/scenarios { anonymous, as_user, day, kill, start, wait }
 import server/two_worlds
 import ./scenes {
@@ -78,12 +79,123 @@ test "a new password or a logout ends a session" {
   })
 }
 
-test "an admin can't change another admin" {
+fn access_json(role: Str, disabled: Bool) -> Text {
+  json.object().put("role", role).put("disabled", disabled).finish()
+}
+
+test "an admin disables the first one, who stays out after a restart" {
+  with_server(() => {
+    (root, root_id) = (signed_in("root"), member_id("root"))
+    codes = List.filled_by(2, _ => send_invitation(root, "ada", "admin").text_at("code"))
+    expect accept_invitation(codes[0], "ada's password").status() == 403
+    expect accept_invitation(codes[1], "ada's password").status() == 204
+
+    ada = signed_in("ada")
+    expect ada.put("/members/{root_id}", access_json("admin", true)).status() == 204
+    expect root.get("/members").status() == 401
+    expect try_login("root", "root's password").status() == 403
+    kill()
+    start([])
+    expect try_login("root", "root's password").status() == 403
+
+    expect ada.put("/members/{root_id}", access_json("admin", false)).status() == 204
+    expect signed_in("root").get("/members").status() == 200
+  })
+}
+
+test "an admin demotes another, and a restart doesn't undo it" {
+  (name, other) = each(("root", "ada"), ("ada", "root"))
+  with_server(() => {
+    _ = hire("ada", "admin")
+    (demoted, id) = (signed_in(other), member_id(other))
+    expect signed_in(name).put("/members/{id}", access_json("operator", false)).status() == 204
+    expect demoted.get("/members").status() == 401
+    kill()
+    start([])
+    expect signed_in(other).get("/members").status() == 403
+  })
+}
+
+test "an admin can't change their own account" {
+  access = access_json(each("operator", "admin"), each(false, true))
+  with_server(() => {
+    (ada, id) = (hire("ada", "admin"), member_id("ada"))
+    refused = ada.put("/members/{id}", access)
+    expect refused.status() == 403 and refused.body == `{"error":"outranked","code":"outranked"}`
+    for spelling in [id.upper_ascii(), "{id}%20"] {
+      expect ada.put("/members/{spelling}", access).status() == 404
+    }
+
+    expect ada.get("/members").status() == 200
+  })
+}
+
+test "an admin who has joined can't be invited again, even by themselves" {
   with_server(() => {
     ada = hire("ada", "admin")
-    access = each(`{"role":"operator","disabled":false}`, `{"role":"admin","disabled":true}`)
-    expect signed_in("root").put("/members/{member_id("ada")}", access).status() == 403
-    expect ada.get("/members").status() == 200
+    name = each("root", "ada", "ADA")
+    expect send_invitation(ada, name, each("operator", "admin")).status() == 409
+    expect ada.get("/members").status() == 200 and signed_in("root").get("/members").status() == 200
+  })
+}
+
+test "disabling an account ends its invitation for good" {
+  role = each("engineer", "admin")
+  with_server(() => {
+    root = signed_in("root")
+    invited = send_invitation(root, "ann", role)
+    for disabled in [true, false] {
+      expect root.put("/members/{invited.text_at("id")}", access_json(role, disabled)).status()
+        == 204
+      expect accept_invitation(invited.text_at("code"), "ann's password").status() == 403
+    }
+  })
+}
+
+test "of two admins who remove each other at once, just one succeeds" {
+  set_time_limit(120s)
+  removals = [access_json("admin", true), access_json("operator", false)]
+  bodies = [each(removals), each(removals)]
+  with_server(() => {
+    (admins, ids) = ([hire("ada", "admin"), signed_in("root")], ["ada", "root"].map(member_id))
+    statuses = simulate(only: [], () => tasks.map_index(2, i => {
+      admins[i].put("/members/{ids[1 - i]}", bodies[i]).status()
+    }))
+
+    expect statuses.sorted() == [204, 401]
+    for i, admin in admins {
+      expect admin.get("/members").status() == if statuses[i] == 204 { 200 } else { 401 }
+    }
+  })
+}
+
+test "an admin finishes a change that they had begun, unless they're removed meanwhile" {
+  (is_removed, is_inviting) = (each(false, true), each(false, true))
+  removal = each(access_json("admin", true), access_json("operator", false))
+
+  // After 3 s, it's the server's second look at the caller that stops it, and not the transaction.
+  (delay, refusal) = each((2s, 401), (20s, 503))
+  with_server(() => {
+    (ada, root) = (hire("ada", "admin").with_slow_body(delay), signed_in("root"))
+    (ada_id, root_id) = (member_id("ada"), member_id("root"))
+    (_, reply) = tasks.all(
+      () => {
+        wait(1s)
+        if is_removed {
+          expect root.put("/members/{ada_id}", removal).status() == 204
+        }
+      },
+      () => {
+        if is_inviting { return send_invitation(ada, "bo", "admin") }
+        ada.put("/members/{root_id}", removal)
+      },
+    )
+
+    if is_removed {
+      expect reply.status() == refusal and root.get("/members").int_at("items.size") == 2
+    } else {
+      expect reply.status() == if is_inviting { 201 } else { 204 }
+    }
   })
 }
 
@@ -99,7 +211,7 @@ test "a session lasts 24 hours, even if it's in use" {
 
 test "an invitation that's sent again ends the first one" {
   with_server(() => {
-    first = send_invitation(signed_in("root"), "ann", "engineer").text_at("code")
+    first = send_invitation(signed_in("root"), "ann", each("engineer", "admin")).text_at("code")
     second = send_invitation(signed_in("root"), "ann", "operator").text_at("code")
     expect accept_invitation(first, "ann's password").status() == 403
     expect accept_invitation(second, "ann's password").status() == 204

@@ -5,7 +5,7 @@ import server/http { SignedIn }
 import server/verbs { NoDatabase }
 
 // An account stores its role's position here, so never reorder these. The admin has to stay last,
-// since the library only lets staff manage those who rank below them.
+// since the library counts any higher rank as staff too.
 pub type Role = operator | engineer | asset_manager | admin
 pub Role is Json
 

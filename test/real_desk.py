@@ -112,6 +112,28 @@ def race_an_approval_with_its_rivals(desk):
         assert (statuses, saved) in [((200, 409), "approved"), ((409, success), "refused")], (turn, statuses, saved)
 
 
+def race_two_admins(desk):
+    """Each removes the other, through a different copy. The one who's left is the only admin."""
+    names = ["root", None]
+    tokens = [log_in("root"), None]
+    removals = [{"role": "admin", "disabled": True}, {"role": "operator", "disabled": False}]
+    for turn in range(8):
+        names[1] = f"admin{turn}"
+        tokens[1] = hire(tokens[0], names[1], "admin")
+        ids = {member["name"]: member["id"] for member in ok(tokens[0], "GET", "/members")["items"]}
+        bodies = [removals[turn % 2], removals[turn // 2 % 2]]
+
+        def remove_the_other(i):
+            return call(tokens[i], "PUT", f"/members/{ids[names[1 - i]]}", bodies[i], copy=i)[0]
+
+        with ThreadPoolExecutor(2) as pool:
+            statuses = list(pool.map(remove_the_other, [0, 1]))
+        assert sorted(statuses) == [204, 401], (turn, statuses)
+        names[0], tokens[0] = names[statuses.index(204)], tokens[statuses.index(204)]
+        members = ok(tokens[0], "GET", "/members")["items"]
+        assert [m["name"] for m in members if m["role"] == "admin" and not m["disabled"]] == [names[0]]
+
+
 def largest_permits(desk):
     """Seven days in a body of nearly 64 KiB, as many times as one member may have pending."""
     transformer = desk.register("largest")
@@ -155,7 +177,8 @@ try:
         servers.append(subprocess.Popen([os.environ["PROGRAM"]], env=os.environ | settings))
         wait_until_up(copy)
     desk = Desk()
-    for scene in [race_two_copies, race_an_approval_with_its_rivals, largest_permits, pile_of_refusals, long_history]:
+    races = [race_two_copies, race_an_approval_with_its_rivals, race_two_admins]
+    for scene in races + [largest_permits, pile_of_refusals, long_history]:
         began = time.monotonic()
         scene(desk)
         print(f"{scene.__name__} took {time.monotonic() - began:.1f} s")
