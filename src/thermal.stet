@@ -40,8 +40,9 @@ pub data Demand { extra_percent: Int, ambient: Ambient }
 // In degrees: the top oil over the air, and the hot spot over the top oil.
 type Rises { oil: F64, winding: F64 }
 
-// All that one step passes on to the next.
-pub type Heat { rises: Rises, ambient: Ambient }
+// All that one step passes on to the next. `normal` is what normal load gave by that step's
+// ratings.
+pub type Heat { rises: Rises, normal: Rises, ambient: Ambient }
 
 // In milliseconds of life at the rated hot-spot, so a minute at 110 °C is 60,000. The top of the
 // range takes nearly 400 °C, and is more than any budget.
@@ -64,7 +65,7 @@ pub fn Model.new(ratings: Ratings) -> Model {
 }
 
 // The heat after a long time at normal load. The first permit replaces its ambient temperature.
-pub fn Model.at_rest(self) -> Heat { Heat { rises: @normal, ambient: 30 } }
+pub fn Model.at_rest(self) -> Heat { Heat { rises: @normal, normal: @normal, ambient: 30 } }
 
 // With no demand, the transformer cools at its normal load, in the same air as before.
 pub fn Model.step(self, before: Heat, demand: Demand?) -> Step {
@@ -73,9 +74,10 @@ pub fn Model.step(self, before: Heat, demand: Demand?) -> Step {
     none => (@normal, before.ambient)
   }
 
+  start = before.carried_over_to(@normal)
   rises = Rises {
-    oil: target.oil + (before.rises.oil - target.oil) * @oil_decay,
-    winding: target.winding + (before.rises.winding - target.winding) * @winding_decay,
+    oil: target.oil + (start.oil - target.oil) * @oil_decay,
+    winding: target.winding + (start.winding - target.winding) * @winding_decay,
   }
 
   // Once the permits have ended, they only answer for what their leftover heat adds.
@@ -83,9 +85,19 @@ pub fn Model.step(self, before: Heat, demand: Demand?) -> Step {
   ordinary_rate = if demand is none { aging_rate(@normal.hot_spot(ambient)) } else { 0.0 }
   aging = (aging_rate(hot_spot) - ordinary_rate) * 60_000.0
   Step {
-    heat: Heat { rises, ambient },
+    heat: Heat { rises, normal: @normal, ambient },
     hot_spot: Celsius.units(((hot_spot - float_noise) * 10.0).ceil().to_int_clamped()),
     aging: aging.ceil().to_int_clamped(0, max_step_aging),
+  }
+}
+
+// Across a change of ratings, what carries over is the heat above that of normal load.
+fn Heat.carried_over_to(self, normal: Rises) -> Rises {
+  // The sums below could round, and stored totals have to match the simulation exactly.
+  if normal == @normal { return @rises }
+  Rises {
+    oil: normal.oil + (@rises.oil - @normal.oil),
+    winding: normal.winding + (@rises.winding - @normal.winding),
   }
 }
 

@@ -72,3 +72,21 @@ test "at nameplate load, the hot-spot is the air plus the two rated rises" (
   expect model.step(model.at_rest(), Demand { extra_percent: 0, ambient }).hot_spot
     == ambient + given.top_oil_rise_c + given.hot_spot_rise_c
 }
+
+// By hand, normal load's rises go from 35.33 and 14.13 degrees to 41.35 and 17.49.
+test "the heat above that of normal load carries over a change of ratings" {
+  (before, revised) = (Model(ratings_at(70)), Model(ratings_at(80)))
+  hot = after(60, before, before.at_rest(), Demand { extra_percent: 80, ambient: 30 })
+  (cooling, cooling_revised) = (before.step(hot.heat, none), revised.step(hot.heat, none))
+  expect 9.3 <= cooling_revised.hot_spot - cooling.hot_spot <= 9.4
+}
+
+test "a transformer at rest is still at rest after any change of ratings" (
+  ratings: (Ratings, Ratings),
+  extra_percent: u8,
+) {
+  (before, revised) = (Model(ratings.0), Model(ratings.1))
+  demand = Demand { extra_percent, ambient: 30 }
+  expect revised.step(before.at_rest(), demand) == revised.step(revised.at_rest(), demand)
+  expect revised.step(before.at_rest(), none).aging == 0
+}
