@@ -7,10 +7,9 @@ import sql { Row }
 import unicode
 import ./minutes { Minute }
 import ./overloads { Overload, Profile, StartMinute }
-import ./simulation {
-  Aging, Breach, Budget, BudgetHours, Cause, HotSpotLimit, Hours, Limits, Scenario,
-}
+import ./simulation { Aging, Breach, Budget, BudgetHours, Cause, HotSpotLimit, Hours, Scenario }
 import ./thermal { Ambient, Celsius, Demand, Model, Ratings }
+import ./timeline { Figures, Timeline }
 
 part book_specs, proofs/book
 
@@ -25,6 +24,14 @@ pub data Transformer {
 
 pub Transformer is Json
 pub Transformer is Row
+
+fn Transformer.figures(self) -> Figures {
+  Figures {
+    hot_spot_limit_c: @hot_spot_limit_c,
+    yearly_aging_budget_hours: @yearly_aging_budget_hours,
+    ratings: @ratings,
+  }
+}
 
 // Who did something, by their member's id, and when.
 pub data Signature { by: Text, at: Moment }
@@ -69,16 +76,16 @@ pub fn FailedStep.explanation(self) -> Text {
   "In the minute from {@starts_at}, {excess}."
 }
 
-pub fn FailedStep.new(breach: Breach, limits: Limits) -> FailedStep {
+pub fn FailedStep.new(breach: Breach, scenario: Scenario) -> FailedStep {
   year = minutes.year_of(breach.minute)
   FailedStep {
     starts_at: minutes.start_of(breach.minute),
     exceeds: breach.cause,
     hot_spot_c: breach.hot_spot,
-    hot_spot_limit_c: limits.hot_spot,
+    hot_spot_limit_c: scenario.limit_at(breach.minute),
     year,
     aging_hours: breach.aging.hours(),
-    aging_budget_hours: limits.budget(year),
+    aging_budget_hours: scenario.budget(year),
   }
 }
 
@@ -109,19 +116,14 @@ pub data Book {
   aging: Map<Int, Aging> = Map(),
 }
 
-pub fn Book.limits(self) -> Limits {
-  Limits {
-    hot_spot: @transformer.hot_spot_limit_c,
-    usual_budget: @transformer.yearly_aging_budget_hours,
-    budgets: @budgets,
-  }
-}
-
 pub fn Book.scenario(self) -> Scenario {
   claim never panics
-  claim identical(result.model, Model(@transformer.ratings))
-  claim result.limits.hot_spot == @transformer.hot_spot_limit_c
-  claim every year: Int { result.limits.allowed_in(year) == @allowed_in(year) }
+  claim every minute: Minute {
+    identical(result.timeline.at(minute).model, Model(@transformer.ratings))
+      and result.limit_at(minute) == @transformer.hot_spot_limit_c
+  }
+
+  claim every year: Int { result.allowed_in(year) == @allowed_in(year) }
   claim has_each_approved_once(result.overloads, @permits.values())
   claim every minute: Minute {
     result.is_simulated(minute) == needs_step(@permits.values(), minute)
@@ -131,8 +133,8 @@ pub fn Book.scenario(self) -> Scenario {
   }
 
   Scenario {
-    model: Model(@transformer.ratings),
-    limits: @limits(),
+    timeline: Timeline(Map(), @transformer.figures()),
+    budgets: @budgets,
     overloads: approved_requests(@permits.values()).map(request => request.overload()),
   }
 }
@@ -271,14 +273,15 @@ pub fn Book.approve(edit self, signature: Signature, id: Int) {
     fail error.conflict("This permit's minutes have all passed.", code: "expired")
   }
 
-  match @supposing(id).scenario().run() {
+  scenario = @supposing(id).scenario()
+  match scenario.run() {
     :within_limits(aging) => {
       @permits[id] = permit.decided(:approved, signature)
       @aging = aging
       proof same_approvals(@permits.values(), (old self).supposing(id).permits.values())
     }
     :breached(breach) => {
-      failed_step = AsText(FailedStep(breach, @limits()))
+      failed_step = AsText(FailedStep(breach, scenario))
       @permits[id] = Permit { ..permit.decided(:refused, signature), failed_step }
       proof same_approvals(@permits.values(), (old @permits).values())
     }
@@ -340,9 +343,10 @@ pub fn Book.set_budget(edit self, year: Int, budget: Budget) {
 fn Book.simulate_again(edit self) {
   claim if succeeds { @keeps_limits() }
 
-  match @scenario().run() {
+  scenario = @scenario()
+  match scenario.run() {
     :within_limits(aging) => @aging = aging
-    :breached(breach) => fail FailedStep(breach, @limits())
+    :breached(breach) => fail FailedStep(breach, scenario)
   }
 }
 

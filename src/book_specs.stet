@@ -60,13 +60,13 @@ spec fn is_first_failure(step: FailedStep, scenario: Scenario) -> Bool {
     and scenario.fails_at(minute)
     and (step.exceeds == :hot_spot) == scenario.is_too_hot_at(minute)
     and step.hot_spot_c == simulated.hot_spot
-    and step.hot_spot_limit_c == scenario.limits.hot_spot
+    and step.hot_spot_limit_c == scenario.limit_at(minute)
     and minutes.is_in_year(minute, step.year)
     and simulation.is_rounded_up(
       step.aging_hours,
       scenario.aging_before(step.year, minute) + simulated.aging,
     )
-    and step.aging_budget_hours == scenario.limits.allowed_in(step.year)
+    and step.aging_budget_hours == scenario.allowed_in(step.year)
 }
 
 // Nobody is refused with figures that look as if they were within the limit.

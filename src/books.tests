@@ -145,7 +145,7 @@ fn Mirror.check_report(self, year: Int) {
   lines = @manager.get("/reports/aging/{year}").body.lines()[1..].map(line => Text(line))
   expect lines.size == @books.size
   for at, book in @books {
-    (used, budget) = (simulation.aging_in(book.aging, year).hours(), book.limits().budget(year))
+    (used, budget) = (simulation.aging_in(book.aging, year).hours(), book.scenario().budget(year))
     expect lines[at] == "{at + 1},{book.transformer.name},{year},{used},{budget},{budget - used}"
     expect used <= budget
   }
@@ -186,7 +186,7 @@ fn Mirror.check_permit(self, filed: Filed) {
   review = @manager.get("/permits/{filed.id}/review")
   match stored.supposing(filed.key).scenario().run() {
     :breached(breach) =>
-      expect review.json_at("failed_step") == json.encode(FailedStep(breach, stored.limits()))
+      expect review.json_at("failed_step") == json.encode(FailedStep(breach, stored.scenario()))
     :within_limits(by_year) => {
       expect review.int_at("years.size") == by_year.size
       for at, year in by_year.keys() {

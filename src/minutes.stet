@@ -22,7 +22,7 @@ pub fn start_of(minute: Minute) -> Moment {
 pub type Year = Int where 1970 <= it <= 9999
 
 // The first minute of a year. Every fourth year has a leap day, except three centuries in four.
-spec fn new_year(year: Int) -> Int {
+pub spec fn new_year(year: Int) -> Int {
   leap_days = (year - 1969) / 4 - (year - 1901) / 100 + (year - 1601) / 400
   ((year - 1970) * 365 + leap_days) * 24 * 60
 }
@@ -31,7 +31,7 @@ pub spec fn is_in_year(minute: Minute, year: Int) -> Bool {
   year >= 1970 and new_year(year) <= minute < new_year(year + 1)
 }
 
-pub fn year_of(minute: Minute) -> Int {
+pub fn year_of(minute: Minute) -> Year {
   claim every year: Int {
     if minute < end_of_time { (result == year) == is_in_year(minute, year) }
   } by {
@@ -39,6 +39,13 @@ pub fn year_of(minute: Minute) -> Int {
   }
 
   time.date(start_of(minute)).year
+}
+
+pub fn last_in(year: Year) -> Minute {
+  claim result == new_year(year + 1) - 1
+
+  new_years_eve = time.Date { year, month: 12, day: 31 }
+  new_years_eve.start_of_day().seconds() / 60 + 24 * 60 - 1
 }
 
 // The time library counts days from the year 0, and this ties those to minutes from 1970.

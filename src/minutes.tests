@@ -15,6 +15,10 @@ expect minute_at("2100-12-31T23:59:00Z").map(year_of) == 2100
 expect minute_at("2101-01-01T00:00:00Z").map(year_of) == 2101
 expect minute_at("9999-12-31T23:59:00Z").map(year_of) == 9999
 
+expect last_in(1970) == minute_at("1970-12-31T23:59:00Z")
+expect last_in(2028) == minute_at("2028-12-31T23:59:00Z")
+expect last_in(9999) == end_of_time - 1
+
 test "spans that only touch don't overlap" {
   hour = Span { start: 60, end: 120 }
   expect not hour.overlaps(Span { start: 120, end: 180 })

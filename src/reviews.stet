@@ -72,7 +72,7 @@ fn review(stored: Book, id: Int) -> Review {
       years = by_year.map((year, aging) => YearTotal {
         year,
         aging_hours: aging.hours(),
-        aging_budget_hours: scenario.limits.budget(year),
+        aging_budget_hours: scenario.budget(year),
       })
 
       Review { overlaps, hot_spots_c, years, failed_step: none }
@@ -81,7 +81,7 @@ fn review(stored: Book, id: Int) -> Review {
       overlaps,
       hot_spots_c,
       years: [],
-      failed_step: FailedStep(breach, scenario.limits),
+      failed_step: FailedStep(breach, scenario),
     }
   }
 }

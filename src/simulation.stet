@@ -1,9 +1,10 @@
 // Runs a transformer's overloads through the thermal model together, in steps of one minute.
 import json { Json }
 import sql { Row }
-import ./minutes { Minute, Span }
+import ./minutes { Minute, Span, Year }
 import ./overloads { Overload }
-import ./thermal { Celsius, Heat, Model, Step }
+import ./thermal { Celsius, Heat, Step }
+import ./timeline { Timeline }
 
 part proofs/simulation
 
@@ -16,19 +17,6 @@ pub type BudgetHours = Hours where 0 <= it <= 200_000
 const ms_per_thousandth_hour = 3_600
 
 pub data Budget is Json, Row { hours: BudgetHours }
-
-// The budgets are by year. A year that has none gets the usual one.
-pub data Limits { hot_spot: HotSpotLimit, usual_budget: BudgetHours, budgets: Map<Int, Budget> }
-
-pub fn Limits.budget(self, year: Int) -> BudgetHours {
-  claim result == @allowed_in(year)
-
-  @budgets.get(year)?.hours else @usual_budget
-}
-
-pub spec fn Limits.allowed_in(self, year: Int) -> BudgetHours {
-  if @budgets.has(year) { @budgets[year].hours } else { @usual_budget }
-}
 
 pub data Aging is Row { ms: Int }
 
@@ -56,7 +44,25 @@ pub data Breach { minute: Minute, cause: Cause, hot_spot: Celsius, aging: Aging 
 
 pub type Outcome = within_limits(Map<Int, Aging>) | breached(Breach)
 
-pub data Scenario { model: Model, limits: Limits, overloads: List<Overload> }
+// The budgets are by year.
+pub data Scenario { timeline: Timeline, budgets: Map<Int, Budget>, overloads: List<Overload> }
+
+pub fn Scenario.limit_at(self, minute: Minute) -> HotSpotLimit {
+  @timeline.at(minute).figures.hot_spot_limit_c
+}
+
+// A year that has no budget of its own gets the usual one that's in force at its end.
+pub fn Scenario.budget(self, year: Year) -> BudgetHours {
+  claim result == @allowed_in(year)
+
+  if @budgets.get(year) is some(own) { return own.hours }
+  @timeline.at(minutes.last_in(year)).figures.yearly_aging_budget_hours
+}
+
+pub spec fn Scenario.allowed_in(self, year: Int) -> BudgetHours {
+  if @budgets.has(year) { return @budgets[year].hours }
+  @timeline.at(minutes.new_year(year + 1) - 1).figures.yearly_aging_budget_hours
+}
 
 // ## What a simulation means
 // These walk through every minute since 1970, with every overload in view.
@@ -66,14 +72,14 @@ pub spec fn Scenario.is_simulated(self, minute: Minute) -> Bool {
 }
 
 spec fn Scenario.heat_before(self, minute: Minute) -> Heat {
-  if minute == 0 { return @model.at_rest() }
+  if minute == 0 { return @timeline.at(0).model.at_rest() }
   (previous, heat) = (minute - 1, @heat_before(minute - 1))
   if not @is_simulated(previous) { return heat }
-  @model.step(heat, overloads.demand_at(@overloads, previous)).heat
+  @timeline.at(previous).model.step(heat, overloads.demand_at(@overloads, previous)).heat
 }
 
 pub spec fn Scenario.step_at(self, minute: Minute) -> Step {
-  @model.step(@heat_before(minute), overloads.demand_at(@overloads, minute))
+  @timeline.at(minute).model.step(@heat_before(minute), overloads.demand_at(@overloads, minute))
 }
 
 // The year's aging in the steps before this minute.
@@ -89,11 +95,11 @@ pub spec fn Scenario.total_aging(self, year: Int) -> Int {
 }
 
 pub spec fn Scenario.is_too_hot_at(self, minute: Minute) -> Bool {
-  @is_simulated(minute) and @step_at(minute).hot_spot > @limits.hot_spot
+  @is_simulated(minute) and @step_at(minute).hot_spot > @limit_at(minute)
 }
 
 pub spec fn Scenario.is_over_budget(self, year: Int, ms: Int) -> Bool {
-  ms > @limits.allowed_in(year).units * 3_600
+  ms > @allowed_in(year).units * 3_600
 }
 
 pub spec fn Scenario.fails_at(self, minute: Minute) -> Bool {
@@ -149,7 +155,7 @@ pub fn Scenario.run_and_watch(self, watch: fn(Minute, Step)) -> Outcome {
   claim (result is :within_limits(_)) == @is_safe() by { passing_is_safety(self, result) }
 
   windows = @windows()
-  var progress = Progress { heat: @model.at_rest(), aging: Map() }
+  var progress = Progress { heat: @timeline.at(0).model.at_rest(), aging: Map() }
   for at, window in windows {
     // Nothing is simulated between two windows, so this also holds where the next one starts.
     invariant @has_reached(progress, end_of(windows, at))
@@ -190,7 +196,7 @@ fn Scenario.run_window(
     invariant @has_reached(progress, minute)
 
     proof overloads.only_nearby_ones_matter(@overloads, window, minute)
-    step = @model.step(progress.heat, overloads.demand_at(nearby, minute))
+    step = @timeline.at(minute).model.step(progress.heat, overloads.demand_at(nearby, minute))
     watch(minute, step)
     if @record(edit progress, step, minute) is some(breach) { return breach }
   }
@@ -214,11 +220,11 @@ fn Scenario.record(self, edit progress: Progress, step: Step, minute: Minute) ->
   aging = Aging { ms: aging_in(progress.aging, year).ms + step.aging }
   progress.heat = step.heat
   progress.aging[year] = aging
-  if step.hot_spot > @limits.hot_spot {
+  if step.hot_spot > @limit_at(minute) {
     return Breach { minute, cause: :hot_spot, hot_spot: step.hot_spot, aging }
   }
 
-  if aging.ms > @limits.budget(year).units * ms_per_thousandth_hour {
+  if aging.ms > @budget(year).units * ms_per_thousandth_hour {
     return Breach { minute, cause: :aging, hot_spot: step.hot_spot, aging }
   }
 

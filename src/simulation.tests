@@ -1,6 +1,7 @@
 import random
 import ./overloads { ExtraPercent, Segment }
 import ./thermal { Ambient, Ratings, Ratio }
+import ./timeline { Figures }
 
 const ratings = Ratings {
   normal_load_percent: 70,
@@ -25,8 +26,23 @@ fn outcome(
   budgets: Map<Int, Budget> = Map(),
   rated: Ratings = ratings,
 ) -> Outcome {
-  limits = Limits { hot_spot, usual_budget, budgets }
-  Scenario { model: Model(rated), limits, overloads: all }.run()
+  Scenario {
+    timeline: Timeline(Map(), figures(hot_spot, usual_budget, rated)),
+    budgets,
+    overloads: all,
+  }.run()
+}
+
+fn figures(hot_spot: HotSpotLimit, usual_budget: BudgetHours, rated: Ratings = ratings) -> Figures {
+  Figures { hot_spot_limit_c: hot_spot, yearly_aging_budget_hours: usual_budget, ratings: rated }
+}
+
+fn revised(all: List<Overload>, replaced: [(Int, Figures)], latest: Figures) -> Outcome {
+  Scenario {
+    timeline: Timeline(Map.of_pairs(replaced), latest),
+    budgets: Map(),
+    overloads: all,
+  }.run()
 }
 
 fn hours_in(year: Int, result: Outcome) -> Hours {
@@ -97,13 +113,29 @@ test "the first and the last possible minutes can be simulated" {
 
 test "the steps take each minute of the windows once, in order" {
   all = [flat(5_000, 10, 5), flat(100, 30, 5), flat(110, 5, 5), flat(129, 2, 5)]
-  limits = Limits { hot_spot: 140, usual_budget: 100, budgets: Map() }
+  unrevised = Timeline(Map(), figures(140, 100))
   var seen = List<Int>()
-  _ = Scenario { model: Model(ratings), limits, overloads: all }.run_and_watch(
+  _ = Scenario { timeline: unrevised, budgets: Map(), overloads: all }.run_and_watch(
     (minute, _) => seen.push(minute)
   )
   expect seen
     == List.filled_by(31 + 1_440, i => 100 + i) + List.filled_by(10 + 1_440, i => 5_000 + i)
+}
+
+test "a limit is in force up to the minute in which it's replaced" {
+  (all, strict, loose) = ([flat(summer, 103, 80)], figures(140, 100), figures(150, 100))
+  expect revised(all, [(summer + 102, strict)], loose) is :within_limits(_)
+  expect revised(all, [(summer + 103, strict)], loose) is :breached(_)
+  expect revised(all, [(summer + 102, loose)], strict) is :breached(_)
+  expect revised(all, [(summer + 103, loose)], strict) is :within_limits(_)
+}
+
+test "a year has the usual budget that's in force in its last minute" {
+  (all, strict, loose) = ([flat(summer, 100, 80)], figures(140, 1), figures(140, 100))
+  expect revised(all, [(new_year - 1, strict)], loose) is :within_limits(_)
+  expect revised(all, [(new_year, strict)], loose) is :breached(_)
+  expect revised(all, [(new_year - 1, loose)], strict) is :breached(_)
+  expect revised(all, [(new_year, loose)], strict) is :within_limits(_)
 }
 
 // ## A plain model
@@ -133,9 +165,19 @@ const usual_plate = Plate {
 
 type Verdict = hours(List<F64>) | fails_at(Int)
 
-fn plain_verdict(plate: Plate, asked: [Asked], limit: F64, budget: F64) -> Verdict {
-  normal = F64(plate.normal) / 100.0
-  var load = List.filled(9_000, normal), is_simulated = List.filled(9_000, false)
+// What a registration or a revision gives, and its minute.
+data Given { at: Int, plate: Plate, limit: Int, budget: Int }
+
+// The first of `given` is the registration, and the rest are in order. The year ends at 3,000.
+fn plain_verdict(given: [Given], asked: [Asked]) -> Verdict {
+  var in_force = List.filled(9_000, given[0]), budgets = List.filled(2, given[0].budget)
+  for revision in given[1..] {
+    for minute in revision.at..9_000 { in_force[minute] = revision }
+    if revision.at < 3_000 { budgets[0] = revision.budget }
+    budgets[1] = revision.budget
+  }
+
+  var load = in_force.map(now => now.plate.normal_load()), is_simulated = List.filled(9_000, false)
   var air: List<F64?> = List.filled(9_000, none)
   for permit in asked {
     var at = permit.start
@@ -150,9 +192,16 @@ fn plain_verdict(plate: Plate, asked: [Asked], limit: F64, budget: F64) -> Verdi
     for minute in permit.start..at + 1_440 { is_simulated[minute] = true }
   }
 
+  var plate = given[0].plate, normal = plate.normal_load()
   var oil = plate.oil_rise(normal), winding = plate.winding_rise(normal), ambient = 0.0
   var hours: List<F64> = [0.0, 0.0]
   for minute in 0..9_000 {
+    Given { plate: next, limit, .. } = in_force[minute]
+    oil += next.oil_rise(next.normal_load()) - plate.oil_rise(normal)
+    winding += next.winding_rise(next.normal_load()) - plate.winding_rise(normal)
+    plate = next
+    normal = next.normal_load()
+
     if not is_simulated[minute] { continue }
     ambient = air[minute] else ambient
     oil += (plate.oil_rise(load[minute]) - oil) * (1.0 - (-1.0 / F64(plate.oil_minutes)).exp())
@@ -165,11 +214,15 @@ fn plain_verdict(plate: Plate, asked: [Asked], limit: F64, budget: F64) -> Verdi
 
     year = if minute < 3_000 { 0 } else { 1 }
     hours[year] += (rate * 60_000.0).ceil() / 3_600_000.0
-    if ambient + oil + winding > limit or hours[year] > budget { return :fails_at(minute) }
+    if ambient + oil + winding > F64(limit) or hours[year] > F64(budgets[year]) {
+      return :fails_at(minute)
+    }
   }
 
   :hours(hours)
 }
+
+fn Plate.normal_load(self) -> F64 { F64(@normal) / 100.0 }
 
 fn Plate.oil_rise(self, load: F64) -> F64 {
   F64(@oil) * ((F64(@losses) * load.powi(2) + 1.0) / F64(@losses + 1)).pow(0.8)
@@ -212,19 +265,45 @@ fn Plate.ratings(self) -> Ratings {
   }
 }
 
+fn Given.figures(self) -> Figures {
+  figures(Celsius.units(@limit * 10), Hours.units(@budget * 1_000), @plate.ratings())
+}
+
+// Half of them come while a permit runs or soon after, where the heat that's carried matters most.
+fn random_revisions(edit rng: random.Rng, asked: [Asked]) -> List<Given> {
+  times = List.filled_by(1 + rng.below(4), _ => {
+    if rng.below(2) == 0 {
+      rng.below(9_000)
+    } else {
+      asked[rng.below(asked.size)].start + rng.below(400)
+    }
+  })
+
+  Set.of(times).keys().sorted().map(at => Given {
+    at,
+    plate: random_plate(edit rng),
+    limit: 100 + rng.below(101),
+    budget: 1 + rng.below(100),
+  })
+}
+
 test "the simulation agrees with the plain model" {
   var rng = random.new(u64(each(0..200)))
   (asked, limit, budget) = (random_permits(edit rng), 100 + rng.below(61), 1 + rng.below(30))
   plate = each(usual_plate, random_plate(edit rng))
+  revisions = each(List<Given>(), random_revisions(edit rng, asked))
+  given = [Given { at: 0, plate, limit, budget }] + revisions
   origin = new_year - 3_000
   all = asked.map(permit => {
     profile = permit.legs.map(leg => Segment { minutes: leg.length, extra_percent: u8(leg.extra) })
     Overload(origin + permit.start, Celsius.units(permit.ambient * 10), profile)
   })
 
-  result =
-    outcome(all, Celsius.units(limit * 10), Hours.units(budget * 1_000), rated: plate.ratings())
-  match plain_verdict(plate, asked, F64(limit), F64(budget)) {
+  // A timeline takes these in any order.
+  replaced =
+    List.filled_by(revisions.size, i => (origin + revisions[i].at, given[i].figures())).reversed()
+  result = revised(all, replaced, given[given.size - 1].figures())
+  match plain_verdict(given, asked) {
     :fails_at(minute) => expect result is :breached(breach) and breach.minute == origin + minute
     :hours(hours) => for i, expected in hours {
       // The reported hours are rounded up to a thousandth.
