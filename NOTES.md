@@ -27,6 +27,7 @@ The owner has settled these:
 
 Revisions:
 - A revised limit and ratings apply from the start of the minute in which they're saved. Each earlier minute keeps the figures that were in force then, even for a permit that's approved later. The registered figures cover all minutes before the first revision.
+- A revision is dated once it has the transformer's lock. If that clock is behind the one that dated the last revision, it counts as made in that revision's minute.
 - A year with no budget of its own has the usual one, `yearly_aging_budget_hours`. A revision sets that for the current year and later ones, and a year that has ended keeps the one that it ended with. A year's own budget can be set for any year.
 - Across a change of ratings, the heat above that of normal load carries over: the oil's rise and the winding's each move by the new normal-load rise less the old one.
 - A revision or a budget that the approved permits wouldn't fit gets 409 `over_limit`, and changes nothing. That includes a permit that's running or cooling down, and the current year's aging so far.

@@ -111,7 +111,8 @@ fn Permit.decided(self, status: Status, signature: Signature) -> Permit {
 // all.
 pub data Book {
   transformer: Transformer,
-  budgets: Map<Int, Budget> = Map(),  // by year
+  revisions: Map<Int, Figures> = Map(),  // earlier figures, by the minute they were replaced in
+  budgets: Map<Int, Budget> = Map(),     // by year
   permits: Map<Int, Permit> = Map(),
   aging: Map<Int, Aging> = Map(),
 }
@@ -119,8 +120,8 @@ pub data Book {
 pub fn Book.scenario(self) -> Scenario {
   claim never panics
   claim every minute: Minute {
-    identical(result.timeline.at(minute).model, Model(@transformer.ratings))
-      and result.limit_at(minute) == @transformer.hot_spot_limit_c
+    identical(result.timeline.at(minute).model, Model(@figures_at(minute).ratings))
+      and result.limit_at(minute) == @figures_at(minute).hot_spot_limit_c
   }
 
   claim every year: Int { result.allowed_in(year) == @allowed_in(year) }
@@ -133,7 +134,7 @@ pub fn Book.scenario(self) -> Scenario {
   }
 
   Scenario {
-    timeline: Timeline(Map(), @transformer.figures()),
+    timeline: Timeline(@revisions, @transformer.figures()),
     budgets: @budgets,
     overloads: approved_requests(@permits.values()).map(request => request.overload()),
   }
@@ -311,16 +312,29 @@ fn Book.pending_permit(self, id: Int) -> Permit {
 }
 
 // This and `set_budget` fail with a FailedStep if the approved permits would no longer fit.
-pub fn Book.revise(edit self, transformer: Transformer) {
-  spec revised = Book { ..old self, transformer }
+pub fn Book.revise(edit self, now: Moment, transformer: Transformer) {
   claim never panics
-  claim succeeds == revised.scenario().is_safe()
-  claim if succeeds {
-    identical(self, Book { ..revised, aging: @aging }) and @keeps_limits()
+  claim identical(self, Book { ..old self, transformer, revisions: @revisions, aging: @aging })
+  claim every minute: Int {
+    @figures_at(minute)
+      == if (old self).has_passed(minute, now) {
+        (old self).figures_at(minute)
+      } else {
+        figures_of(transformer)
+      }
   }
 
-  claim if fails FailedStep(step) { revised.first_fails_at(step) }
+  claim succeeds == @scenario().is_safe()
+  claim if succeeds { @keeps_limits() }
+  claim if fails FailedStep(step) { @first_fails_at(step) }
 
+  // The last revision may have been dated by a clock that's ahead of this one.
+  this_minute = minutes.number_at(now)
+  start = max(this_minute, @revisions.keys().max() else this_minute)
+
+  // A revision that's replaced within its own minute was never in force.
+  replaced = @revisions.swap_remove(start) else @transformer.figures()
+  if replaced != transformer.figures() { @revisions[start] = replaced }
   @transformer = transformer
   @simulate_again()
 }

@@ -2,8 +2,23 @@
 // that turns a book into a scenario.
 part of book
 
+spec fn figures_of(transformer: Transformer) -> Figures {
+  Transformer { hot_spot_limit_c, yearly_aging_budget_hours, ratings, .. } = transformer
+  Figures { hot_spot_limit_c, yearly_aging_budget_hours, ratings }
+}
+
+pub spec fn Book.figures_at(self, minute: Int) -> Figures {
+  timeline.in_force(@revisions, figures_of(@transformer), minute)
+}
+
 pub spec fn Book.allowed_in(self, year: Int) -> BudgetHours {
-  if @budgets.has(year) { @budgets[year].hours } else { @transformer.yearly_aging_budget_hours }
+  if @budgets.has(year) { return @budgets[year].hours }
+  @figures_at(minutes.new_year(year + 1) - 1).yearly_aging_budget_hours
+}
+
+// The minute has ended by this clock, or by the one that dated an earlier revision.
+pub spec fn Book.has_passed(self, minute: Int, now: Moment) -> Bool {
+  (minute + 1) * 60_000_000 <= now.micros() or any until, _ in @revisions { minute < until }
 }
 
 // There's one overload for each approved permit, even if two are alike, and none for any other.

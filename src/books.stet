@@ -8,6 +8,7 @@ import server/row_ids
 import server/tables
 import ./book { Book, Permit, Signature, Transformer }
 import ./simulation { Aging, Budget }
+import ./timeline { Figures }
 
 pub type Transformers {}
 Transformers is tables.Shared { name = "transformer" }
@@ -25,6 +26,9 @@ pub Permits is row_ids.Table {
   fn column() -> row_ids.Column { Permits.whole().ids_in("id") }
 }
 
+pub type Revisions {}
+Revisions is tables.Shared { name = "revision" }
+
 pub type YearlyBudgets {}
 YearlyBudgets is tables.Shared { name = "yearly_budget" }
 
@@ -33,6 +37,7 @@ YearlyAging is tables.Shared { name = "yearly_aging" }
 
 pub fn transformers() -> sql.Rows<Transformers> { Transformers.rows().read_only() }
 pub fn permits() -> sql.Rows<Permits> { Permits.rows().read_only() }
+pub fn revisions() -> sql.Rows<Revisions> { Revisions.rows().read_only() }
 pub fn yearly_budgets() -> sql.Rows<YearlyBudgets> { YearlyBudgets.rows().read_only() }
 pub fn yearly_aging() -> sql.Rows<YearlyAging> { YearlyAging.rows().read_only() }
 
@@ -136,11 +141,20 @@ fn keep_rules<E>(
   // No change makes room for a permit by moving the limits along with it.
   claim if succeeds {
     identical(book.permits, (old book).permits)
-      or (book.transformer == (old book).transformer and book.budgets == (old book).budgets)
+      or (book.transformer == (old book).transformer
+        and book.revisions == (old book).revisions
+        and book.budgets == (old book).budgets)
+  }
+
+  // A minute that has passed keeps its figures.
+  claim every minute: Int {
+    if succeeds and (old book).has_passed(minute, signature.at) {
+      book.figures_at(minute) == (old book).figures_at(minute)
+    }
   }
 
   // A new table won't compile until it's listed here. Decide what its rules are then.
-  Book { transformer: _, budgets: _, permits: _, aging: _ } = book
+  Book { transformer: _, revisions: _, budgets: _, permits: _, aging: _ } = book
   change(edit book, signature)
 }
 
@@ -152,6 +166,7 @@ spec fn is_refused(book: Book, id: Int) -> Bool {
   book.permits.get(id) is some(permit) and permit.status == :refused
 }
 
+data RevisionRow is Row { until_minute: Int, replaced: Figures }
 data BudgetRow is Row { year: Int, budget: Budget }
 data PermitRow is Row { id: Int, permit: Permit }
 data NewPermitRow is Row { transformer_id: Int, permit: Permit }
@@ -189,6 +204,7 @@ fn save_figures(edit tx: Tx, transformer_id: Int, changed: Book) -> Book {
 
 fn declare_figures(edit book: Book, edit group: db_group.Tables) {
   group.required_row("transformer (id)", edit book.transformer)
+  group.rows("revision (transformer_id, until_minute)", edit book.revisions)
   group.rows("yearly_budget (transformer_id, year)", edit book.budgets)
   group.rows("yearly_aging (transformer_id, year)", edit book.aging)
 }
@@ -201,11 +217,14 @@ pub fn load_for_review(edit tx: Tx, permit_id: Int) -> Book {
 
 fn load(edit tx: Tx, transformer_id: Int, needed: sql.Rows<Permits>) -> Book {
   transformer = find_transformer(edit tx, transformer_id)
+  revised =
+    tx.all<RevisionRow>("select * from {revisions()} where transformer_id = {transformer_id}")
   budgets =
     tx.all<BudgetRow>("select * from {yearly_budgets()} where transformer_id = {transformer_id}")
   aging = tx.all<AgingRow>("select * from {yearly_aging()} where transformer_id = {transformer_id}")
   Book {
     transformer,
+    revisions: Map.of(revised, line => (line.until_minute, line.replaced)),
     budgets: Map.of(budgets, line => (line.year, line.budget)),
     permits: load_permits(edit tx, transformer_id, needed),
     aging: Map.of(aging, line => (line.year, line.aging)),

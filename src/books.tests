@@ -4,18 +4,22 @@ import json
 import keys { FakeKeys }
 import maps
 import random
-import server/scenarios { Reply, TestClient, kill, start }
+import server/scenarios { Reply, TestClient, kill, start, wait }
 import server/test_db
 import ./book { FailedStep }
 import ./minutes
 import ./overloads { Profile, Segment }
-import ./scenes { hire, open_desk, permit_json, transformer_json, while_locked, with_server }
+import ./scenes {
+  hire, open_desk, permit_json, skip_to, transformer_json, while_locked, with_server,
+}
 import ./simulation { Hours }
 import ./thermal { Celsius, Ratings, Ratio }
 
 with scenarios, Keys, KeyChecks = FakeKeys.with_keys([("DATABASE_URL", "".bytes)])
 
 const new_year = 30_504_960  // 2028-01-01T00:00:00Z
+
+fn this_minute() -> Int { minutes.number_at(Clock.now()) }
 
 data Member { name: Text, client: TestClient }
 
@@ -72,7 +76,8 @@ fn Mirror.follow(
 }
 
 fn Mirror.ask(edit self, at: Int, member: Member) {
-  (first, ambient) = (new_year - 600 + @rng.below(1_200), Celsius.units(@rng.below(500) - 50))
+  first = max(new_year - 600 + @rng.below(1_200), this_minute())
+  ambient = Celsius.units(@rng.below(500) - 50)
   profile: Profile = List.filled_by(1 + @rng.below(3), _ => Segment {
     minutes: 1 + @rng.below(120),
     extra_percent: u8(@rng.below(80)),
@@ -111,7 +116,7 @@ fn Mirror.refuse(edit self, permit: Filed, member: Member) {
 fn Mirror.revise(edit self, at: Int) {
   revised = random_transformer(edit @rng, "T{at}-{@rng.below(100)}")
   @follow(at, @manager.put("/transformers/{at + 1}", json.encode(revised)), book => {
-    book.revise(revised)
+    book.revise(Clock.now(), revised)
     204
   })
 }
@@ -125,6 +130,11 @@ fn Mirror.set_budget(edit self, at: Int) {
 }
 
 fn Mirror.act(edit self) {
+  // Early in a minute, the server and the books can't date a change in different ones.
+  if @rng.below(2) == 0 {
+    wait(minutes.start_of(this_minute() + 1 + @rng.below(80)) + 1s - Clock.now())
+  }
+
   (at, member) = (@rng.below(2), copy @engineers[@rng.below(2)])
   latest = @filed.last_items(3)
   permit = copy @rng.choice(latest) else return @ask(at, member)
@@ -200,6 +210,7 @@ test "the server agrees with plain books, through changes of every kind and rest
   set_time_limit(120s)
   seed = each(0..8)
   with_server(() => {
+    skip_to(minutes.start_of(new_year - 600))
     var mirror = Mirror {
       rng: random.new(u64(seed)),
       manager: hire("mia", "asset_manager"),

@@ -79,5 +79,23 @@ pub Migrations is db.Schema {
           primary key (transformer_id, year))
         """,
     ),
+    // An older build would apply the latest figures to the past.
+    db.step(
+      "create_revision",
+      """
+        create table revision (
+          transformer_id bigint not null references transformer,
+          until_minute bigint not null,
+          hot_spot_limit_c numeric(4, 1) not null,
+          yearly_aging_budget_hours numeric(9, 3) not null,
+          normal_load_percent integer not null,
+          top_oil_rise_c numeric(4, 1) not null,
+          hot_spot_rise_c numeric(4, 1) not null,
+          loss_ratio numeric(4, 2) not null,
+          oil_time_constant_minutes integer not null,
+          winding_time_constant_minutes integer not null,
+          primary key (transformer_id, until_minute))
+        """,
+    ).block_rollback(),
   ]
 }

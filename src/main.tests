@@ -70,6 +70,7 @@ fn set_up_staff(name: Str) -> Customer {
     never_changes: [
       ([operator, manager, admin], decisions),
       ([operator, engineer, admin], "select * from transformer"),
+      ([operator, engineer, admin], "select * from revision"),
       ([operator, engineer, admin], "select * from yearly_budget"),
     ],
   }

@@ -19,6 +19,13 @@ pub fn start_of(minute: Minute) -> Moment {
   Moment.from_seconds(minute * 60)
 }
 
+// The number of the minute that `moment` is in.
+pub fn number_at(moment: Moment) -> Int {
+  claim result * 60_000_000 <= moment.micros() < (result + 1) * 60_000_000
+
+  moment.seconds().floor_div(60)
+}
+
 pub type Year = Int where 1970 <= it <= 9999
 
 // The first minute of a year. Every fourth year has a leap day, except three centuries in four.

@@ -19,7 +19,12 @@ data Line is Row { id: Int, name: Text, aging: Aging, budget: Hours }
 fn download_aging(_: AssetManager, edit tx: Tx, year: Year) -> Response {
   lines = tx.all<Line>("""
     select transformer.id, transformer.name, coalesce(aging.ms, 0) as ms,
-      coalesce(budget.hours, transformer.yearly_aging_budget_hours) as budget
+      coalesce(
+        budget.hours,
+        (select revision.yearly_aging_budget_hours from {books.revisions()}
+          where revision.transformer_id = transformer.id and revision.until_minute > {minutes.last_in(year)}
+          order by revision.until_minute limit 1),
+        transformer.yearly_aging_budget_hours) as budget
     from {books.transformers()}
     left join {books.yearly_aging()} aging on aging.transformer_id = transformer.id and aging.year = {year}
     left join {books.yearly_budgets()} budget on budget.transformer_id = transformer.id and budget.year = {year}

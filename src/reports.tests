@@ -26,7 +26,7 @@ test "the report has each transformer's approved aging in that year, against tha
   })
 }
 
-test "revised ratings restate the aging" {
+test "revised ratings restate the aging of a permit that's still to come" {
   with_server(() => {
     desk = open_desk()
     expect desk.approve(desk.ask("2027-06-01T12:00:00Z", 100, 80)).status() == 200

@@ -3,7 +3,7 @@
 import json
 import tasks
 import server/db { Schema }
-import server/scenarios { Reply, TestClient, anonymous, as_user, wait }
+import server/scenarios { Reply, TestClient, anonymous, as_user, kill, start, wait }
 import server/test_db
 import ./books
 import ./database
@@ -12,6 +12,13 @@ import ./main
 pub fn with_server(scene: fn()) {
   settings = ["ADMIN_NAME=root", "ADMIN_PASSWORD=root's password"]
   test_db.run(main.main, database.Migrations.steps, settings: settings, scene)
+}
+
+// The server is stopped meanwhile, so that years pass at no cost.
+pub fn skip_to(when: Moment) {
+  kill()
+  wait(when - Clock.now())
+  start([])
 }
 
 pub fn try_login(name: Str, password: Str) -> Reply {
@@ -66,10 +73,9 @@ pub data Desk {
   transformer_id: Int,
 }
 
-pub fn open_desk(budget: Str = "100") -> Desk {
+pub fn open_desk(limit: Str = "140", budget: Str = "100") -> Desk {
   manager = hire("mia", "asset_manager")
-  transformer_id =
-    manager.post("/transformers", transformer_json("T1", budget: budget)).int_at("id")
+  transformer_id = manager.post("/transformers", transformer_json("T1", limit, budget)).int_at("id")
   Desk {
     operator: hire("olu", "operator"),
     engineer: hire("eva", "engineer"),

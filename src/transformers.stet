@@ -39,7 +39,7 @@ fn register(_: AssetManager, edit tx: Tx, transformer: Transformer) -> Created<R
 
 fn revise(manager: AssetManager, edit tx: Tx, id: Int, transformer: Transformer) -> Response {
   claim before books.update(_, changed, _, _, _) { changed == id }
-  claim before Book.revise(_, revised) { revised == transformer }
+  claim before Book.revise(_, _, revised) { revised == transformer }
   claim if succeeds { (result.status == 204) == (Book.revise returned _) }
 
   _ = books.update(
@@ -47,7 +47,7 @@ fn revise(manager: AssetManager, edit tx: Tx, id: Int, transformer: Transformer)
     id,
     manager.id,
     none,
-    (book, _) => book.revise(transformer),
+    (book, signature) => book.revise(signature.at, transformer),
   ) catch FailedStep(step) {
     return decisions.over_limit(step)
   }

@@ -1,0 +1,182 @@
+// What a revision does to the past and the future, on README.md's transformer and its first permit.
+import json
+import keys { FakeKeys }
+import time
+import server/scenarios { Reply, move_clock }
+import ./book { FailedStep }
+import ./scenes { Desk, open_desk, signed_in, skip_to, transformer_json, while_locked, with_server }
+import ./thermal { Celsius }
+
+with scenarios, Keys, KeyChecks = FakeKeys.with_keys([("DATABASE_URL", "".bytes)])
+
+fn moment(text: Str) -> Moment { time.parse("{text}Z") else panic("that's a time") }
+
+// Everyone signs in again, since their sessions may have ended.
+fn Desk.go_to(edit self, when: Str) {
+  skip_to(moment(when))
+  @operator = signed_in("olu")
+  @engineer = signed_in("eva")
+  @manager = signed_in("mia")
+}
+
+fn Desk.ask_for_noon_on(self, day: Str) -> Int {
+  @operator.post(
+    "/permits",
+    """
+      \{"transformer_id":1,"starts_at":"{day}T12:00:00Z","ambient_c":30,
+       "profile":[\{"minutes":60,"extra_percent":35},\{"minutes":180,"extra_percent":45}]}
+      """,
+  ).int_at("id")
+}
+
+// Permit 1 is approved. It peaks at 118.8 °C, and takes 5.020 h.
+fn desk_with_permit() -> Desk {
+  desk = open_desk()
+  expect desk.approve(desk.ask_for_noon_on("2040-07-01")).status() == 200
+  desk
+}
+
+fn Desk.revise(self, limit: Str = "140", budget: Str = "100", normal_load: Int = 70) -> Reply {
+  @manager.put(
+    "/transformers/1",
+    transformer_json("T1", limit, budget).replace(":70", ":{normal_load}"),
+  )
+}
+
+fn Desk.hot_spots(self, id: Int) -> List<Celsius> {
+  json.decode<List<Celsius>>(@engineer.get("/permits/{id}/review").json_at("hot_spots_c"))
+}
+
+// The year's aging and its budget, as they're downloaded.
+fn Desk.download(self, year: Int) -> Text {
+  @manager.get("/reports/aging/{year}").body.lines()[1].split(',').list()[3..5].join(" of ")
+}
+
+fn failed_step(reply: Reply) -> FailedStep {
+  expect reply.status() == 409 and reply.text_at("code") == "over_limit"
+  json.decode<FailedStep>(reply.json_at("failed_step"))
+}
+
+fn too_hot(reply: Reply) -> (Moment, Celsius, Celsius) {
+  step = failed_step(reply)
+  expect step.exceeds == :hot_spot
+  (step.starts_at, step.hot_spot_c, step.hot_spot_limit_c)
+}
+
+test "a limit can be lowered below the peak of a permit that's over" {
+  with_server(() => {
+    var desk = desk_with_permit()
+    before = desk.hot_spots(1)
+    desk.go_to("2040-07-10T09:00:30")
+    expect desk.revise(limit: "115").status() == 204
+    expect desk.hot_spots(1) == before and before.max() == 118.8
+    expect not desk.engineer.get("/permits/1/review").contains("failed_step")
+    expect too_hot(desk.approve(desk.ask_for_noon_on("2040-08-01")))
+      == (moment("2040-08-01T14:57:00"), 115.1, 115)
+  })
+}
+
+test "a limit can't be lowered below a permit that's running" {
+  with_server(() => {
+    var desk = desk_with_permit()
+    desk.go_to("2040-07-01T15:30:20")
+    expect too_hot(desk.revise(limit: "115")) == (moment("2040-07-01T15:30:00"), 117.2, 115)
+    expect desk.manager.get("/transformers/1").json_at("hot_spot_limit_c") == "140.0"
+  })
+}
+
+test "a limit can't be lowered below a permit that's cooling down" {
+  with_server(() => {
+    var desk = desk_with_permit()
+    desk.go_to("2040-07-01T16:30:20")
+    expect too_hot(desk.revise(limit: "90")).0 == moment("2040-07-01T16:30:00")
+    expect desk.revise(limit: "115").status() == 204
+  })
+}
+
+test "new ratings leave a finished permit's aging alone, and apply to the next" {
+  with_server(() => {
+    var desk = desk_with_permit()
+    desk.go_to("2040-07-10T09:00:00")
+    expect desk.revise(normal_load: 80).status() == 204
+    expect desk.download(2040) == "5.020 of 100.000"
+
+    id = desk.ask_for_noon_on("2040-08-01")
+    expect desk.approve(id).status() == 200
+    expect desk.hot_spots(id)[0] == 91.5 and desk.hot_spots(id).max() == 130.9
+    expect desk.download(2040) == "20.736 of 100.000"
+  })
+}
+
+test "new ratings apply to the rest of a permit that's running" {
+  with_server(() => {
+    var desk = desk_with_permit()
+    before = desk.hot_spots(1)
+    desk.go_to("2040-07-01T14:00:10")
+    expect desk.revise(normal_load: 80).status() == 204
+    after = desk.hot_spots(1)
+    expect after[..120] == before[..120]
+    expect after[119] == 110.2 and after[120] == 119.9 and after.max() == 130.4
+    expect desk.download(2040) == "12.933 of 100.000"
+  })
+}
+
+test "a permit that's approved late is held to the limit that each of its minutes had" {
+  with_server(() => {
+    var desk = open_desk(limit: "115")
+    id = desk.ask_for_noon_on("2040-07-01")
+    desk.go_to("2040-07-01T15:30:00")
+    expect desk.revise(limit: "140").status() == 204
+    expect too_hot(desk.approve(id)) == (moment("2040-07-01T14:57:00"), 115.1, 115)
+  })
+}
+
+test "a year that has ended keeps its usual budget, but can be given its own" {
+  with_server(() => {
+    var desk = desk_with_permit()
+    desk.go_to("2040-12-31T23:59:00")
+    step = failed_step(desk.revise(budget: "4"))
+    expect step.exceeds == :aging and step.year == 2040 and step.aging_budget_hours == 4
+
+    desk.go_to("2041-01-01T00:00:00")
+    expect desk.revise(budget: "4").status() == 204
+    expect desk.download(2040) == "5.020 of 100.000" and desk.download(2041) == "0.000 of 4.000"
+    expect desk.engineer.get("/permits/1/review").json_at("years.0.aging_budget_hours") == "100.000"
+    expect desk.revise(budget: "6").status() == 204
+    expect desk.download(2040) == "5.020 of 100.000" and desk.download(2041) == "0.000 of 6.000"
+
+    path = "/transformers/1/budgets/2040"
+    expect failed_step(desk.manager.put(path, `{"hours":5}`)).aging_budget_hours == 5
+    expect desk.manager.put(path, `{"hours":7}`).status() == 204
+    expect desk.download(2040) == "5.020 of 7.000"
+  })
+}
+
+test "a revision in a year's last minute sets that year's budget" {
+  with_server(() => {
+    var desk = desk_with_permit()
+    desk.go_to("2040-12-31T23:59:00")
+    expect desk.revise(budget: "6").status() == 204
+    expect desk.download(2039) == "0.000 of 100.000" and desk.download(2040) == "5.020 of 6.000"
+  })
+}
+
+test "a revision that waits for the book leaves alone the minute that passed meanwhile" {
+  with_server(() => {
+    var desk = desk_with_permit()
+    desk.go_to("2040-07-01T13:59:50")
+    expect while_locked(1, 20s, () => desk.revise(normal_load: 80)).status() == 204
+    expect desk.hot_spots(1)[119] == 110.2 and desk.hot_spots(1)[120] == 119.9
+  })
+}
+
+test "a revision from a clock that's behind doesn't reach back past the last one" {
+  with_server(() => {
+    var desk = desk_with_permit()
+    desk.go_to("2040-07-01T14:00:10")
+    expect desk.revise(limit: "150").status() == 204
+    move_clock(-20s)
+    expect desk.revise(normal_load: 80).status() == 204
+    expect desk.hot_spots(1)[119] == 110.2 and desk.hot_spots(1)[120] == 119.9
+  })
+}
