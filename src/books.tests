@@ -161,6 +161,15 @@ fn Mirror.check_report(self, year: Int) {
   }
 }
 
+fn Mirror.check_revisions(self, at: Int) {
+  (listed, expected) = (@manager.get("/transformers/{at + 1}/revisions"), @books[at].revisions)
+  expect listed.int_at("items.size") == expected.size
+  for i, until in expected.keys().sorted() {
+    expect json.decode<Figures>(listed.json_at("items.{i}")) == expected[until]
+    expect json.decode<Moment>(listed.json_at("items.{i}.until")) == minutes.start_of(until)
+  }
+}
+
 // The parts of a permit's JSON that don't depend on the clock.
 data Shown is json.Json {
   transformer_id: Int,
@@ -232,6 +241,7 @@ test "the server agrees with plain books, through changes of every kind and rest
     for at, book in mirror.books {
       expect json.decode<Transformer>(mirror.manager.get("/transformers/{at + 1}").body)
         == book.transformer
+      mirror.check_revisions(at)
     }
   })
 }

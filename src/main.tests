@@ -4,7 +4,7 @@ import keys { FakeKeys }
 import sql
 import tasks
 import server/access_test { Customer }
-import server/scenarios
+import server/scenarios { wait }
 import server/test_db
 import ./scenes { hire, open_desk, permit_json, signed_in, transformer_json, with_server }
 
@@ -58,6 +58,10 @@ fn set_up_staff(name: Str) -> Customer {
   (engineer, admin) = (hire("{name}-e", "engineer"), signed_in("root"))
   id = manager.post("/transformers", transformer_json(name)).int_at("id")
   _ = manager.put("/transformers/{id}", transformer_json(name, limit: "150"))
+  wait(1m)
+  _ = manager.put("/transformers/{id}", transformer_json(name, limit: "160"))
+  next = manager.get("/transformers/{id}/revisions?limit=1").text_at("next")
+  _ = manager.get("/transformers/{id}/revisions?after={next}")
   _ = manager.put("/transformers/{id}/budgets/2027", `{"hours":50}`)
   permits =
     List.filled_by(3, _ => operator.post("/permits", permit_json(id, noon, 10, 10)).int_at("id"))

@@ -1,10 +1,14 @@
 // What a revision does to the past and the future, on README.md's transformer and its first permit.
 import json
 import keys { FakeKeys }
+import tasks
 import time
-import server/scenarios { Reply, move_clock }
+import server/scenarios { Reply, anonymous, move_clock, wait }
+import server/test_db
 import ./book { FailedStep }
-import ./scenes { Desk, open_desk, signed_in, skip_to, transformer_json, while_locked, with_server }
+import ./scenes {
+  Desk, hire, open_desk, signed_in, skip_to, transformer_json, while_locked, with_server,
+}
 import ./thermal { Celsius }
 
 with scenarios, Keys, KeyChecks = FakeKeys.with_keys([("DATABASE_URL", "".bytes)])
@@ -52,6 +56,8 @@ fn Desk.download(self, year: Int) -> Text {
   @manager.get("/reports/aging/{year}").body.lines()[1].split(',').list()[3..5].join(" of ")
 }
 
+fn Desk.revisions(self) -> Reply { @operator.get("/transformers/1/revisions") }
+
 fn failed_step(reply: Reply) -> FailedStep {
   expect reply.status() == 409 and reply.text_at("code") == "over_limit"
   json.decode<FailedStep>(reply.json_at("failed_step"))
@@ -71,6 +77,11 @@ test "a limit can be lowered below the peak of a permit that's over" {
     expect desk.revise(limit: "115").status() == 204
     expect desk.hot_spots(1) == before and before.max() == 118.8
     expect not desk.engineer.get("/permits/1/review").contains("failed_step")
+    expect desk.revisions().json_at("items")
+      == `[{"hot_spot_limit_c":140.0,"yearly_aging_budget_hours":100.000,"ratings":{`
+        + `"normal_load_percent":70,"top_oil_rise_c":55.0,"hot_spot_rise_c":25.0,"loss_ratio":5.00,`
+        + `"oil_time_constant_minutes":180,"winding_time_constant_minutes":5},`
+        + `"until":"2040-07-10T09:00:00.000Z"}]`
     expect too_hot(desk.approve(desk.ask_for_noon_on("2040-08-01")))
       == (moment("2040-08-01T14:57:00"), 115.1, 115)
   })
@@ -82,6 +93,7 @@ test "a limit can't be lowered below a permit that's running" {
     desk.go_to("2040-07-01T15:30:20")
     expect too_hot(desk.revise(limit: "115")) == (moment("2040-07-01T15:30:00"), 117.2, 115)
     expect desk.manager.get("/transformers/1").json_at("hot_spot_limit_c") == "140.0"
+    expect desk.revisions().json_at("items") == "[]"
   })
 }
 
@@ -144,6 +156,13 @@ test "a year that has ended keeps its usual budget, but can be given its own" {
     expect desk.engineer.get("/permits/1/review").json_at("years.0.aging_budget_hours") == "100.000"
     expect desk.revise(budget: "6").status() == 204
     expect desk.download(2040) == "5.020 of 100.000" and desk.download(2041) == "0.000 of 6.000"
+    listed = desk.revisions()
+    expect listed.int_at("items.size") == 1
+    expect listed.json_at("items.0.yearly_aging_budget_hours") == "100.000"
+
+    desk.go_to("2041-01-02T00:00:00")
+    expect desk.manager.put("/transformers/1", transformer_json("T2", budget: "6")).status() == 204
+    expect desk.revisions().body == listed.body
 
     path = "/transformers/1/budgets/2040"
     expect failed_step(desk.manager.put(path, `{"hours":5}`)).aging_budget_hours == 5
@@ -178,5 +197,61 @@ test "a revision from a clock that's behind doesn't reach back past the last one
     move_clock(-20s)
     expect desk.revise(normal_load: 80).status() == 204
     expect desk.hot_spots(1)[119] == 110.2 and desk.hot_spots(1)[120] == 119.9
+  })
+}
+
+test "a revision that's undone leaves no item, unless its minute has passed" {
+  (undone_at, count) = each(("2040-07-10T09:00:50", 0), ("2040-07-10T09:01:00", 2))
+  with_server(() => {
+    var desk = open_desk()
+    desk.go_to("2040-07-10T09:00:10")
+    expect desk.revise(limit: "115").status() == 204
+    desk.go_to(undone_at)
+    expect desk.revise(limit: "140").status() == 204
+    expect desk.revisions().int_at("items.size") == count
+  })
+}
+
+test "any member pages through one transformer's revisions, oldest first" {
+  with_server(() => {
+    desk = open_desk()
+    expect desk.manager.post("/transformers", transformer_json("T2")).int_at("id") == 2
+    for limit in ["130", "120", "150"] {
+      expect desk.revise(limit).status() == 204
+      wait(1m)
+    }
+
+    ann = hire("ann", each("operator", "engineer", "asset_manager", "admin"))
+    first = ann.get("/transformers/1/revisions?limit=2")
+    second = ann.get("/transformers/1/revisions?limit=2&after={first.text_at("next")}")
+    expect first.json_at("items.0.hot_spot_limit_c") == "140.0"
+    expect first.json_at("items.1.hot_spot_limit_c") == "130.0"
+    expect second.json_at("items.0.hot_spot_limit_c") == "120.0"
+      and second.int_at("items.size") == 1
+    expect ann.get("/transformers/2/revisions").json_at("items") == "[]"
+    expect ann.get("/transformers/3/revisions").status() == 404
+    expect anonymous().get("/transformers/1/revisions").status() == 401
+  })
+}
+
+test "of two revisions at once, one stands, and the registered figures are what's replaced" {
+  with_server(() => {
+    (desk, limits) = (open_desk(), ["120.0", "130.0"])
+    statuses = simulate(only: [], () => tasks.map_index(2, i => desk.revise(limits[i]).status()))
+    expect statuses == [204, 204]
+    expect limits.has(desk.manager.get("/transformers/1").json_at("hot_spot_limit_c"))
+    expect desk.revisions().int_at("items.size") == 1
+    expect desk.revisions().json_at("items.0.hot_spot_limit_c") == "140.0"
+  })
+}
+
+test "whatever fails, a revision is saved with the figures that it replaced, or not at all" {
+  set_time_limit(5m)
+  with_server(() => {
+    desk = desk_with_permit()
+    reply = simulate(() => desk.revise(normal_load: 80))
+    is_revised = test_db.rows("select id from transformer where normal_load_percent = 80").size == 1
+    expect is_revised == (test_db.rows("select * from revision").size == 1)
+    if reply.end is :status(204) { expect is_revised }
   })
 }

@@ -11,13 +11,15 @@ import server/verbs { Verbs }
 import ./book { Book, FailedStep, Transformer }
 import ./books { Transformers }
 import ./decisions
-import ./minutes { Year }
+import ./minutes { Minute, Year }
 import ./roles { AssetManager }
 import ./simulation { Budget }
+import ./timeline { Figures }
 
 pub fn add_routes(edit router: http.Router<Text>) {
   router.read("GET /transformers", list)
   router.query("GET /transformers/:id", show)
+  router.query("GET /transformers/:id/revisions", list_revisions)
   router.change("POST /transformers", register)
   router.change("PUT /transformers/:id", revise)
   router.change("PUT /transformers/:id/budgets/:year", set_budget)
@@ -30,6 +32,26 @@ fn list(_: SignedIn<Text>, paging: owned.Wanted<100>) -> Page<Registered> {
 }
 
 fn show(_: SignedIn<Text>, edit tx: Tx, id: Int) -> Registered { find(edit tx, id) }
+
+data RevisionRow is Row { until_minute: Minute, replaced: Figures }
+data Revision is Json { replaced: Flat<Figures>, until: Moment }
+
+fn list_revisions(
+  _: SignedIn<Text>,
+  edit tx: Tx,
+  id: Int,
+  paging: owned.Wanted<100>,
+) -> Page<Revision> {
+  _ = find(edit tx, id)
+  rows = books.revisions().where("transformer_id = {id}")
+  page = tx.page<RevisionRow>(rows, "until_minute", paging.page())
+  items = page.items.map(row => Revision {
+    replaced: Flat(row.replaced),
+    until: minutes.start_of(row.until_minute),
+  })
+
+  Page { items, next: page.next }
+}
 
 // A name that's taken gets 409, from the table's unique key.
 fn register(_: AssetManager, edit tx: Tx, transformer: Transformer) -> Created<Registered> {
