@@ -155,7 +155,13 @@ pub fn Scenario.run_and_watch(self, watch: fn(Minute, Step)) -> Outcome {
   claim (result is :within_limits(_)) == @is_safe() by { passing_is_safety(self, result) }
 
   windows = @windows()
-  var progress = Progress { heat: @timeline.at(0).model.at_rest(), aging: Map() }
+  var progress = Progress {
+    heat: @timeline.at(0).model.at_rest(),
+    aging: Map(),
+    year: 1970,
+    budget: @budget(1970),
+  }
+
   for at, window in windows {
     // Nothing is simulated between two windows, so this also holds where the next one starts.
     invariant @has_reached(progress, end_of(windows, at))
@@ -204,7 +210,8 @@ fn Scenario.run_window(
   none
 }
 
-type Progress { heat: Heat, aging: Map<Int, Aging> }
+// The latest step's year is kept with its budget, which takes too long to find at every step.
+type Progress { heat: Heat, aging: Map<Int, Aging>, year: Year, budget: BudgetHours }
 
 // If a step is over both limits, it's the hot-spot that is named.
 fn Scenario.record(self, edit progress: Progress, step: Step, minute: Minute) -> Breach? {
@@ -216,6 +223,11 @@ fn Scenario.record(self, edit progress: Progress, step: Step, minute: Minute) ->
   }
 
   year = minutes.year_of(minute)
+  if year != progress.year {
+    progress.year = year
+    progress.budget = @budget(year)
+  }
+
   proof stays_within_budget(self, year, minute)
   aging = Aging { ms: aging_in(progress.aging, year).ms + step.aging }
   progress.heat = step.heat
@@ -224,7 +236,7 @@ fn Scenario.record(self, edit progress: Progress, step: Step, minute: Minute) ->
     return Breach { minute, cause: :hot_spot, hot_spot: step.hot_spot, aging }
   }
 
-  if aging.ms > @budget(year).units * ms_per_thousandth_hour {
+  if aging.ms > progress.budget.units * ms_per_thousandth_hour {
     return Breach { minute, cause: :aging, hot_spot: step.hot_spot, aging }
   }
 

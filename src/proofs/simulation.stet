@@ -2,9 +2,12 @@
 part of simulation
 
 spec fn Scenario.has_reached(self, progress: Progress, minute: Minute) -> Bool {
-  @passes_until(minute) and identical(progress.heat, @heat_before(minute)) and every year: Int {
-    aging_in(progress.aging, year).ms == @aging_before(year, minute)
-  }
+  @passes_until(minute)
+    and identical(progress.heat, @heat_before(minute))
+    and progress.budget == @allowed_in(progress.year)
+    and every year: Int {
+      aging_in(progress.aging, year).ms == @aging_before(year, minute)
+    }
 }
 
 spec fn Scenario.has_windows(self, windows: [Span]) -> Bool {
