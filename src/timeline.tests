@@ -3,9 +3,12 @@ import json
 import keys { FakeKeys }
 import tasks
 import time
+import server/db { Schema }
 import server/scenarios { Reply, anonymous, move_clock, wait }
 import server/test_db
 import ./book { FailedStep }
+import ./database
+import ./main
 import ./scenes {
   Desk, hire, open_desk, signed_in, skip_to, transformer_json, while_locked, with_server,
 }
@@ -253,5 +256,35 @@ test "whatever fails, a revision is saved with the figures that it replaced, or 
     is_revised = test_db.rows("select id from transformer where normal_load_percent = 80").size == 1
     expect is_revised == (test_db.rows("select * from revision").size == 1)
     if reply.end is :status(204) { expect is_revised }
+  })
+}
+
+// These rows are as the build before revisions wrote them.
+test "a transformer that was already stored has had its figures all along, and keeps its totals" {
+  earlier_steps = database.Migrations.steps[..11]
+  stored: [Sql] = [
+    "insert into st_member (id, name, login_name, stamp) values ('a', 'a', 'a', ''), ('b', 'b', 'b', '')",
+    "insert into transformer values (1, 'T1', 140, 100, 70, 55, 25, 5, 180, 5)",
+    """
+      insert into permit values (1, 1, 'a', now(), 37079280, 30,
+        '[\{"minutes": 60, "extra_percent": 35}, \{"minutes": 180, "extra_percent": 45}]',
+        'approved', 'b', now())
+      """,
+    "insert into yearly_aging values (1, 2040, 18071845)",
+  ]
+
+  settings = ["ADMIN_NAME=root", "ADMIN_PASSWORD=root's password"]
+  test_db.run(main.main, earlier_steps, settings: settings, inserts: stored, () => {
+    var desk = Desk {
+      operator: hire("olu", "operator"),
+      engineer: hire("eva", "engineer"),
+      manager: hire("mia", "asset_manager"),
+      transformer_id: 1,
+    }
+
+    expect desk.revisions().json_at("items") == "[]" and desk.download(2040) == "5.020 of 100.000"
+    desk.go_to("2040-07-10T09:00:00")
+    expect desk.revise(limit: "115", normal_load: 80).status() == 204
+    expect test_db.rows("select ms from yearly_aging") == [["18071845"]]
   })
 }
