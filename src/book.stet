@@ -120,11 +120,14 @@ pub data Book {
 pub fn Book.scenario(self) -> Scenario {
   claim never panics
   claim every minute: Minute {
-    identical(result.timeline.at(minute).model, Model(@figures_at(minute).ratings))
-      and result.limit_at(minute) == @figures_at(minute).hot_spot_limit_c
+    identical(result.timeline.period_of(minute).model, Model(@figures_at(minute).ratings))
+      and result.limit_of(minute) == @figures_at(minute).hot_spot_limit_c
   }
 
-  claim every year: Int { result.allowed_in(year) == @allowed_in(year) }
+  claim every year: Int { result.allowed_in(year) == @allowed_in(year) } by {
+    year_ends_with_its_figures(self, result, year)
+  }
+
   claim has_each_approved_once(result.overloads, @permits.values())
   claim every minute: Minute {
     result.is_simulated(minute) == needs_step(@permits.values(), minute)
@@ -331,10 +334,7 @@ pub fn Book.revise(edit self, now: Moment, transformer: Transformer) {
   // The last revision may have been dated by a clock that's ahead of this one.
   this_minute = minutes.number_at(now)
   start = max(this_minute, @revisions.keys().max() else this_minute)
-
-  // A revision that's replaced within its own minute was never in force.
-  replaced = @revisions.swap_remove(start) else @transformer.figures()
-  if replaced != transformer.figures() { @revisions[start] = replaced }
+  timeline.note_change(edit @revisions, start, @transformer.figures(), transformer.figures())
   @transformer = transformer
   @simulate_again()
 }

@@ -75,7 +75,7 @@ spec fn is_first_failure(step: FailedStep, scenario: Scenario) -> Bool {
     and scenario.fails_at(minute)
     and (step.exceeds == :hot_spot) == scenario.is_too_hot_at(minute)
     and step.hot_spot_c == simulated.hot_spot
-    and step.hot_spot_limit_c == scenario.limit_at(minute)
+    and step.hot_spot_limit_c == scenario.limit_of(minute)
     and minutes.is_in_year(minute, step.year)
     and simulation.is_rounded_up(
       step.aging_hours,

@@ -48,6 +48,8 @@ pub type Outcome = within_limits(Map<Int, Aging>) | breached(Breach)
 pub data Scenario { timeline: Timeline, budgets: Map<Int, Budget>, overloads: List<Overload> }
 
 pub fn Scenario.limit_at(self, minute: Minute) -> HotSpotLimit {
+  claim result == @limit_of(minute)
+
   @timeline.at(minute).figures.hot_spot_limit_c
 }
 
@@ -59,9 +61,13 @@ pub fn Scenario.budget(self, year: Year) -> BudgetHours {
   @timeline.at(minutes.last_in(year)).figures.yearly_aging_budget_hours
 }
 
+pub spec fn Scenario.limit_of(self, minute: Minute) -> HotSpotLimit {
+  @timeline.period_of(minute).figures.hot_spot_limit_c
+}
+
 pub spec fn Scenario.allowed_in(self, year: Int) -> BudgetHours {
   if @budgets.has(year) { return @budgets[year].hours }
-  @timeline.at(minutes.new_year(year + 1) - 1).figures.yearly_aging_budget_hours
+  @timeline.period_of(minutes.new_year(year + 1) - 1).figures.yearly_aging_budget_hours
 }
 
 // ## What a simulation means
@@ -72,14 +78,15 @@ pub spec fn Scenario.is_simulated(self, minute: Minute) -> Bool {
 }
 
 spec fn Scenario.heat_before(self, minute: Minute) -> Heat {
-  if minute == 0 { return @timeline.at(0).model.at_rest() }
+  if minute == 0 { return @timeline.period_of(0).model.at_rest() }
   (previous, heat) = (minute - 1, @heat_before(minute - 1))
   if not @is_simulated(previous) { return heat }
-  @timeline.at(previous).model.step(heat, overloads.demand_at(@overloads, previous)).heat
+  @timeline.period_of(previous).model.step(heat, overloads.demand_at(@overloads, previous)).heat
 }
 
 pub spec fn Scenario.step_at(self, minute: Minute) -> Step {
-  @timeline.at(minute).model.step(@heat_before(minute), overloads.demand_at(@overloads, minute))
+  @timeline.period_of(minute).model
+    .step(@heat_before(minute), overloads.demand_at(@overloads, minute))
 }
 
 // The year's aging in the steps before this minute.
@@ -95,7 +102,7 @@ pub spec fn Scenario.total_aging(self, year: Int) -> Int {
 }
 
 pub spec fn Scenario.is_too_hot_at(self, minute: Minute) -> Bool {
-  @is_simulated(minute) and @step_at(minute).hot_spot > @limit_at(minute)
+  @is_simulated(minute) and @step_at(minute).hot_spot > @limit_of(minute)
 }
 
 pub spec fn Scenario.is_over_budget(self, year: Int, ms: Int) -> Bool {

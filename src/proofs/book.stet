@@ -34,3 +34,12 @@ proof fn loads_add_up(simulated: [Overload], permits: [Permit], minute: Minute) 
     loads_add_up(earlier, permits[..permits.size - 1], minute)
   }
 }
+
+proof fn year_ends_with_its_figures(book: Book, scenario: Scenario, year: Int) {
+  require identical(scenario.budgets, book.budgets)
+  require identical(scenario.timeline, Timeline(book.revisions, book.transformer.figures()))
+  claim scenario.allowed_in(year) == book.allowed_in(year)
+
+  last = minutes.new_year(year + 1) - 1
+  prove scenario.timeline.period_of(last).figures == book.figures_at(last)
+}
