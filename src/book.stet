@@ -323,9 +323,25 @@ pub fn Book.revise(edit self, now: Moment, transformer: Transformer) {
       == if (old self).has_passed(minute, now) {
         (old self).figures_at(minute)
       } else {
-        figures_of(transformer)
+        @latest_figures()
       }
   }
+
+  // It doesn't rewrite the past.
+  claim every minute: Minute {
+    if has_ended(minute, now) { @scenario().agrees_at(minute, (old self).scenario()) }
+  } by {
+    same_figures_give_same_steps(self, old self, minute, now)
+  }
+
+  claim every year: Int {
+    if has_ended(minutes.new_year(year + 1) - 1, now) {
+      @allowed_in(year) == (old self).allowed_in(year)
+    }
+  }
+
+  // If the revisions had an item for just the minutes in which a figure changed, they still do.
+  claim if (old self).lists_each_change() { @lists_each_change() }
 
   claim succeeds == @scenario().is_safe()
   claim if succeeds { @keeps_limits() }

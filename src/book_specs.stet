@@ -2,13 +2,13 @@
 // that turns a book into a scenario.
 part of book
 
-spec fn figures_of(transformer: Transformer) -> Figures {
-  Transformer { hot_spot_limit_c, yearly_aging_budget_hours, ratings, .. } = transformer
+pub spec fn Book.latest_figures(self) -> Figures {
+  Transformer { hot_spot_limit_c, yearly_aging_budget_hours, ratings, .. } = @transformer
   Figures { hot_spot_limit_c, yearly_aging_budget_hours, ratings }
 }
 
 pub spec fn Book.figures_at(self, minute: Int) -> Figures {
-  timeline.in_force(@revisions, figures_of(@transformer), minute)
+  timeline.in_force(@revisions, @latest_figures(), minute)
 }
 
 pub spec fn Book.allowed_in(self, year: Int) -> BudgetHours {
@@ -16,9 +16,17 @@ pub spec fn Book.allowed_in(self, year: Int) -> BudgetHours {
   @figures_at(minutes.new_year(year + 1) - 1).yearly_aging_budget_hours
 }
 
+spec fn has_ended(minute: Int, now: Moment) -> Bool { (minute + 1) * 60_000_000 <= now.micros() }
+
 // The minute has ended by this clock, or by the one that dated an earlier revision.
 pub spec fn Book.has_passed(self, minute: Int, now: Moment) -> Bool {
-  (minute + 1) * 60_000_000 <= now.micros() or any until, _ in @revisions { minute < until }
+  has_ended(minute, now) or any until, _ in @revisions { minute < until }
+}
+
+spec fn Book.lists_each_change(self) -> Bool {
+  every minute: Int {
+    @revisions.has(minute) == (@figures_at(minute - 1) != @figures_at(minute))
+  }
 }
 
 // There's one overload for each approved permit, even if two are alike, and none for any other.

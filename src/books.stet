@@ -146,10 +146,15 @@ fn keep_rules<E>(
         and book.budgets == (old book).budgets)
   }
 
-  // A minute that has passed keeps its figures.
+  // A minute that has passed keeps its figures, and every other has the transformer's latest.
   claim every minute: Int {
-    if succeeds and (old book).has_passed(minute, signature.at) {
-      book.figures_at(minute) == (old book).figures_at(minute)
+    if succeeds {
+      book.figures_at(minute)
+        == if (old book).has_passed(minute, signature.at) {
+          (old book).figures_at(minute)
+        } else {
+          book.latest_figures()
+        }
     }
   }
 

@@ -138,6 +138,13 @@ spec fn Scenario.is_described_by(self, breach: Breach) -> Bool {
     and breach.aging.ms == @aging_before(minutes.year_of(minute), minute) + step.aging
 }
 
+// This minute has the same hot-spot, aging and limit in both.
+pub spec fn Scenario.agrees_at(self, minute: Minute, other: Scenario) -> Bool {
+  @is_simulated(minute) == other.is_simulated(minute)
+    and identical(@step_at(minute), other.step_at(minute))
+    and @limit_of(minute) == other.limit_of(minute)
+}
+
 // The harm that the desk is there to prevent.
 pub spec fn Scenario.is_safe(self) -> Bool {
   (every minute: Minute { not @is_too_hot_at(minute) })

@@ -43,3 +43,16 @@ proof fn year_ends_with_its_figures(book: Book, scenario: Scenario, year: Int) {
   last = minutes.new_year(year + 1) - 1
   prove scenario.timeline.period_of(last).figures == book.figures_at(last)
 }
+
+proof fn same_figures_give_same_steps(this: Book, that: Book, minute: Minute, now: Moment) {
+  require identical(this.permits, that.permits)
+  require every earlier: Minute {
+    if has_ended(earlier, now) { this.figures_at(earlier) == that.figures_at(earlier) }
+  }
+
+  claim if has_ended(minute, now) { this.scenario().agrees_at(minute, that.scenario()) }
+
+  if has_ended(minute, now) {
+    simulation.later_figures_dont_matter(this.scenario(), that.scenario(), minute)
+  }
+}
