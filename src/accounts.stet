@@ -101,6 +101,9 @@ data Access is Json { role: Role, disabled: Bool }
 // The caller is the admin who's always left. The library holds their account until the commit, so
 // of two admins who remove each other, one is run again and finds that they've been signed out.
 fn set_access(admin: Staff<Text>, edit tx: Tx, id: Str, access: Access) {
+  claim before members.disable(_, changed, _, _) { changed != admin.id }
+  claim before members.set_role(_, changed, _, _, _) { changed != admin.id }
+
   if id == admin.id { fail error.forbidden(code: "outranked") }
 
   permission = members.allowed_by_app()

@@ -8,6 +8,7 @@ import server/account
 import server/config
 import server/db { Db }
 import server/http
+import server/members
 import server/session
 import server/session_sql
 import ./accounts
@@ -30,6 +31,9 @@ claim never uses Book.approve except [decisions.approve]
 claim never uses Book.refuse except [decisions.refuse]
 claim never uses Book.revise except [transformers.revise]
 claim never uses Book.set_budget except [transformers.set_budget]
+
+// That permission covers every account, so only an admin's two handlers have it.
+claim never uses members.allowed_by_app except [accounts.invite, accounts.set_access]
 
 fn add_routes(edit router: http.Router<Text>) {
   accounts.add_routes(edit router)
