@@ -1,6 +1,6 @@
 #!/usr/bin/env python3
 """Runs two copies of the built program on one database: races between them, the largest permit,
-a pile of refused ones, and a transformer with a long history."""
+a pile of refused ones, and transformers with long histories of permits and of revisions."""
 import json
 import os
 import subprocess
@@ -12,6 +12,7 @@ from datetime import datetime, timedelta, timezone
 
 PORTS = [int(os.environ["PORT"]), int(os.environ["PORT"]) + 1]
 HISTORY = 150
+REVISIONS = 50_000
 LARGEST_PROFILE = [(5, i % 2) for i in range(2016)]
 NEXT_YEAR = datetime(datetime.now(timezone.utc).year + 1, 1, 1, tzinfo=timezone.utc)
 
@@ -170,6 +171,22 @@ def long_history(desk):
     assert f"{transformer},veteran,{NEXT_YEAR.year},{years[0]['aging_hours']:.3f},5000.000," in report
 
 
+def many_revisions(desk):
+    """A revision in every minute of the last five weeks."""
+    transformer = desk.register("restless")
+    minute = int(time.time()) // 60
+    fill = (
+        f"insert into revision select {transformer}, {minute} - ago, 150 + ago % 2, 5000, 70, 55, 25, 5, 180, 5"
+        f" from generate_series(1, {REVISIONS}) ago"
+    )
+    subprocess.run(["psql", "--quiet", os.environ["DATABASE_URL"], "--command", fill], check=True)
+
+    ok(desk.manager, "PUT", f"/transformers/{transformer}", figures("restless", limit=130))
+    status, refusal = call(desk.engineer, "POST", f"/permits/{desk.ask(transformer, NEXT_YEAR, [(100, 80)])}/approve")
+    assert status == 409 and refusal["failed_step"]["hot_spot_limit_c"] == 130
+    assert len(ok(desk.operator, "GET", f"/transformers/{transformer}/revisions")["items"]) == 100
+
+
 servers = []
 try:
     for copy, port in enumerate(PORTS):
@@ -178,7 +195,7 @@ try:
         wait_until_up(copy)
     desk = Desk()
     races = [race_two_copies, race_an_approval_with_its_rivals, race_two_admins]
-    for scene in races + [largest_permits, pile_of_refusals, long_history]:
+    for scene in races + [largest_permits, pile_of_refusals, long_history, many_revisions]:
         began = time.monotonic()
         scene(desk)
         print(f"{scene.__name__} took {time.monotonic() - began:.1f} s")
