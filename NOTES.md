@@ -1,7 +1,8 @@
 # Notes
 
 ## Open questions about the spec
-There are none.
+- **Should removing an admin end the invitations that they sent?** It doesn't, since the desk doesn't record who sent one. An admin who kept an unused code, even for another admin's account, can use it for the rest of its 7 days. So after removing one, disable any account that you don't know.
+- **Is the ceiling on revisions acceptable too?** Every change loads them all, and somewhere past 100,000 a transformer takes no more changes. That needs a changed figure in every minute for ten weeks, which only a program would send.
 
 ## Rules that must always hold
 1. The approved permits on a transformer never produce a simulated hot-spot above the limit that's in force at that step.

@@ -10,6 +10,8 @@ An HTTP service, on Postgres, where operators request temporary overload permits
 
 That serves http://127.0.0.1:8080 on a development database. To use your own, set `DATABASE_URL`. `HOST` and `PORT` say where it listens, and `HOSTS` lists the names that it answers to. Any number of copies can share a database.
 
+If you're upgrading from a build that has no `/revisions`, stop every old copy first, since it would apply a transformer's latest figures to the past. It won't start again once the new build has run.
+
 ## A first permit
 In another shell, invite three people, and sign each in:
 
@@ -50,12 +52,13 @@ Loads are in percent of the nameplate rating, and `extra_percent` is on top of t
 | `GET /permits/:id/review` | any member | Simulates it beside the approved permits, and saves nothing. Shows the permits that it overlaps, each minute's hot-spot, and each year's aging or else the `failed_step` |
 | `POST /permits/:id/approve` | engineer | Approves it. If a step fails, the permit is refused for good, and the reply is 409 `over_limit` with the `failed_step` |
 | `POST /permits/:id/refuse` | engineer | Refuses it, with a `reason` |
-| `GET /transformers`, `GET /transformers/:id` | any member | Shows transformers |
-| `POST /transformers`, `PUT /transformers/:id` | asset_manager | Registers or revises one |
+| `GET /transformers`, `GET /transformers/:id` | any member | Shows transformers, with their latest figures |
+| `GET /transformers/:id/revisions` | any member | Lists the figures that were replaced, oldest first, each with the minute `until` which it was in force |
+| `POST /transformers`, `PUT /transformers/:id` | asset_manager | Registers one, or revises it from the start of the current minute |
 | `PUT /transformers/:id/budgets/:year` | asset_manager | Gives one year a budget of its own, in `hours` |
 | `GET /reports/aging/:year` | asset_manager | Downloads each transformer's aging against its budget, as CSV |
 | `POST /members`, `GET /members` | admin | Invites someone by `name` and `role`, and replies with a `code` to hand over. Lists the members |
-| `PUT /members/:id` | admin | Sets a member's `role`, and whether they're `disabled`, and signs them out |
+| `PUT /members/:id` | admin | Sets any other member's `role`, even an admin's, and whether they're `disabled`, and signs them out |
 | `POST /join`, `POST /login` | anyone | Sets a `password` with a `code`. Gives a bearer `token` for a `name` and `password` |
 | `POST /password`, `POST /logout` | any member | Replaces an `old_password` with a `new_password`. Ends the session |
 | `GET /healthz` | anyone | Says whether the server is ready, without asking the database |
@@ -63,25 +66,27 @@ Loads are in percent of the nameplate rating, and `extra_percent` is on top of t
 A list takes `limit`, and `after` with the last page's `next`. Send an `Idempotency-Key` header to retry a request or a decision safely.
 
 ## What's proved
-The proofs are about a transformer's *book*, which is its figures, budgets, permits and yearly totals as they're loaded. A change loads the approved permits, the caller's own pending ones and the one that's being decided, and a review loads all but the other refused ones.
+The proofs are about a transformer's *book*, which is its figures, revisions, budgets, permits and yearly totals as they're loaded. A change loads the approved permits, the caller's own pending ones and the one that's being decided, and a review loads all but the other refused ones.
 
 **For every change that the program makes to a book:**
-- If the book was within its limits, as a new one is, it stays so. The approved permits never give a simulated hot-spot above the limit at any step, their aging in a year never exceeds that year's budget, and the yearly totals are the simulation's.
+- If the book was within its limits, as a new one is, it stays so. The approved permits never give a simulated hot-spot above the limit that's in force at any step, their aging in a year never exceeds that year's budget, and the yearly totals are the simulation's.
 - Nobody approves a permit that they requested.
 - A refusal has the engineer's reason, or else names the first step that fails. Its minute, cause, hot-spot, year, aging, limit and budget are all that step's.
 - No permit is lost or reworded, and a decision is final.
-- It doesn't alter both the permits and the transformer or its budgets.
+- It doesn't alter both the permits and the transformer, its revisions or its budgets.
+- Each minute that has passed when it's dated keeps its limit and ratings, and every other minute has the latest ones. A minute has also passed if it's before the last revision.
 
 **Of the simulation:**
-- It runs on the transformer's own ratings, limit and budgets. It counts each approved permit once, even if two are alike, and no pending or refused one except the permit that's being judged.
+- Each step runs on the transformer's ratings and limit that are in force in its minute. It counts each approved permit once, even if two are alike, and no pending or refused one except the permit that's being judged.
 - Until a step fails, it takes exactly one step for each minute of those permits and of the 24 hours after each. A step has the summed load of the profile segments that fall on its minute, and the hottest ambient temperature of the permits that are running.
-- A minute's aging goes to its calendar year in UTC, and is held against that year's own budget, or else the usual one.
+- A minute's aging goes to its calendar year in UTC, and is held against that year's own budget, or else the usual one that's in force in the year's last minute.
 - Two permits overlap exactly when they share a minute.
 
 **Of what's accepted:**
 - A request is accepted exactly when its first minute hasn't passed and its requester has fewer than 100 pending on that transformer. It's added as it was given.
 - The book takes an engineer's approval of someone else's pending permit, which hasn't ended, exactly when that's safe. Otherwise the permit is refused, with figures that are over the limit as they're shown. Any pending permit can be refused with a reason. Neither decision touches another permit, the transformer or a budget.
 - A revision or a budget is accepted exactly when the approved permits fit it, and goes into the book as it was given. Otherwise it fails with the first step that would.
+- A revision never changes the hot-spot, aging or limit of a minute that has passed, or the budget of a year that has ended. It keeps the book's revisions at one for each minute in which a figure changed.
 - None of those changes panics, unless a request finds no temporary key left for its row.
 
 **Of the routes:**
@@ -89,6 +94,7 @@ The proofs are about a transformer's *book*, which is its figures, budgets, perm
 - Asking, approving and refusing each have just one handler, and no handler can make or edit a permit by itself.
 - An approval succeeds only if the requester's account was found to be enabled.
 - The check for each of the operator's, engineer's and asset manager's routes lets in no other role, except that engineers may also ask.
+- The route that disables a member or sets their role never does either to its caller's id.
 - A review lists exactly the other pending and approved permits that share a minute with its own. It names the first step that would fail, or none if the permit is safe, and any yearly total that it shows is the simulation's.
 
 ## What's checked as it runs
@@ -97,9 +103,10 @@ The proofs are about a transformer's *book*, which is its figures, budgets, perm
 - A request's figures are checked against their ranges as they're read.
 
 ## What's only tested
-- **The thermal equations,** which the proofs take as given, along with their rounding and what they count during a cool-down. They're tested against the standard's aging factors, closed-form results, and a separate plain model on 200 random transformers.
+- **The thermal equations,** which the proofs take as given, along with their rounding, what they count during a cool-down, and the heat that they carry across a change of ratings. They're tested against the standard's aging factors, closed-form results, and a separate plain model on 200 random transformers, with and without revisions.
 - **Locking, loading and saving,** including which permits are loaded, and that a change is dated after its wait for the lock. The server is compared with books in memory over random changes and restarts, and is tried under crashes, lost replies and races between two copies.
 - **Signing in, which role a member has and a route asks for, and finding whether an account is disabled.** Each write is tried while its sender's role is being changed. Another test finds that no reply to an admin or a stranger, except to a sign-in, depends on a member's password.
-- **What's sent:** the replies' JSON, a review's list of hot-spots and that it leaves out no year, and the download.
+- **That an enabled admin who has joined is always left,** once `ADMIN_NAME` has made the first. That rests on the server's holding a caller's account until their change is saved, and on nobody who has joined being invited again. Two admins are raced to remove each other, through one copy and through two. If the two changes meet, Postgres takes a second to pick the one that stands, and the other gets 401.
+- **What's sent:** the replies' JSON, a review's list of hot-spots and that it leaves out no year, the list of revisions, and the download, including which budget it shows.
 
-Every change simulates all of the transformer's approved permits. An approval took 0.14 s with 150 permits of six hours each, 2 s with 3,000 and 4 s with 6,000. The database ends a transaction that computes for 3 s at a stretch, so with 10,000 of those, or 800 of the largest that a request can hold, a transformer took no more changes. Refused permits don't count toward that.
+Every change simulates all of the transformer's approved permits. An approval took 0.14 s with 150 permits of six hours each, 2 s with 3,000 and 4 s with 6,000. The database ends a transaction that computes for 3 s at a stretch, so with 10,000 of those, or 800 of the largest that a request can hold, a transformer took no more changes. Refused permits don't count toward that. A change also loads all of the transformer's revisions, of which there's at most one a minute. It took 1.4 s with 100,000, and ran out of memory with 150,000.
