@@ -1,19 +1,22 @@
 # Notes
 
 ## Open questions about the spec
-- **Should removing an admin end the invitations that they sent?** It doesn't, since the desk doesn't record who sent one. An admin who kept an unused code, even for another admin's account, can use it for the rest of its 7 days. So after removing one, disable any account that you don't know.
-- **Is the ceiling on revisions acceptable too?** Every change loads them all, and somewhere past 100,000 a transformer takes no more changes. That needs a changed figure in every minute for ten weeks, which only a program would send.
+None.
 
 ## Rules that must always hold
-1. The approved permits on a transformer never produce a simulated hot-spot above the limit that's in force at that step.
+The minutes that *count* are all of an approved permit's, and those that a withdrawn one kept.
+
+1. The minutes that count on a transformer never produce a simulated hot-spot above the limit that's in force at that step.
 2. Their total aging within a calendar year never exceeds that year's budget.
-3. Two permits overlap exactly when they share a minute.
+3. Two permits overlap exactly when they share a minute. A withdrawn permit has only those that it kept.
 4. The steps of a simulated window cover every minute once, with no gaps.
 5. No engineer approves a permit that they requested themselves.
 6. When the desk refuses a permit, it names the first step that fails.
-7. A permit says what was asked for, and once it's decided, it never changes.
+7. A permit says what was asked for, and once it's decided, it never changes, except that an approved one can be withdrawn. A withdrawn one never changes.
 8. A revision never changes the hot-spot, aging or limit of a minute that has passed, or the budget of a year that has ended.
 9. There's always an enabled admin who has joined.
+10. A withdrawal never changes the hot-spot or aging of a minute that has begun.
+11. A replacement is approved and its old permit withdrawn together or not at all, and no permit is replaced twice.
 
 ## Other rules
 The owner has settled these:
@@ -22,18 +25,36 @@ The owner has settled these:
 - All aging counts against the budget while a permit runs. In the 24 hours after one, only what its leftover heat adds to the aging at that minute's normal load. Ordinary service isn't counted.
 - Years are UTC's. Each minute's aging goes to the year that the minute is in.
 - A transformer cools in the air of the last minute in which any permit ran. So a cooler permit lowers the aging of the one before it.
-- An approved permit can't be withdrawn, for now. One that's never used still takes its share of the budget.
 - Admins are trusted with who is who. The desk knows people only by their accounts.
-- The ceiling on a history, which README.md gives, is acceptable.
+- Invitations outlive the admin who sent them. An unused code, even for another admin's account, works for the rest of its 7 days, so after removing an admin, disable any account that you don't know.
+- The ceilings on a history and on revisions, which README.md gives, are acceptable.
 
 Revisions:
 - A revised limit and ratings apply from the start of the minute in which they're saved. Each earlier minute keeps the figures that were in force then, even for a permit that's approved later. The registered figures cover all minutes before the first revision.
 - A revision is dated once it has the transformer's lock. If that clock is behind the one that dated the last revision, it counts as made in that revision's minute.
 - A year with no budget of its own has the usual one, `yearly_aging_budget_hours`. A revision sets that for the current year and later ones, and a year that has ended keeps the one that it ended with. A year's own budget can be set for any year.
 - Across a change of ratings, the heat above that of normal load carries over: the oil's rise and the winding's each move by the new normal-load rise less the old one.
-- A revision or a budget that the approved permits wouldn't fit gets 409 `over_limit`, and changes nothing. That includes a permit that's running or cooling down, and the current year's aging so far.
+- A revision or a budget that the minutes that count wouldn't fit gets 409 `over_limit`, and changes nothing. That includes a permit that's running or cooling down, and the current year's aging so far.
 - A `failed_step` shows the limit of its own minute and the budget of its own year.
 - The list of revisions has one item for each minute in which a figure changed. A rename adds none. Of two revisions in one minute the later stands, so one that's undone within its minute leaves no item.
+
+Withdrawals:
+- Any engineer may withdraw a permit, and an operator their own. Another operator gets 403 `not_yours`, whatever the permit's status.
+- An approved permit keeps the minutes that have begun, including the current one. It then counts everywhere as an approved permit of that length, with its cool-down after it. If they've all begun, it gets 409 `expired`.
+- A pending permit can be withdrawn at any time, and keeps no minutes. A permit with none takes no room, has no cool-down, and doesn't count toward the ceiling on a history.
+- A withdrawn permit shows its request, including `ends_at`, and any approval as before. Only a withdrawn one shows `counted_minutes`.
+- Withdrawing a refused permit gets 409 `already_decided`, as does approving, refusing or withdrawing a withdrawn one.
+- If what's left wouldn't fit, as when a cool permit was lowering the aging of the one before it, the reply is 409 `over_limit`, and nothing changes.
+- A review goes by a withdrawn permit's counted minutes, both in what it simulates and for overlaps. So the review of one that kept none has just the transformer's totals.
+- Which minutes have begun is judged once the change has the transformer's lock. If that clock is behind the one that dated the last revision, that revision's minute has begun too.
+
+Replacements:
+- `replaces` names an approved permit on the same transformer, whoever asked for it, that hasn't begun. Any other id gets 409 `not_replaceable`.
+- The old permit stands until a replacement is approved, and several may be pending. The approval withdraws it in the approver's name, with `replaced_by` in place of a reason. Withdrawing the replacement later doesn't bring it back.
+- The desk judges only the end result. If that fails, the replacement is refused, and the old permit stands.
+- The old permit keeps any minutes that have begun meanwhile. A replacement that's approved after its own start adds its load to those, as any late approval does.
+- Once the old permit is withdrawn, or its minutes have all begun, approving a replacement gets 409 `not_replaceable`, and it stays pending. `already_decided`, `own_permit` and `expired` come before that, and `requester_disabled` after it.
+- A pending replacement's review has the old permit as approving it now would leave it, so an overlap with that shows as `withdrawn`. If the old one can't be replaced any more, or the replacement was refused, the review is an ordinary permit's.
 
 Permits and accounts:
 - A step is one minute, and is judged by the hot-spot at its end. Hot-spots are rounded up to 0.1 °C, each step's aging to a millisecond, and reported aging to 0.001 h. Those rounded figures may reach a limit exactly.
