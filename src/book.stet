@@ -48,7 +48,14 @@ pub Request is Row
 
 pub fn Request.overload(self) -> Overload { Overload(@start_minute, @ambient_c, @profile.value) }
 
-pub type Status = pending | approved | refused
+// How many of its minutes have begun in the minute `current`, or none if they all have.
+fn Request.minutes_kept_in(self, current: Int) -> Size? {
+  span = @overload().span()
+  if current >= span.end - 1 { return none }
+  if current < span.start { 0 } else { current - span.start + 1 }
+}
+
+pub type Status = pending | approved | refused | withdrawn
 pub Status is Json
 pub Status is Row
 
@@ -90,7 +97,7 @@ pub fn FailedStep.new(breach: Breach, scenario: Scenario) -> FailedStep {
 }
 
 // A refusal has the engineer's reason, or else the step that failed. No other module can make a
-// permit or edit one, so none can get around `approve` and `refuse`.
+// permit or edit one, so none can get around `approve`, `refuse` and `withdraw`.
 pub type Permit {
   pub readonly request: Request,
   pub readonly status: Status = :pending,
@@ -98,6 +105,10 @@ pub type Permit {
   pub readonly decided_at: Moment? = none,
   pub readonly reason: Text? = none,
   pub readonly failed_step: AsText<FailedStep>? = none,
+  pub readonly withdrawn_by: Text? = none,
+  pub readonly withdrawn_at: Moment? = none,
+  pub readonly withdrawal_reason: Text? = none,
+  pub readonly counted_minutes: Size? = none,
 }
 
 pub Permit is Row
@@ -106,8 +117,33 @@ fn Permit.decided(self, status: Status, signature: Signature) -> Permit {
   Permit { request: @request, status, decided_by: signature.by, decided_at: signature.at }
 }
 
-// `permits` has every approved permit, and may leave out any other. `aging` is what the approved
-// ones add up to in each year, kept so that a report on every transformer needn't simulate them
+fn Permit.withdrawn(self, signature: Signature, counted_minutes: Size) -> Permit {
+  Permit {
+    request: @request,
+    status: :withdrawn,
+    decided_by: @decided_by,
+    decided_at: @decided_at,
+    withdrawn_by: signature.by,
+    withdrawn_at: signature.at,
+    counted_minutes,
+  }
+}
+
+// Its load in the minutes that it asked for, or once it's withdrawn, in any that it kept.
+pub fn Permit.overload(self) -> Overload? {
+  asked = @request.overload()
+  if @status == :withdrawn { asked.first_minutes(try @counted_minutes) } else { asked }
+}
+
+fn Permit.counted_overload(self) -> Overload? {
+  match @status {
+    :approved | :withdrawn => @overload()
+    :pending | :refused => none
+  }
+}
+
+// `permits` has every permit with minutes that count, and may leave out any other. `aging` is what
+// those add up to in each year, kept so that a report on every transformer needn't simulate them
 // all.
 pub data Book {
   transformer: Transformer,
@@ -139,12 +175,18 @@ pub fn Book.scenario(self) -> Scenario {
   Scenario {
     timeline: Timeline(@revisions, @transformer.figures()),
     budgets: @budgets,
-    overloads: approved_requests(@permits.values()).map(request => request.overload()),
+    overloads: counted_overloads(@permits.values()),
   }
 }
 
-fn approved_requests(permits: [Permit]) -> List<Request> {
-  permits.filter(permit => permit.status == :approved).map(permit => permit.request)
+fn counted_overloads(permits: [Permit]) -> List<Overload> {
+  permits.filter_map(permit => permit.counted_overload())
+}
+
+// The last revision may have been dated by a clock that's ahead of this one.
+fn Book.current_minute(self, now: Moment) -> Int {
+  this_minute = minutes.number_at(now)
+  max(this_minute, @revisions.keys().max() else this_minute)
 }
 
 // The book as it would be if this permit were approved too.
@@ -162,7 +204,7 @@ pub fn Book.supposing(self, id: Int) -> Book {
   supposed
 }
 
-// The approved permits stay within the limits, and age the transformer as `aging` says.
+// The minutes that count stay within the limits, and age the transformer as `aging` says.
 pub spec fn Book.keeps_limits(self) -> Bool { is_safe_with_totals(@scenario(), @aging) }
 
 spec fn is_safe_with_totals(scenario: Scenario, aging: Map<Int, Aging>) -> Bool {
@@ -235,7 +277,7 @@ pub fn Book.add_request(
   }
 
   maps.add(edit @permits, Permit { request })
-  prove identical(approved_requests(@permits.values()), approved_requests((old @permits).values()))
+  prove identical(counted_overloads(@permits.values()), counted_overloads((old @permits).values()))
 }
 
 // Approves a permit, unless the simulation fails with it. The permit is then refused instead.
@@ -307,14 +349,38 @@ pub fn Book.refuse(edit self, signature: Signature, id: Int, reason: Str) {
 
 fn Book.pending_permit(self, id: Int) -> Permit {
   permit = @permits.get(id) else fail error.not_found()
-  if permit.status != :pending {
-    fail error.conflict("This permit is already {permit.status}.", code: "already_decided")
-  }
-
+  if permit.status != :pending { fail already_decided(permit) }
   permit
 }
 
-// This and `set_budget` fail with a FailedStep if the approved permits would no longer fit.
+fn already_decided(permit: Permit) -> error.Error {
+  error.conflict("This permit is already {permit.status}.", code: "already_decided")
+}
+
+// Fails with a FailedStep if what's left wouldn't fit, since a cool permit lowers the aging of the
+// one before it.
+pub fn Book.withdraw(edit self, signature: Signature, is_engineer: Bool, id: Int, reason: Str) {
+  permit = @permits.get(id) else fail error.not_found()
+  if not is_engineer and permit.request.requested_by != signature.by {
+    fail error.forbidden("An operator can only withdraw their own permit.", code: "not_yours")
+  }
+
+  match permit.status {
+    :pending => @permits[id] = Permit {
+      ..permit.withdrawn(signature, 0),
+      withdrawal_reason: reason,
+    }
+    :approved => {
+      kept = permit.request.minutes_kept_in(@current_minute(signature.at))
+        else fail error.conflict("This permit's minutes have all begun.", code: "expired")
+      @permits[id] = Permit { ..permit.withdrawn(signature, kept), withdrawal_reason: reason }
+      @simulate_again()
+    }
+    :refused | :withdrawn => fail already_decided(permit)
+  }
+}
+
+// This and `set_budget` fail with a FailedStep if the minutes that count would no longer fit.
 pub fn Book.revise(edit self, now: Moment, transformer: Transformer) {
   claim never panics
   claim identical(self, Book { ..old self, transformer, revisions: @revisions, aging: @aging })
@@ -347,9 +413,7 @@ pub fn Book.revise(edit self, now: Moment, transformer: Transformer) {
   claim if succeeds { @keeps_limits() }
   claim if fails FailedStep(step) { @first_fails_at(step) }
 
-  // The last revision may have been dated by a clock that's ahead of this one.
-  this_minute = minutes.number_at(now)
-  start = max(this_minute, @revisions.keys().max() else this_minute)
+  start = @current_minute(now)
   timeline.note_change(edit @revisions, start, @transformer.figures(), transformer.figures())
   @transformer = transformer
   @simulate_again()

@@ -50,8 +50,9 @@ pub fn open(edit tx: Tx, transformer: Transformer) -> Int {
 // Locks a transformer's book, loads it, has `change` edit it for `member`, and saves the
 // difference. Returns the book as it's now stored.
 //
-// Besides the approved permits, the book has only the member's own pending ones and the one that's
-// being decided. The rest take no part in a change, and could pile up until it ran out of memory.
+// Besides the permits with minutes that count, the book has only the member's own pending ones and
+// the one that's being decided or withdrawn. The rest take no part in a change, and could pile up
+// until it ran out of memory.
 pub fn update<E>(
   edit tx: Tx,
   transformer_id: Int,
@@ -64,9 +65,10 @@ pub fn update<E>(
 
   lock(edit tx, transformer_id)
   signature = Signature { by: member, at: Clock.now() }
-  needed = permits().where(
-    "status = 'approved' or (status = 'pending' and requested_by = {member}) or id = {deciding}"
-  )
+  needed = permits().where("""
+    status = 'approved' or counted_minutes > 0
+      or (status = 'pending' and requested_by = {member}) or id = {deciding}
+    """)
 
   before = load(edit tx, transformer_id, needed)
   var changed = copy before

@@ -97,5 +97,28 @@ pub Migrations is db.Schema {
           primary key (transformer_id, until_minute))
         """,
     ).block_rollback(),
+    // An older build would leave out the minutes that a withdrawn permit kept.
+    db.step(
+      "add_withdrawals",
+      """
+        alter table permit
+          add column withdrawn_by text references st_member,
+          add column withdrawn_at timestamptz,
+          add column withdrawal_reason text,
+          add column counted_minutes integer,
+          drop constraint permit_status_check,
+          add constraint permit_status_check
+            check (status in ('pending', 'approved', 'refused', 'withdrawn')),
+          drop constraint decision_is_signed,
+          add constraint decision_is_signed check (
+            (status = 'pending') = (decided_by is null) or (status = 'withdrawn' and counted_minutes = 0)),
+          drop constraint no_self_approval,
+          add constraint no_self_approval
+            check (status not in ('approved', 'withdrawn') or decided_by <> requested_by),
+          add constraint withdrawal_is_signed check (
+            (status = 'withdrawn') = (withdrawn_by is not null)
+              and (status = 'withdrawn') = (counted_minutes is not null))
+        """,
+    ).block_rollback(),
   ]
 }

@@ -1,4 +1,4 @@
-// The routes with which an engineer decides on a permit.
+// The routes with which an engineer decides on a permit, and with which one is withdrawn.
 import error
 import json { Json }
 import server/db { Tx }
@@ -8,11 +8,12 @@ import server/verbs { Verbs }
 import ./book { Book, FailedStep }
 import ./books
 import ./permit_views { PermitView }
-import ./roles { Engineer }
+import ./roles { Engineer, Requester }
 
 pub fn add_routes(edit router: http.Router<Text>) {
   router.change("POST /permits/:id/approve", approve)
   router.change("POST /permits/:id/refuse", refuse)
+  router.change("POST /permits/:id/withdraw", withdraw)
 }
 
 // The desk's own refusal is saved, but is sent as a 409, so that no client takes it for an
@@ -61,19 +62,52 @@ fn approve(engineer: Engineer, edit tx: Tx, id: Int) -> Verdict {
 }
 
 type Reason = Text where not it.is_blank() and it.char_count() <= 1_000
-data Refusal is Json { reason: Reason }
+data Grounds is Json { reason: Reason }
 
-fn refuse(engineer: Engineer, edit tx: Tx, id: Int, refusal: Refusal) -> PermitView {
+fn refuse(engineer: Engineer, edit tx: Tx, id: Int, grounds: Grounds) -> PermitView {
   claim before Book.refuse(_, signed, decided, reason) {
-    signed.by == engineer.id and decided == id and reason == refusal.reason
+    signed.by == engineer.id and decided == id and reason == grounds.reason
   }
 
   claim if succeeds { Book.refuse returned _ }
 
   transformer_id = books.transformer_id_of(edit tx, id)
   _ = books.update(edit tx, transformer_id, engineer.id, id, (book, signature) => {
-    book.refuse(signature, id, refusal.reason)
+    book.refuse(signature, id, grounds.reason)
   })
 
   permit_views.find(edit tx, id)
+}
+
+// A withdrawal that doesn't fit saves nothing, unlike the desk's refusal of a permit.
+type Withdrawal = done(PermitView) | over_limit(FailedStep)
+Withdrawal is row_ids.Searchable
+
+Withdrawal is http.Reply {
+  fn respond(take self) -> Response {
+    match self {
+      :done(permit) => http.json(200, json.encode(permit))
+      :over_limit(step) => over_limit(step)
+    }
+  }
+}
+
+fn withdraw(member: Requester, edit tx: Tx, id: Int, grounds: Grounds) -> Withdrawal {
+  claim before Book.withdraw(_, signed, is_engineer, withdrawn, reason) {
+    signed.by == member.id
+      and is_engineer == member.is_engineer
+      and withdrawn == id
+      and reason == grounds.reason
+  }
+
+  claim if succeeds { (result is :done(_)) == (Book.withdraw returned _) }
+
+  transformer_id = books.transformer_id_of(edit tx, id)
+  _ = books.update(edit tx, transformer_id, member.id, id, (book, signature) => {
+    book.withdraw(signature, member.is_engineer, id, grounds.reason)
+  }) catch FailedStep(step) {
+    return :over_limit(step)
+  }
+
+  :done(permit_views.find(edit tx, id))
 }

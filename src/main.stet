@@ -29,6 +29,7 @@ claim never uses Db.write except [books.open, books.update]
 claim never uses Book.add_request except [permits.request]
 claim never uses Book.approve except [decisions.approve]
 claim never uses Book.refuse except [decisions.refuse]
+claim never uses Book.withdraw except [decisions.withdraw]
 claim never uses Book.revise except [transformers.revise]
 claim never uses Book.set_budget except [transformers.set_budget]
 

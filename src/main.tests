@@ -6,7 +6,7 @@ import tasks
 import server/access_test { Customer }
 import server/scenarios { wait }
 import server/test_db
-import ./scenes { hire, open_desk, permit_json, signed_in, transformer_json, with_server }
+import ./scenes { hire, open_desk, permit_json, signed_in, transformer_json, with_server, withdraw }
 
 with scenarios, Keys, KeyChecks = FakeKeys.with_keys([("DATABASE_URL", "".bytes)])
 
@@ -64,14 +64,18 @@ fn set_up_staff(name: Str) -> Customer {
   _ = manager.get("/transformers/{id}/revisions?after={next}")
   _ = manager.put("/transformers/{id}/budgets/2027", `{"hours":50}`)
   permits =
-    List.filled_by(3, _ => operator.post("/permits", permit_json(id, noon, 10, 10)).int_at("id"))
+    List.filled_by(4, _ => operator.post("/permits", permit_json(id, noon, 10, 10)).int_at("id"))
   _ = engineer.post("/permits/{permits[0]}/approve", "")
   _ = engineer.post("/permits/{permits[1]}/refuse", `{"reason":"no"}`)
+  _ = withdraw(operator, permits[2])
   _ = manager.get("/reports/aging/2027")
-  decisions: Sql = "select id, status from permit where status <> 'pending'"
+  statuses: Sql = "select id, status from permit where status <> 'pending'"
+  decisions: Sql =
+    "select id, status = 'refused', decided_by from permit where decided_by is not null"
   Customer {
     people: [manager, engineer, operator, admin],
     never_changes: [
+      ([manager, admin], statuses),
       ([operator, manager, admin], decisions),
       ([operator, engineer, admin], "select * from transformer"),
       ([operator, engineer, admin], "select * from revision"),

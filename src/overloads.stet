@@ -71,6 +71,12 @@ pub fn Overload.new(start: StartMinute, ambient: Ambient, profile: Profile) -> O
   Overload { start, ambient, extra_by_minute: Frozen.of(extra_by_minute) }
 }
 
+// The overload cut short after this many minutes, or none if that leaves nothing of it.
+pub fn Overload.first_minutes(self, count: Size) -> Overload? {
+  if count == 0 { return none }
+  Overload { ..self, extra_by_minute: Frozen.of(copy @extra_by_minute.first_items(count)) }
+}
+
 pub fn Overload.span(self) -> Span { Span { start: @start, end: @start + @extra_by_minute.size } }
 
 // The overload's own minutes, and then its cool-down.

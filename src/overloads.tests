@@ -22,3 +22,12 @@ test "overlapping overloads add their loads, in the hotter air" {
   expect demand_at(overloads, 103) == Demand { extra_percent: 5, ambient: 20 }
   expect demand_at(overloads, 104) is none
 }
+
+test "an overload that's cut short keeps its first minutes, and cools down after those" {
+  ramp = [Segment { minutes: 2, extra_percent: 10 }, Segment { minutes: 2, extra_percent: 30 }]
+  whole = Overload(100, 35, ramp)
+  expect whole.first_minutes(0) is none
+  cut = whole.first_minutes(3) else panic("it has minutes left")
+  expect [101, 102, 103].map(minute => cut.extra_at(minute)) == [10, 30, 0]
+  expect cut.window() == Span { start: 100, end: 103 + 1_440 }
+}

@@ -17,14 +17,17 @@ pub data NamedPermit is Row {
   permit: Permit,
   requester_name: Text,
   decider_name: Text?,
+  withdrawer_name: Text?,
 }
 
 pub fn named_permits() -> sql.Rows<NamedPermit> {
   """
-    select permit.*, requester.name as requester_name, decider.name as decider_name
+    select permit.*, requester.name as requester_name, decider.name as decider_name,
+      withdrawer.name as withdrawer_name
     from {books.permits()}
     join {members_sql.member_names()} requester on requester.id = permit.requested_by
     left join {members_sql.member_names()} decider on decider.id = permit.decided_by
+    left join {members_sql.member_names()} withdrawer on withdrawer.id = permit.withdrawn_by
     """
 }
 
@@ -42,6 +45,10 @@ pub data PermitView {
   decided_at: Moment?,
   reason: Text?,
   failed_step: FailedStep?,
+  withdrawn_by: Text?,
+  withdrawn_at: Moment?,
+  withdrawal_reason: Text?,
+  counted_minutes: Size?,
 }
 
 pub PermitView is Json
@@ -63,6 +70,10 @@ pub fn NamedPermit.view(self) -> PermitView {
     decided_at: @permit.decided_at,
     reason: @permit.reason,
     failed_step: @permit.failed_step?.value,
+    withdrawn_by: @withdrawer_name,
+    withdrawn_at: @permit.withdrawn_at,
+    withdrawal_reason: @permit.withdrawal_reason,
+    counted_minutes: @permit.counted_minutes,
   }
 }
 

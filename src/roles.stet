@@ -13,8 +13,8 @@ pub fn Role.of_rank(rank: Int) -> Role {
   Role.all.get(rank) else panic("an account's rank is the position of a role")
 }
 
-// Someone who may ask for a permit.
-pub check Requester { pub readonly id: Text }
+// Someone who may ask for a permit, or withdraw one.
+pub check Requester { pub readonly id: Text, pub readonly is_engineer: Bool }
 
 pub Requester is verbs.Caller<Text> {
   checks = names_except([:operator, :engineer])
@@ -23,8 +23,10 @@ pub Requester is verbs.Caller<Text> {
       (by.role == Int(Role.operator) or by.role == Int(Role.engineer)) and result.id == by.id
     }
 
+    claim if succeeds { result.is_engineer == (by.role == Int(Role.engineer)) }
+
     check_role(by, [:operator, :engineer])
-    Requester { id: by.id }
+    Requester { id: by.id, is_engineer: Role.of_rank(by.role) == :engineer }
   }
 }
 

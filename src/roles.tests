@@ -28,6 +28,12 @@ fn writes() -> List<Write> {
       body: `{"reason":"no"}`,
     },
     Write {
+      allowed: engineers,
+      method: "POST",
+      path: "/permits/1/withdraw",
+      body: `{"reason":"no"}`,
+    },
+    Write {
       allowed: managers,
       method: "POST",
       path: "/transformers",

@@ -2,12 +2,15 @@
 // clock. The clock starts just after 2027-03-01T09:00:00Z.
 import json
 import tasks
+import time
 import server/db { Schema }
 import server/scenarios { Reply, TestClient, anonymous, as_user, kill, start, wait }
 import server/test_db
+import ./book { FailedStep }
 import ./books
 import ./database
 import ./main
+import ./thermal { Celsius }
 
 pub fn with_server(scene: fn()) {
   settings = ["ADMIN_NAME=root", "ADMIN_PASSWORD=root's password"]
@@ -100,10 +103,16 @@ pub fn Desk.ask(self, starts_at: Str, minutes: Int, extra_percent: Int) -> Int {
 
 pub fn Desk.approve(self, id: Int) -> Reply { @engineer.post("/permits/{id}/approve", "") }
 
+pub fn withdraw(member: TestClient, id: Int) -> Reply {
+  member.post("/permits/{id}/withdraw", `{"reason":"The job moved."}`)
+}
+
+pub fn code_of(reply: Reply) -> Text { "{reply.status()} {reply.text_at("code")}" }
+
 pub fn Desk.status_of(self, id: Int) -> Text { @operator.get("/permits/{id}").text_at("status") }
 
 // Makes a call while another change, which takes this long, has the transformer's book.
-pub fn while_locked(transformer_id: Int, time: Duration, call: fn() -> Reply) -> Reply {
+pub fn while_locked(transformer_id: Int, held: Duration, call: fn() -> Reply) -> Reply {
   (reply, _) = tasks.all(
     () => {
       wait(1s)
@@ -112,7 +121,7 @@ pub fn while_locked(transformer_id: Int, time: Duration, call: fn() -> Reply) ->
     () => with db.Pool = db.new_pool(), db.Db = test_db.of_scene() {
       db.transaction_no_retry(tx => {
         _ = books.update(edit tx, transformer_id, "", none, (_, _) => {})
-        for _ in 0..time.seconds() {
+        for _ in 0..held.seconds() {
           _ = tasks.sleep(1s)
           _ = tx.one<Int>("select 1")  // An idle transaction would be ended.
         }
@@ -121,4 +130,54 @@ pub fn while_locked(transformer_id: Int, time: Duration, call: fn() -> Reply) ->
   )
 
   reply
+}
+
+// ## README.md's first permit
+
+pub fn moment(text: Str) -> Moment { time.parse("{text}Z") else panic("that's a time") }
+
+// Everyone signs in again, since their sessions may have ended.
+pub fn Desk.go_to(edit self, when: Str) {
+  skip_to(moment(when))
+  @operator = signed_in("olu")
+  @engineer = signed_in("eva")
+  @manager = signed_in("mia")
+}
+
+pub fn repair_json(starts_at: Str) -> Text {
+  """
+    \{"transformer_id":1,"starts_at":"{starts_at}Z","ambient_c":30,
+     "profile":[\{"minutes":60,"extra_percent":35},\{"minutes":180,"extra_percent":45}]}
+    """
+}
+
+pub fn Desk.ask_for_noon_on(self, day: Str) -> Int {
+  @operator.post("/permits", repair_json("{day}T12:00:00")).int_at("id")
+}
+
+// Permit 1 is approved. It peaks at 118.8 °C, and takes 5.020 h.
+pub fn desk_with_permit() -> Desk {
+  desk = open_desk()
+  expect desk.approve(desk.ask_for_noon_on("2040-07-01")).status() == 200
+  desk
+}
+
+pub fn Desk.hot_spots(self, id: Int) -> List<Celsius> {
+  json.decode<List<Celsius>>(@engineer.get("/permits/{id}/review").json_at("hot_spots_c"))
+}
+
+// The year's aging and its budget, as they're downloaded.
+pub fn Desk.download(self, year: Int) -> Text {
+  @manager.get("/reports/aging/{year}").body.lines()[1].split(',').list()[3..5].join(" of ")
+}
+
+pub fn failed_step(reply: Reply) -> FailedStep {
+  expect reply.status() == 409 and reply.text_at("code") == "over_limit"
+  json.decode<FailedStep>(reply.json_at("failed_step"))
+}
+
+pub fn too_hot(reply: Reply) -> (Moment, Celsius, Celsius) {
+  step = failed_step(reply)
+  expect step.exceeds == :hot_spot
+  (step.starts_at, step.hot_spot_c, step.hot_spot_limit_c)
 }

@@ -1,47 +1,17 @@
 // What a revision does to the past and the future, on README.md's transformer and its first permit.
-import json
 import keys { FakeKeys }
 import tasks
-import time
 import server/db { Schema }
 import server/scenarios { Reply, anonymous, move_clock, wait }
 import server/test_db
-import ./book { FailedStep }
 import ./database
 import ./main
 import ./scenes {
-  Desk, hire, open_desk, signed_in, skip_to, transformer_json, while_locked, with_server,
+  Desk, desk_with_permit, failed_step, hire, moment, open_desk, too_hot, transformer_json,
+  while_locked, with_server,
 }
-import ./thermal { Celsius }
 
 with scenarios, Keys, KeyChecks = FakeKeys.with_keys([("DATABASE_URL", "".bytes)])
-
-fn moment(text: Str) -> Moment { time.parse("{text}Z") else panic("that's a time") }
-
-// Everyone signs in again, since their sessions may have ended.
-fn Desk.go_to(edit self, when: Str) {
-  skip_to(moment(when))
-  @operator = signed_in("olu")
-  @engineer = signed_in("eva")
-  @manager = signed_in("mia")
-}
-
-fn Desk.ask_for_noon_on(self, day: Str) -> Int {
-  @operator.post(
-    "/permits",
-    """
-      \{"transformer_id":1,"starts_at":"{day}T12:00:00Z","ambient_c":30,
-       "profile":[\{"minutes":60,"extra_percent":35},\{"minutes":180,"extra_percent":45}]}
-      """,
-  ).int_at("id")
-}
-
-// Permit 1 is approved. It peaks at 118.8 °C, and takes 5.020 h.
-fn desk_with_permit() -> Desk {
-  desk = open_desk()
-  expect desk.approve(desk.ask_for_noon_on("2040-07-01")).status() == 200
-  desk
-}
 
 fn Desk.revise(self, limit: Str = "140", budget: Str = "100", normal_load: Int = 70) -> Reply {
   @manager.put(
@@ -50,27 +20,7 @@ fn Desk.revise(self, limit: Str = "140", budget: Str = "100", normal_load: Int =
   )
 }
 
-fn Desk.hot_spots(self, id: Int) -> List<Celsius> {
-  json.decode<List<Celsius>>(@engineer.get("/permits/{id}/review").json_at("hot_spots_c"))
-}
-
-// The year's aging and its budget, as they're downloaded.
-fn Desk.download(self, year: Int) -> Text {
-  @manager.get("/reports/aging/{year}").body.lines()[1].split(',').list()[3..5].join(" of ")
-}
-
 fn Desk.revisions(self) -> Reply { @operator.get("/transformers/1/revisions") }
-
-fn failed_step(reply: Reply) -> FailedStep {
-  expect reply.status() == 409 and reply.text_at("code") == "over_limit"
-  json.decode<FailedStep>(reply.json_at("failed_step"))
-}
-
-fn too_hot(reply: Reply) -> (Moment, Celsius, Celsius) {
-  step = failed_step(reply)
-  expect step.exceeds == :hot_spot
-  (step.starts_at, step.hot_spot_c, step.hot_spot_limit_c)
-}
 
 test "a limit can be lowered below the peak of a permit that's over" {
   with_server(() => {

@@ -9,7 +9,7 @@ proof fn same_approvals(these: [Permit], those: [Permit]) {
       and identical(these[i].request, those[i].request)
   }
 
-  claim identical(approved_requests(these), approved_requests(those))
+  claim identical(counted_overloads(these), counted_overloads(those))
 
   if these.size > 0 {
     same_approvals(these[..these.size - 1], those[..those.size - 1])

@@ -1,0 +1,148 @@
+// Withdrawing permits, on README.md's transformer. Permit 1 is its first, on 1 July 2040 from noon.
+import json
+import keys { FakeKeys }
+import server/scenarios { move_clock }
+import ./scenes {
+  code_of, desk_with_permit, failed_step, hire, moment, permit_json, repair_json, signed_in,
+  transformer_json, while_locked, with_server, withdraw,
+}
+
+with scenarios, Keys, KeyChecks = FakeKeys.with_keys([("DATABASE_URL", "".bytes)])
+
+test "an operator withdraws their own permit before it begins, and that's final" {
+  with_server(() => {
+    var desk = desk_with_permit()
+    approved = desk.operator.get("/permits/1")
+    expect not approved.contains("withdraw") and not approved.contains("counted_minutes")
+    desk.go_to("2040-06-30T09:00:00")
+    expect code_of(withdraw(hire("oli", "operator"), 1)) == "403 not_yours"
+    for other in [desk.manager, signed_in("root")] {
+      expect code_of(withdraw(other, 1)) == "403 wrong_role"
+    }
+
+    expect desk.operator.post("/permits/1/withdraw", `{"reason":" "}`).status() == 400
+    expect withdraw(desk.operator, 99).status() == 404
+
+    before = Clock.now()
+    reply = withdraw(desk.operator, 1)
+    expect reply.status() == 200 and reply.text_at("status") == "withdrawn"
+    expect reply.int_at("counted_minutes") == 0 and reply.text_at("withdrawn_by") == "olu"
+    expect reply.text_at("withdrawal_reason") == "The job moved."
+    expect before <= json.decode<Moment>(reply.json_at("withdrawn_at")) <= Clock.now()
+    for field in ["decided_by", "decided_at", "requested_at", "starts_at", "ends_at", "profile"] {
+      expect reply.json_at(field) == approved.json_at(field)
+    }
+
+    expect desk.download(2040) == "0.000 of 100.000"
+    expect desk.manager.get("/permits?status=withdrawn").json_at("items") == "[{reply.body}]"
+    expect desk.manager.get("/permits?status=approved").json_at("items") == "[]"
+
+    expect code_of(withdraw(desk.operator, 1)) == "409 already_decided"
+    expect code_of(desk.approve(1)) == "409 already_decided"
+    expect code_of(desk.engineer.post("/permits/1/refuse", `{"reason":"no"}`))
+      == "409 already_decided"
+    expect desk.operator.get("/permits/1").body == reply.body
+  })
+}
+
+test "a pending permit keeps no minutes, whenever it's withdrawn" {
+  when = each("2040-06-30T09:00:00", "2040-07-01T14:00:00", "2040-07-02T09:00:00")
+  with_server(() => {
+    var desk = desk_with_permit()
+    id = desk.operator.post("/permits", repair_json("2040-07-01T13:00:00")).int_at("id")
+    desk.go_to(when)
+    reply = withdraw(desk.operator, id)
+    expect reply.text_at("status") == "withdrawn" and reply.int_at("counted_minutes") == 0
+    expect not reply.contains("decided_") and desk.download(2040) == "5.020 of 100.000"
+  })
+}
+
+test "a refused permit can't be withdrawn" {
+  with_server(() => {
+    desk = desk_with_permit()
+    id = desk.ask("2040-07-01T12:00:00Z", 240, 80)
+    expect code_of(desk.approve(id)) == "409 over_limit"
+    expect code_of(withdraw(desk.operator, id)) == "409 already_decided"
+    expect code_of(withdraw(hire("oli", "operator"), id)) == "403 not_yours"
+  })
+}
+
+test "an approved permit keeps the minutes that have begun" {
+  (when, kept, hours) = each(
+    ("11:59:59", 0, "0.000"),
+    ("12:00:00", 1, "0.004"),
+    ("14:00:10", 121, "1.260"),
+    ("15:58:59", 239, "4.977"),
+  )
+
+  with_server(() => {
+    var desk = desk_with_permit()
+    desk.go_to("2040-07-01T{when}")
+    reply = withdraw(desk.engineer, 1)
+    expect reply.int_at("counted_minutes") == kept and reply.text_at("withdrawn_by") == "eva"
+    expect reply.text_at("ends_at") == "2040-07-01T16:00:00.000Z"
+    expect desk.download(2040) == "{hours} of 100.000"
+  })
+}
+
+test "a permit whose minutes have all begun can't be withdrawn" {
+  when = each("2040-07-01T15:59:00", "2041-01-01T00:00:00")
+  with_server(() => {
+    var desk = desk_with_permit()
+    desk.go_to(when)
+    expect code_of(withdraw(desk.engineer, 1)) == "409 expired"
+    expect desk.status_of(1) == "approved" and desk.download(2040) == "5.020 of 100.000"
+  })
+}
+
+test "the minutes that a permit kept still take room, and the rest don't" {
+  with_server(() => {
+    var desk = desk_with_permit()
+    (inside, after) =
+      (desk.ask("2040-07-01T13:30:00Z", 31, 70), desk.ask("2040-07-01T14:01:00Z", 31, 70))
+    desk.go_to("2040-07-01T14:00:10")
+    expect withdraw(desk.engineer, 1).status() == 200
+    expect desk.manager.put("/transformers/1/budgets/2040", `{"hours":1}`).status() == 409
+    expect code_of(desk.approve(inside)) == "409 over_limit"
+    expect desk.approve(after).status() == 200
+  })
+}
+
+test "a withdrawal is refused if what's left wouldn't fit" {
+  with_server(() => {
+    var desk = desk_with_permit()
+    desk.go_to("2040-06-30T09:00:00")
+    body = permit_json(1, "2040-07-01T16:00:00Z", 1, 0).replace(":30,", ":20,")
+    cool = desk.operator.post("/permits", body).int_at("id")
+    approved = desk.approve(cool)
+    expect desk.download(2040) == "4.568 of 100.000"
+    expect desk.manager.put("/transformers/1/budgets/2040", `{"hours":4.8}`).status() == 204
+
+    step = failed_step(withdraw(desk.operator, cool))
+    expect step.starts_at == moment("2040-07-01T17:47:00") and step.exceeds == :aging
+    expect step.aging_hours == 4.802 and step.aging_budget_hours == 4.8
+    expect desk.operator.get("/permits/{cool}").body == approved.body
+    expect desk.download(2040) == "4.568 of 4.800"
+
+    for id in [1, cool] { expect withdraw(desk.operator, id).status() == 200 }
+    expect desk.download(2040) == "0.000 of 4.800"
+  })
+}
+
+test "a withdrawal that waits for the book keeps the minute that began meanwhile" {
+  with_server(() => {
+    var desk = desk_with_permit()
+    desk.go_to("2040-07-01T13:59:50")
+    expect while_locked(1, 20s, () => withdraw(desk.engineer, 1)).int_at("counted_minutes") == 121
+  })
+}
+
+test "a withdrawal from a clock that's behind keeps the minute of the last revision" {
+  with_server(() => {
+    var desk = desk_with_permit()
+    desk.go_to("2040-07-01T14:00:10")
+    expect desk.manager.put("/transformers/1", transformer_json("T1", "150")).status() == 204
+    move_clock(-20s)
+    expect withdraw(desk.engineer, 1).int_at("counted_minutes") == 121
+  })
+}
