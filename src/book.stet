@@ -189,18 +189,22 @@ fn Book.current_minute(self, now: Moment) -> Int {
   max(this_minute, @revisions.keys().max() else this_minute)
 }
 
-// The book as it would be if this permit were approved too.
+// The book as it would be if this permit were approved too. A withdrawn one stays as it is.
 pub fn Book.supposing(self, id: Int) -> Book {
   require @permits.has(id)
   claim identical(result, Book { ..self, permits: result.permits })
   claim result.permits.keys() == @permits.keys()
   claim every other_id, permit in @permits {
     result.permits[other_id]
-      == if other_id == id { Permit { ..permit, status: :approved } } else { permit }
+      == if other_id == id and permit.status != :withdrawn {
+        Permit { ..permit, status: :approved }
+      } else {
+        permit
+      }
   }
 
   var supposed = copy self
-  supposed.permits[id].status = :approved
+  if @permits[id].status != :withdrawn { supposed.permits[id].status = :approved }
   supposed
 }
 

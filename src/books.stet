@@ -216,10 +216,13 @@ fn declare_figures(edit book: Book, edit group: db_group.Tables) {
   group.rows("yearly_aging (transformer_id, year)", edit book.aging)
 }
 
-// Loads a permit's book without locking it, and without any other permit that was refused.
+// Loads a permit's book without locking it, and without any other permit that was refused, or
+// withdrawn with no minutes.
 pub fn load_for_review(edit tx: Tx, permit_id: Int) -> Book {
   transformer_id = transformer_id_of(edit tx, permit_id)
-  load(edit tx, transformer_id, permits().where("status <> 'refused' or id = {permit_id}"))
+  needed =
+    permits().where("status in ('pending', 'approved') or counted_minutes > 0 or id = {permit_id}")
+  load(edit tx, transformer_id, needed)
 }
 
 fn load(edit tx: Tx, transformer_id: Int, needed: sql.Rows<Permits>) -> Book {

@@ -10,7 +10,7 @@ import ./book { FailedStep }
 import ./minutes
 import ./overloads { Profile, Segment }
 import ./scenes {
-  hire, open_desk, permit_json, skip_to, transformer_json, while_locked, with_server,
+  hire, open_desk, permit_json, skip_to, transformer_json, while_locked, with_server, withdraw,
 }
 import ./simulation { Hours }
 import ./thermal { Celsius, Ratings, Ratio }
@@ -292,6 +292,21 @@ test "no change loads a refused permit or another member's pending one, unless i
     expect mia.put("/transformers/1", transformer_json("T2")).status() == 204
     expect mia.put("/transformers/1/budgets/2027", `{"hours":50}`).status() == 204
     for id in [refused, pending] { expect desk.approve(id).status() == 500 }
+  })
+}
+
+test "no change or review loads another permit that was withdrawn with no minutes" {
+  with_server(() => {
+    desk = open_desk()
+    ids = List.filled_by(3, _ => desk.ask("2027-03-01T12:00:00Z", 10, 10))
+    expect desk.approve(ids[0]).status() == 200
+    for id in ids[..2] {
+      expect withdraw(desk.operator, id).status() == 200
+      spoil_permit(id)
+    }
+
+    expect desk.review(ids[2]).status() == 200 and desk.approve(ids[2]).status() == 200
+    expect withdraw(desk.operator, ids[2]).status() == 200
   })
 }
 

@@ -54,17 +54,17 @@ fn review(stored: Book, id: Int) -> Review {
   }
 
   permit = error.found(stored.permits.get(id))
-  span = permit.request.overload().span()
+  own = permit.overload()?.span()
   overlaps = stored.permits.filter_map((other_id, other) => {
     if other_id == id or other.status == :refused { return none }
-    if not other.request.overload().span().overlaps(span) { return none }
+    if not (try other.overload()).span().overlaps(try own) { return none }
     some(Overlap { id: other_id, status: other.status })
   })
 
   scenario = stored.supposing(id).scenario()
   var hot_spots_c = List<Celsius>()
   outcome = scenario.run_and_watch((minute, step) => {
-    if span.has(minute) { hot_spots_c.push(step.hot_spot) }
+    if own is some(span) and span.has(minute) { hot_spots_c.push(step.hot_spot) }
   })
 
   match outcome {

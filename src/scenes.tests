@@ -162,8 +162,10 @@ pub fn desk_with_permit() -> Desk {
   desk
 }
 
+pub fn Desk.review(self, id: Int) -> Reply { @engineer.get("/permits/{id}/review") }
+
 pub fn Desk.hot_spots(self, id: Int) -> List<Celsius> {
-  json.decode<List<Celsius>>(@engineer.get("/permits/{id}/review").json_at("hot_spots_c"))
+  json.decode<List<Celsius>>(@review(id).json_at("hot_spots_c"))
 }
 
 // The year's aging and its budget, as they're downloaded.

@@ -1,7 +1,7 @@
 // Withdrawing permits, on README.md's transformer. Permit 1 is its first, on 1 July 2040 from noon.
 import json
 import keys { FakeKeys }
-import server/scenarios { move_clock }
+import server/scenarios { kill, move_clock, start }
 import ./scenes {
   code_of, desk_with_permit, failed_step, hire, moment, permit_json, repair_json, signed_in,
   transformer_json, while_locked, with_server, withdraw,
@@ -105,6 +105,42 @@ test "the minutes that a permit kept still take room, and the rest don't" {
     expect desk.manager.put("/transformers/1/budgets/2040", `{"hours":1}`).status() == 409
     expect code_of(desk.approve(inside)) == "409 over_limit"
     expect desk.approve(after).status() == 200
+  })
+}
+
+test "a review goes by the minutes that a withdrawn permit kept" {
+  with_server(() => {
+    var desk = desk_with_permit()
+    (before, tail) = (desk.hot_spots(1), desk.ask("2040-07-01T15:00:00Z", 10, 10))
+    desk.go_to("2040-07-01T14:00:10")
+    withdrawn = withdraw(desk.engineer, 1)
+    (inside, after) =
+      (desk.ask("2040-07-01T14:00:00Z", 1, 10), desk.ask("2040-07-01T14:01:00Z", 1, 10))
+    expect desk.manager.put("/transformers/1", transformer_json("T1", "115")).status() == 204
+
+    for _ in 0..2 {
+      expect desk.operator.get("/permits/1").body == withdrawn.body
+      expect desk.hot_spots(1) == before[..121] and before[120] == 110.3
+      expect desk.download(2040) == "1.260 of 100.000"
+      expect desk.review(1).json_at("years.0.aging_hours") == "1.260"
+      expect desk.review(1).json_at("overlaps") == "[\{\"id\":{inside},\"status\":\"pending\"}]"
+      expect desk.review(inside).json_at("overlaps") == `[{"id":1,"status":"withdrawn"}]`
+      for id in [after, tail] { expect desk.review(id).json_at("overlaps") == "[]" }
+      kill()
+      start([])
+    }
+  })
+}
+
+test "a permit that kept no minutes overlaps nothing, and its review has only the totals" {
+  with_server(() => {
+    desk = desk_with_permit()
+    id = desk.ask("2040-07-01T11:00:00Z", 240, 200)
+    expect withdraw(desk.operator, id).status() == 200
+    expect desk.review(1).json_at("overlaps") == "[]"
+    expect desk.review(id).body
+      == `{"overlaps":[],"hot_spots_c":[],`
+        + `"years":[{"year":2040,"aging_hours":5.020,"aging_budget_hours":100.000}]}`
   })
 }
 
