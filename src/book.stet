@@ -42,18 +42,12 @@ pub data Request {
   start_minute: StartMinute,
   ambient_c: Ambient,
   profile: AsText<Profile>,
+  replaces: Int?,  // a permit's id
 }
 
 pub Request is Row
 
 pub fn Request.overload(self) -> Overload { Overload(@start_minute, @ambient_c, @profile.value) }
-
-// How many of its minutes have begun in the minute `current`, or none if they all have.
-fn Request.minutes_kept_in(self, current: Int) -> Size? {
-  span = @overload().span()
-  if current >= span.end - 1 { return none }
-  if current < span.start { 0 } else { current - span.start + 1 }
-}
 
 pub type Status = pending | approved | refused | withdrawn
 pub Status is Json
@@ -96,8 +90,9 @@ pub fn FailedStep.new(breach: Breach, scenario: Scenario) -> FailedStep {
   }
 }
 
-// A refusal has the engineer's reason, or else the step that failed. No other module can make a
-// permit or edit one, so none can get around `approve`, `refuse` and `withdraw`.
+// A refusal has the engineer's reason, or else the step that failed. A withdrawal has a reason, or
+// else the permit that replaced this one. No other module can make a permit or edit one, so none
+// can get around `approve`, `refuse` and `withdraw`.
 pub type Permit {
   pub readonly request: Request,
   pub readonly status: Status = :pending,
@@ -108,6 +103,7 @@ pub type Permit {
   pub readonly withdrawn_by: Text? = none,
   pub readonly withdrawn_at: Moment? = none,
   pub readonly withdrawal_reason: Text? = none,
+  pub readonly replaced_by: Int? = none,
   pub readonly counted_minutes: Size? = none,
 }
 
@@ -189,22 +185,36 @@ fn Book.current_minute(self, now: Moment) -> Int {
   max(this_minute, @revisions.keys().max() else this_minute)
 }
 
-// The book as it would be if this permit were approved too. A withdrawn one stays as it is.
-pub fn Book.supposing(self, id: Int) -> Book {
+// How many minutes a permit would keep if it were withdrawn now, or none unless it's approved and
+// has some that haven't begun.
+fn Book.minutes_kept(self, id: Int, now: Moment) -> Size? {
+  permit = try @permits.get(id)
+  if permit.status != :approved { return none }
+  (span, current) = (permit.request.overload().span(), @current_minute(now))
+  if current >= span.end - 1 { return none }
+  if current < span.start { 0 } else { current - span.start + 1 }
+}
+
+// The id of the permit that approving this one now would withdraw, and the minutes it would keep.
+fn Book.displaced_by(self, permit: Permit, now: Moment) -> (Int, Size)? {
+  if permit.status != :pending { return none }
+  replaced = try permit.request.replaces
+  (replaced, try @minutes_kept(replaced, now))
+}
+
+// The book as it would be if this permit were approved now. A withdrawn one stays as it is.
+pub fn Book.supposing(self, id: Int, now: Moment) -> Book {
   require @permits.has(id)
   claim identical(result, Book { ..self, permits: result.permits })
   claim result.permits.keys() == @permits.keys()
-  claim every other_id, permit in @permits {
-    result.permits[other_id]
-      == if other_id == id and permit.status != :withdrawn {
-        Permit { ..permit, status: :approved }
-      } else {
-        permit
-      }
-  }
 
   var supposed = copy self
   if @permits[id].status != :withdrawn { supposed.permits[id].status = :approved }
+  if @displaced_by(@permits[id], now) is some((replaced, kept)) {
+    supposed.permits[replaced].status = :withdrawn
+    supposed.permits[replaced].counted_minutes = kept
+  }
+
   supposed
 }
 
@@ -237,6 +247,7 @@ pub fn Book.add_request(
   start_minute: StartMinute,
   ambient_c: Ambient,
   profile: Profile,
+  replaces: Int?,
 ) {
   claim never panics except [maps.next_temporary_key]
   claim if succeeds and (old self).keeps_limits() { @keeps_limits() }
@@ -252,6 +263,7 @@ pub fn Book.add_request(
       start_minute,
       ambient_c,
       profile: AsText(profile),
+      replaces,
     }
 
     @permits.values() == (old @permits).values() + [Permit { request: asked }]
@@ -261,6 +273,13 @@ pub fn Book.add_request(
   Signature { by, at } = signature
   if minutes.start_of(start_minute + 1) <= at {
     fail error.bad_request("A permit can't start in the past.", code: "in_the_past")
+  }
+
+  if replaces is some(replaced) and @minutes_kept(replaced, at) != 0 {
+    fail error.conflict(
+      "Only an approved permit on this transformer that hasn't begun can be replaced.",
+      code: "not_replaceable",
+    )
   }
 
   pending =
@@ -278,13 +297,15 @@ pub fn Book.add_request(
     start_minute,
     ambient_c,
     profile: AsText(profile),
+    replaces,
   }
 
   maps.add(edit @permits, Permit { request })
   prove identical(counted_overloads(@permits.values()), counted_overloads((old @permits).values()))
 }
 
-// Approves a permit, unless the simulation fails with it. The permit is then refused instead.
+// Approves a permit and withdraws any that it replaces, unless the simulation of that end result
+// fails. The permit is then refused instead.
 pub fn Book.approve(edit self, signature: Signature, id: Int) {
   claim never panics
   claim if succeeds and (old self).keeps_limits() { @keeps_limits() }
@@ -298,7 +319,7 @@ pub fn Book.approve(edit self, signature: Signature, id: Int) {
 
   claim if succeeds {
     @permits[id].status
-      == if (old self).supposing(id).scenario().is_safe() {
+      == if (old self).supposing(id, signature.at).scenario().is_safe() {
         Status.approved
       } else {
         Status.refused
@@ -309,7 +330,7 @@ pub fn Book.approve(edit self, signature: Signature, id: Int) {
     match @permits[id].failed_step {
       none => @permits[id].status == :approved
       some(step) => @permits[id].status == :refused
-        and (old self).supposing(id).first_fails_at(step.value)
+        and (old self).supposing(id, signature.at).first_fails_at(step.value)
         and step.value.shows_an_excess()
     }
   }
@@ -323,12 +344,30 @@ pub fn Book.approve(edit self, signature: Signature, id: Int) {
     fail error.conflict("This permit's minutes have all passed.", code: "expired")
   }
 
-  scenario = @supposing(id).scenario()
+  displaced = @displaced_by(permit, signature.at)
+  if permit.request.replaces is not none and displaced is none {
+    fail error.conflict(
+      "The permit that this would replace is withdrawn, or its minutes have all begun.",
+      code: "not_replaceable",
+    )
+  }
+
+  scenario = @supposing(id, signature.at).scenario()
   match scenario.run() {
     :within_limits(aging) => {
       @permits[id] = permit.decided(:approved, signature)
+      if displaced is some((replaced, kept)) {
+        @permits[replaced] = Permit {
+          ..@permits[replaced].withdrawn(signature, kept),
+          replaced_by: id,
+        }
+      }
+
       @aging = aging
-      proof same_approvals(@permits.values(), (old self).supposing(id).permits.values())
+      proof same_approvals(
+        @permits.values(),
+        (old self).supposing(id, signature.at).permits.values(),
+      )
     }
     :breached(breach) => {
       failed_step = AsText(FailedStep(breach, scenario))
@@ -375,7 +414,7 @@ pub fn Book.withdraw(edit self, signature: Signature, is_engineer: Bool, id: Int
       withdrawal_reason: reason,
     }
     :approved => {
-      kept = permit.request.minutes_kept_in(@current_minute(signature.at))
+      kept = @minutes_kept(id, signature.at)
         else fail error.conflict("This permit's minutes have all begun.", code: "expired")
       @permits[id] = Permit { ..permit.withdrawn(signature, kept), withdrawal_reason: reason }
       @simulate_again()

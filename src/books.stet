@@ -51,8 +51,8 @@ pub fn open(edit tx: Tx, transformer: Transformer) -> Int {
 // difference. Returns the book as it's now stored.
 //
 // Besides the permits with minutes that count, the book has only the member's own pending ones and
-// the one that's being decided or withdrawn. The rest take no part in a change, and could pile up
-// until it ran out of memory.
+// the one that's being decided or withdrawn, with any that it has replaced. The rest take no part
+// in a change, and could pile up until it ran out of memory.
 pub fn update<E>(
   edit tx: Tx,
   transformer_id: Int,
@@ -67,7 +67,8 @@ pub fn update<E>(
   signature = Signature { by: member, at: Clock.now() }
   needed = permits().where("""
     status = 'approved' or counted_minutes > 0
-      or (status = 'pending' and requested_by = {member}) or id = {deciding}
+      or (status = 'pending' and requested_by = {member})
+      or id = {deciding} or replaced_by = {deciding}
     """)
 
   before = load(edit tx, transformer_id, needed)
@@ -126,7 +127,7 @@ fn keep_rules<E>(
         and book.permits[id].decided_by == signature.by
         and match book.permits[id].failed_step {
           none => book.permits[id].reason is not none
-          some(step) => (old book).supposing(id).first_fails_at(step.value)
+          some(step) => (old book).supposing(id, signature.at).first_fails_at(step.value)
         }
     }
   }

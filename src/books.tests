@@ -90,7 +90,7 @@ fn Mirror.ask(edit self, at: Int, member: Member) {
     .put("profile", profile)
   reply = member.client.post("/permits", body.finish())
   @follow(at, reply, book => {
-    book.add_request(member.signature(), first, ambient, profile)
+    book.add_request(member.signature(), first, ambient, profile, none)
     201
   })
 
@@ -203,7 +203,7 @@ fn Mirror.check_permit(self, filed: Filed) {
 
   // A review loads other permits than a change does.
   review = @manager.get("/permits/{filed.id}/review")
-  match stored.supposing(filed.key).scenario().run() {
+  match stored.supposing(filed.key, Clock.now()).scenario().run() {
     :breached(breach) =>
       expect review.json_at("failed_step") == json.encode(FailedStep(breach, stored.scenario()))
     :within_limits(by_year) => {

@@ -120,5 +120,16 @@ pub Migrations is db.Schema {
               and (status = 'withdrawn') = (counted_minutes is not null))
         """,
     ).block_rollback(),
+    // An older build would approve a replacement and leave the old permit standing.
+    db.step(
+      "add_replacements",
+      """
+        alter table permit
+          add column replaces bigint references permit,
+          add column replaced_by bigint references permit;
+        create unique index replaced_only_once on permit (replaces)
+          where replaces is not null and decided_by is not null and status <> 'refused'
+        """,
+    ).block_rollback(),
   ]
 }

@@ -39,6 +39,7 @@ pub data PermitView {
   ends_at: Moment,
   ambient_c: Ambient,
   profile: Profile,
+  replaces: Int?,
   requested_by: Text,
   requested_at: Moment,
   decided_by: Text?,
@@ -48,6 +49,7 @@ pub data PermitView {
   withdrawn_by: Text?,
   withdrawn_at: Moment?,
   withdrawal_reason: Text?,
+  replaced_by: Int?,
   counted_minutes: Size?,
 }
 
@@ -64,6 +66,7 @@ pub fn NamedPermit.view(self) -> PermitView {
     ends_at: minutes.start_of(span.end),
     ambient_c: request.ambient_c,
     profile: request.profile.value,
+    replaces: request.replaces,
     requested_by: @requester_name,
     requested_at: request.requested_at,
     decided_by: @decider_name,
@@ -73,6 +76,7 @@ pub fn NamedPermit.view(self) -> PermitView {
     withdrawn_by: @withdrawer_name,
     withdrawn_at: @permit.withdrawn_at,
     withdrawal_reason: @permit.withdrawal_reason,
+    replaced_by: @permit.replaced_by,
     counted_minutes: @permit.counted_minutes,
   }
 }

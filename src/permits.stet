@@ -37,15 +37,17 @@ data NewPermit is Json {
   starts_at: Moment,
   ambient_c: Ambient,
   profile: Profile,
+  replaces: Int?,
 }
 
 fn request(requester: Requester, edit tx: Tx, new: NewPermit) -> Created<PermitView> {
   claim before books.update(_, transformer_id, _, _, _) { transformer_id == new.transformer_id }
-  claim before Book.add_request(_, signed, start_minute, ambient, profile) {
+  claim before Book.add_request(_, signed, start_minute, ambient, profile, replaces) {
     signed.by == requester.id
       and minutes.start_of(start_minute) == new.starts_at
       and ambient == new.ambient_c
       and profile == new.profile
+      and replaces == new.replaces
   }
 
   claim if succeeds { Book.add_request returned _ }
@@ -57,7 +59,7 @@ fn request(requester: Requester, edit tx: Tx, new: NewPermit) -> Created<PermitV
   )
 
   saved = books.update(edit tx, new.transformer_id, requester.id, none, (book, signature) => {
-    book.add_request(signature, start, new.ambient_c, new.profile)
+    book.add_request(signature, start, new.ambient_c, new.profile, new.replaces)
   })
 
   Created(permit_views.find(edit tx, maps.last_key(saved.permits)))

@@ -24,10 +24,11 @@ data Review is Json {
 
 fn show(_: SignedIn<Text>, request: http.Request, id: Int) -> Review {
   stored = db.snapshot(tx => books.load_for_review(edit tx, id))
-  request.compute(() => review(stored, id))
+  now = Clock.now()
+  request.compute(() => review(stored, id, now))
 }
 
-fn review(stored: Book, id: Int) -> Review {
+fn review(stored: Book, id: Int, now: Moment) -> Review {
   claim succeeds == stored.permits.has(id)
   claim every other_id: Int {
     if succeeds {
@@ -39,8 +40,8 @@ fn review(stored: Book, id: Int) -> Review {
   // It foretells the desk's verdict.
   claim if succeeds {
     match result.failed_step {
-      none => stored.supposing(id).scenario().is_safe()
-      some(step) => stored.supposing(id).first_fails_at(step)
+      none => stored.supposing(id, now).scenario().is_safe()
+      some(step) => stored.supposing(id, now).first_fails_at(step)
     }
   }
 
@@ -48,20 +49,21 @@ fn review(stored: Book, id: Int) -> Review {
     every total in result.years {
       simulation.is_rounded_up(
         total.aging_hours,
-        stored.supposing(id).scenario().total_aging(total.year),
+        stored.supposing(id, now).scenario().total_aging(total.year),
       ) and total.aging_budget_hours == stored.allowed_in(total.year)
     }
   }
 
   permit = error.found(stored.permits.get(id))
   own = permit.overload()?.span()
-  overlaps = stored.permits.filter_map((other_id, other) => {
+  supposed = stored.supposing(id, now)
+  overlaps = supposed.permits.filter_map((other_id, other) => {
     if other_id == id or other.status == :refused { return none }
     if not (try other.overload()).span().overlaps(try own) { return none }
     some(Overlap { id: other_id, status: other.status })
   })
 
-  scenario = stored.supposing(id).scenario()
+  scenario = supposed.scenario()
   var hot_spots_c = List<Celsius>()
   outcome = scenario.run_and_watch((minute, step) => {
     if own is some(span) and span.has(minute) { hot_spots_c.push(step.hot_spot) }

@@ -151,6 +151,8 @@ pub fn repair_json(starts_at: Str) -> Text {
     """
 }
 
+pub fn replacing(id: Int, body: Str) -> Text { "\{\"replaces\":{id},{body[1..]}" }
+
 pub fn Desk.ask_for_noon_on(self, day: Str) -> Int {
   @operator.post("/permits", repair_json("{day}T12:00:00")).int_at("id")
 }

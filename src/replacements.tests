@@ -1,0 +1,171 @@
+// Replacing permits, on README.md's transformer. Permit 1 is its first, on 1 July 2040 from noon.
+import keys { FakeKeys }
+import server/scenarios
+import ./scenes {
+  Desk, code_of, desk_with_permit, disable, hire, moment, permit_json, repair_json, replacing,
+  too_hot, transformer_json, with_server, withdraw,
+}
+
+with scenarios, Keys, KeyChecks = FakeKeys.with_keys([("DATABASE_URL", "".bytes)])
+
+fn an_hour_later() -> Text { repair_json("2040-07-01T13:00:00") }
+
+fn Desk.ask_to_replace(self, id: Int, body: Str) -> Int {
+  @operator.post("/permits", replacing(id, body)).int_at("id")
+}
+
+test "approving a replacement withdraws the old permit, which can't be replaced again" {
+  with_server(() => {
+    var desk = desk_with_permit()
+    desk.go_to("2040-06-30T09:00:00")
+    ordinary = desk.operator.post("/permits", an_hour_later())
+    expect not ordinary.contains("replace")
+    expect too_hot(desk.approve(ordinary.int_at("id")))
+      == (moment("2040-07-01T14:04:00"), 140.2, 140)
+
+    (first, second) =
+      (desk.ask_to_replace(1, an_hour_later()), desk.ask_to_replace(1, an_hour_later()))
+    expect desk.status_of(1) == "approved" and not desk.review(first).contains("failed_step")
+    expect desk.review(first).json_at("overlaps") == "[\{\"id\":{second},\"status\":\"pending\"}]"
+
+    approved = desk.approve(first)
+    expect approved.text_at("status") == "approved" and approved.int_at("replaces") == 1
+    replaced = desk.operator.get("/permits/1")
+    expect replaced.text_at("status") == "withdrawn" and replaced.text_at("withdrawn_by") == "eva"
+    expect replaced.text_at("withdrawn_at") == approved.text_at("decided_at")
+    expect replaced.int_at("counted_minutes") == 0 and replaced.int_at("replaced_by") == first
+    expect not replaced.contains("reason") and desk.download(2040) == "5.020 of 100.000"
+
+    expect code_of(desk.approve(second)) == "409 not_replaceable"
+    expect desk.status_of(second) == "pending"
+
+    // Its review is now an ordinary permit's, and so it runs beside the first.
+    expect desk.review(second).contains("failed_step")
+  })
+}
+
+test "the old permit stands if its replacement is refused, or withdrawn while pending" {
+  with_server(() => {
+    var desk = desk_with_permit()
+    desk.go_to("2040-06-30T09:00:00")
+    before = desk.operator.get("/permits/1").body
+    heavy = desk.ask_to_replace(1, permit_json(1, "2040-07-01T13:00:00Z", 240, 70))
+    foretold = desk.review(heavy).json_at("failed_step")
+    refusal = desk.approve(heavy)
+    expect too_hot(refusal) == (moment("2040-07-01T15:46:00"), 140.1, 140)
+    expect refusal.json_at("failed_step") == foretold and desk.status_of(heavy) == "refused"
+    expect desk.review(heavy).json_at("overlaps") == `[{"id":1,"status":"approved"}]`
+
+    ids = List.filled_by(3, _ => desk.ask_to_replace(1, an_hour_later()))
+    expect desk.engineer.post("/permits/{ids[0]}/refuse", `{"reason":"no"}`).status() == 200
+    expect withdraw(desk.operator, ids[1]).status() == 200
+    expect desk.operator.get("/permits/1").body == before
+    expect desk.download(2040) == "5.020 of 100.000" and desk.approve(ids[2]).status() == 200
+  })
+}
+
+test "a request can only replace an approved permit on its transformer, whoever asked for that" {
+  with_server(() => {
+    desk = desk_with_permit()
+    expect desk.manager.post("/transformers", transformer_json("T2")).int_at("id") == 2
+    (pending, refused, withdrawn) = (
+      desk.ask("2040-08-01T12:00:00Z", 10, 10),
+      desk.ask("2040-08-01T12:00:00Z", 240, 80),
+      desk.ask("2040-08-01T12:00:00Z", 10, 10),
+    )
+
+    expect desk.approve(refused).status() == 409 and desk.approve(withdrawn).status() == 200
+    expect withdraw(desk.operator, withdrawn).status() == 200
+    elsewhere = replacing(1, permit_json(2, "2040-07-01T13:00:00Z", 10, 10))
+    unfit = [pending, refused, withdrawn, 99, 0, -1].map(id => replacing(id, an_hour_later()))
+    for body in unfit + [elsewhere] {
+      expect code_of(desk.operator.post("/permits", body)) == "409 not_replaceable"
+    }
+
+    asked = hire("oli", "operator").post("/permits", replacing(1, an_hour_later()))
+    expect asked.status() == 201 and asked.int_at("replaces") == 1
+  })
+}
+
+test "a permit that begins while its replacement is pending keeps those minutes" {
+  with_server(() => {
+    var desk = desk_with_permit()
+    before = desk.hot_spots(1)
+    desk.go_to("2040-07-01T11:50:00")
+    id = desk.ask_to_replace(1, an_hour_later())
+    desk.go_to("2040-07-01T12:00:00")
+    expect code_of(desk.operator.post("/permits", replacing(1, an_hour_later())))
+      == "409 not_replaceable"
+
+    desk.go_to("2040-07-01T12:05:30")
+    foretold = desk.review(id)
+    expect desk.approve(id).status() == 200 and desk.review(id).body == foretold.body
+    expect desk.operator.get("/permits/1").int_at("counted_minutes") == 6
+    expect desk.hot_spots(1) == before[..6] and desk.hot_spots(id).max() == 119.0
+    expect desk.download(2040) == "5.150 of 100.000"
+  })
+}
+
+test "a replacement's review lists the old permit if it overlaps the minutes that would be kept" {
+  with_server(() => {
+    var desk = desk_with_permit()
+    id = desk.ask_to_replace(1, permit_json(1, "2040-07-01T13:00:00Z", 240, 5))
+    for (when, overlaps) in [
+      ("12:59:00", "[]"),
+      ("13:00:00", `[{"id":1,"status":"withdrawn"}]`),
+      ("15:59:00", `[{"id":1,"status":"approved"}]`),
+    ] {
+      desk.go_to("2040-07-01T{when}")
+      expect desk.review(id).json_at("overlaps") == overlaps
+    }
+  })
+}
+
+test "a replacement stays pending once the old permit is withdrawn, or has all begun" {
+  is_withdrawn = each(false, true)
+  with_server(() => {
+    var desk = desk_with_permit()
+    body = replacing(1, an_hour_later())
+    (id, own) =
+      (desk.ask_to_replace(1, an_hour_later()), desk.engineer.post("/permits", body).int_at("id"))
+    expect code_of(desk.approve(own)) == "403 own_permit"
+    desk.go_to(if is_withdrawn { "2040-07-01T12:30:00" } else { "2040-07-01T15:59:00" })
+    if is_withdrawn {
+      expect withdraw(desk.operator, 1).int_at("counted_minutes") == 31
+    }
+
+    expect code_of(desk.approve(id)) == "409 not_replaceable" and desk.status_of(id) == "pending"
+
+    // These come first.
+    expect code_of(desk.approve(own)) == "403 own_permit"
+    desk.go_to("2040-07-01T17:00:00")
+    expect code_of(desk.approve(id)) == "409 expired"
+    expect withdraw(desk.operator, id).status() == 200
+    expect code_of(desk.approve(id)) == "409 already_decided"
+  })
+}
+
+test "a replacement can be replaced or withdrawn in turn, which brings nothing back" {
+  with_server(() => {
+    desk = desk_with_permit()
+    second = desk.ask_to_replace(1, an_hour_later())
+    expect desk.approve(second).status() == 200
+    replaced = desk.operator.get("/permits/1").body
+    third = desk.ask_to_replace(second, repair_json("2040-07-01T14:00:00"))
+    expect desk.approve(third).status() == 200 and desk.download(2040) == "5.020 of 100.000"
+    expect desk.operator.get("/permits/{second}").int_at("replaced_by") == third
+    expect withdraw(desk.operator, third).int_at("replaces") == second
+    expect desk.operator.get("/permits/1").body == replaced
+    expect desk.download(2040) == "0.000 of 100.000"
+  })
+}
+
+test "the old permit stands if its replacement's requester is disabled" {
+  with_server(() => {
+    desk = desk_with_permit()
+    id = hire("ann", "operator").post("/permits", replacing(1, an_hour_later())).int_at("id")
+    disable("ann", "operator")
+    expect code_of(desk.approve(id)) == "409 requester_disabled"
+    expect desk.status_of(1) == "approved" and desk.status_of(id) == "pending"
+  })
+}
