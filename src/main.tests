@@ -6,7 +6,10 @@ import tasks
 import server/access_test { Customer }
 import server/scenarios { wait }
 import server/test_db
-import ./scenes { hire, open_desk, permit_json, signed_in, transformer_json, with_server, withdraw }
+import ./scenes {
+  hire, member_id, open_desk, permit_json, replacing, signed_in, transformer_json, with_server,
+  withdraw,
+}
 
 with scenarios, Keys, KeyChecks = FakeKeys.with_keys([("DATABASE_URL", "".bytes)])
 
@@ -53,6 +56,24 @@ test "the database itself refuses a self-approval" {
   })
 }
 
+test "the database itself refuses a second approved replacement of one permit" {
+  with_server(() => {
+    desk = open_desk()
+    expect desk.approve(desk.ask(noon, 10, 10)).status() == 200
+    for _ in 0..2 {
+      _ = desk.operator.post("/permits", replacing(1, permit_json(1, noon, 10, 10)))
+    }
+
+    expect desk.approve(2).status() == 200 and withdraw(desk.operator, 2).status() == 200
+    eva = member_id("eva")
+    with db.Pool = db.new_pool(), Db = test_db.of_scene() {
+      expect db.transaction(tx => {
+        tx.execute("update permit set status = 'approved', decided_by = {eva} where id = 3")
+      }) fails error.Error { status: 409, .. }
+    }
+  })
+}
+
 fn set_up_staff(name: Str) -> Customer {
   (manager, operator) = (hire("{name}-m", "asset_manager"), hire("{name}-o", "operator"))
   (engineer, admin) = (hire("{name}-e", "engineer"), signed_in("root"))
@@ -68,6 +89,7 @@ fn set_up_staff(name: Str) -> Customer {
   _ = engineer.post("/permits/{permits[0]}/approve", "")
   _ = engineer.post("/permits/{permits[1]}/refuse", `{"reason":"no"}`)
   _ = withdraw(operator, permits[2])
+  _ = operator.post("/permits", replacing(permits[0], permit_json(id, noon, 10, 10)))
   _ = manager.get("/reports/aging/2027")
   statuses: Sql = "select id, status from permit where status <> 'pending'"
   decisions: Sql =

@@ -1,6 +1,8 @@
 // Replacing permits, on README.md's transformer. Permit 1 is its first, on 1 July 2040 from noon.
 import keys { FakeKeys }
+import tasks
 import server/scenarios
+import server/test_db
 import ./scenes {
   Desk, code_of, desk_with_permit, disable, hire, moment, permit_json, repair_json, replacing,
   too_hot, transformer_json, with_server, withdraw,
@@ -167,5 +169,48 @@ test "the old permit stands if its replacement's requester is disabled" {
     disable("ann", "operator")
     expect code_of(desk.approve(id)) == "409 requester_disabled"
     expect desk.status_of(1) == "approved" and desk.status_of(id) == "pending"
+  })
+}
+
+test "if the old permit is withdrawn as its replacement is approved, just one goes through" {
+  with_server(() => {
+    desk = desk_with_permit()
+    id = desk.ask_to_replace(1, an_hour_later())
+    (approval, withdrawal) =
+      simulate(only: [], () => tasks.all(() => desk.approve(id), () => withdraw(desk.operator, 1)))
+    first = desk.operator.get("/permits/1")
+    if approval.status() == 200 {
+      expect code_of(withdrawal) == "409 already_decided" and desk.status_of(id) == "approved"
+      expect first.int_at("replaced_by") == id and not first.contains("reason")
+    } else {
+      expect code_of(approval) == "409 not_replaceable" and desk.status_of(id) == "pending"
+      expect withdrawal.status() == 200 and first.body == withdrawal.body
+    }
+  })
+}
+
+test "of two replacements that are approved at once, just one replaces the permit" {
+  with_server(() => {
+    desk = desk_with_permit()
+    ids = ["08-01", "09-01"].map(day => desk.ask_to_replace(1, repair_json("2040-{day}T12:00:00")))
+    statuses = simulate(only: [], () => tasks.map_index(2, i => desk.approve(ids[i]).status()))
+    expect statuses.sorted() == [200, 409]
+    (winner, loser) = if statuses[0] == 200 { (ids[0], ids[1]) } else { (ids[1], ids[0]) }
+    expect desk.operator.get("/permits/1").int_at("replaced_by") == winner
+    expect desk.status_of(loser) == "pending"
+  })
+}
+
+test "whatever fails, a replacement is approved and the old permit withdrawn, or neither" {
+  set_time_limit(5m)
+  with_server(() => {
+    desk = desk_with_permit()
+    id = desk.ask_to_replace(1, repair_json("2041-07-01T12:00:00"))
+    reply = simulate(() => desk.approve(id))
+    saved = test_db.rows("select status from permit order by id")
+      + test_db.rows("select year from yearly_aging")
+    if saved != [["withdrawn"], ["approved"], ["2041"]] {
+      expect saved == [["approved"], ["pending"], ["2040"]] and reply.end is not :status(200)
+    }
   })
 }

@@ -1,6 +1,7 @@
 // Withdrawing permits, on README.md's transformer. Permit 1 is its first, on 1 July 2040 from noon.
 import json
 import keys { FakeKeys }
+import tasks
 import server/scenarios { kill, move_clock, start }
 import ./scenes {
   code_of, desk_with_permit, failed_step, hire, moment, permit_json, repair_json, signed_in,
@@ -180,5 +181,25 @@ test "a withdrawal from a clock that's behind keeps the minute of the last revis
     expect desk.manager.put("/transformers/1", transformer_json("T1", "150")).status() == 204
     move_clock(-20s)
     expect withdraw(desk.engineer, 1).int_at("counted_minutes") == 121
+  })
+}
+
+test "a retried withdrawal gets its answer, even if a reply is lost" {
+  with_server(() => {
+    olu = desk_with_permit().operator.with_header("idempotency-key", "k")
+    _ = simulate(only: [:lost_reply], () => withdraw(olu, 1))
+    expect withdraw(olu, 1).text_at("status") == "withdrawn"
+  })
+}
+
+test "a permit that's approved and withdrawn at once ends up withdrawn, and takes no room" {
+  with_server(() => {
+    desk = desk_with_permit()
+    id = desk.ask_for_noon_on("2040-08-01")
+    (approval, withdrawal) =
+      simulate(only: [], () => tasks.all(() => desk.approve(id), () => withdraw(desk.operator, id)))
+    expect withdrawal.status() == 200 and desk.status_of(id) == "withdrawn"
+    expect approval.status() == if withdrawal.contains("decided_by") { 200 } else { 409 }
+    expect desk.download(2040) == "5.020 of 100.000"
   })
 }
