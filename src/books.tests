@@ -10,7 +10,8 @@ import ./book { FailedStep }
 import ./minutes
 import ./overloads { Profile, Segment }
 import ./scenes {
-  hire, open_desk, permit_json, skip_to, transformer_json, while_locked, with_server, withdraw,
+  hire, open_desk, permit_json, signed_in, skip_to, transformer_json, while_locked, with_server,
+  withdraw,
 }
 import ./simulation { Hours }
 import ./thermal { Celsius, Ratings, Ratio }
@@ -75,7 +76,7 @@ fn Mirror.follow(
   @books[at] = changed
 }
 
-fn Mirror.ask(edit self, at: Int, member: Member) {
+fn Mirror.ask(edit self, at: Int, member: Member, replaces: Filed? = none) {
   first = max(new_year - 600 + @rng.below(1_200), this_minute())
   ambient = Celsius.units(@rng.below(500) - 50)
   profile: Profile = List.filled_by(1 + @rng.below(3), _ => Segment {
@@ -88,12 +89,14 @@ fn Mirror.ask(edit self, at: Int, member: Member) {
     .put("starts_at", minutes.start_of(first))
     .put("ambient_c", ambient)
     .put("profile", profile)
+    .put("replaces", replaces?.id)
   reply = member.client.post("/permits", body.finish())
   @follow(at, reply, book => {
-    book.add_request(member.signature(), first, ambient, profile, none)
+    book.add_request(member.signature(), first, ambient, profile, replaces?.key)
     201
   })
 
+  if reply.status() != 201 { return }
   @filed.push(Filed { id: reply.int_at("id"), book: at, key: maps.last_key(@books[at].permits) })
 }
 
@@ -109,6 +112,22 @@ fn Mirror.refuse(edit self, permit: Filed, member: Member) {
   body = json.object().put("reason", reason).finish()
   @follow(permit.book, member.client.post("/permits/{permit.id}/refuse", body), book => {
     book.refuse(member.signature(), permit.key, reason)
+    200
+  })
+}
+
+// Has another engineer approve the replacement at once, half of the time.
+fn Mirror.replace(edit self, permit: Filed, member: Member) {
+  count = @filed.size
+  @ask(permit.book, member, permit)
+  other = copy @engineers.first_where(engineer => engineer.name != member.name)
+    else panic("there are two")
+  if @filed.size > count and @rng.below(2) == 0 { @approve(copy @filed[count], other) }
+}
+
+fn Mirror.withdraw(edit self, permit: Filed, member: Member) {
+  @follow(permit.book, withdraw(member.client, permit.id), book => {
+    book.withdraw(member.signature(), true, permit.key, "The job moved.")
     200
   })
 }
@@ -138,17 +157,28 @@ fn Mirror.act(edit self) {
   (at, member) = (@rng.below(2), copy @engineers[@rng.below(2)])
   latest = @filed.last_items(3)
   permit = copy @rng.choice(latest) else return @ask(at, member)
-  match @rng.below(20) {
+  approved = @filed.filter(filed => @books[filed.book].permits[filed.key].status == :approved)
+  standing = copy (@rng.choice(approved) else permit)
+  match @rng.below(26) {
     0..=5 => @ask(at, member)
     6..=13 => @approve(permit, member)
     14 => @refuse(permit, member)
     15..=16 => @revise(at)
     17..=18 => @set_budget(at)
+    19 => @withdraw(permit, member)
+    20..=21 => @withdraw(standing, member)
+    22..=24 => @replace(standing, member)
     else => {
       kill()
       start([])
     }
   }
+}
+
+// A session lasts 24 hours, and 16 turns can't take that long.
+fn Mirror.renew_sessions(edit self) {
+  @manager = signed_in("mia")
+  for edit engineer in @engineers { engineer.client = signed_in(engineer.name) }
 }
 
 fn Mirror.check_report(self, year: Int) {
@@ -182,6 +212,15 @@ data Shown is json.Json {
   decided_by: Text?,
   reason: Text?,
   failed_step: FailedStep?,
+  replaces: Int?,
+  withdrawn_by: Text?,
+  withdrawal_reason: Text?,
+  replaced_by: Int?,
+  counted_minutes: Size?,
+}
+
+fn Mirror.id_of(self, at: Int, key: Int?) -> Int? {
+  @filed.first_where(filed => filed.book == at and filed.key == key)?.id
 }
 
 fn Mirror.check_permit(self, filed: Filed) {
@@ -199,6 +238,11 @@ fn Mirror.check_permit(self, filed: Filed) {
     decided_by: permit.decided_by,
     reason: permit.reason,
     failed_step: permit.failed_step?.value,
+    replaces: @id_of(filed.book, request.replaces),
+    withdrawn_by: permit.withdrawn_by,
+    withdrawal_reason: permit.withdrawal_reason,
+    replaced_by: @id_of(filed.book, permit.replaced_by),
+    counted_minutes: permit.counted_minutes,
   }
 
   // A review loads other permits than a change does.
@@ -232,7 +276,8 @@ test "the server agrees with plain books, through changes of every kind and rest
       mirror.books.push(Book { transformer })
     }
 
-    for _ in 0..50 {
+    for turn in 0..65 {
+      if turn % 16 == 15 { mirror.renew_sessions() }
       mirror.act()
       for year in [2027, 2028] { mirror.check_report(year) }
     }

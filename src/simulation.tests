@@ -142,7 +142,9 @@ test "a year has the usual budget that's in force in its last minute" {
 // It's written from the standard and NOTES.md, and calls none of the code that it checks.
 
 data Leg { length: Int, extra: Int }
-data Asked { start: Int, ambient: Int, legs: List<Leg> }
+
+// `kept` is the minutes that count, if it was withdrawn.
+data Asked { start: Int, ambient: Int, legs: List<Leg>, kept: Size? = none }
 
 // A transformer's ratings, in whole numbers.
 data Plate {
@@ -183,12 +185,14 @@ fn plain_verdict(given: [Given], asked: [Asked]) -> Verdict {
     var at = permit.start
     for leg in permit.legs {
       for _ in 0..leg.length {
+        if at - permit.start == permit.kept { break }
         load[at] += F64(leg.extra) / 100.0
         air[at] = max(air[at] else -99.0, F64(permit.ambient))
         at += 1
       }
     }
 
+    if at == permit.start { continue }
     for minute in permit.start..at + 1_440 { is_simulated[minute] = true }
   }
 
@@ -243,6 +247,15 @@ fn random_permits(edit rng: random.Rng) -> List<Asked> {
   })
 }
 
+// Half of them are withdrawn, and half of those keep no minutes.
+fn with_withdrawals(edit rng: random.Rng, asked: [Asked]) -> List<Asked> {
+  asked.map(permit => match rng.below(4) {
+    0 => Asked { ..permit, kept: 0 }
+    1 => Asked { ..permit, kept: rng.below(permit.legs.sum(leg => leg.length)) }
+    else => permit
+  })
+}
+
 fn random_plate(edit rng: random.Rng) -> Plate {
   Plate {
     normal: rng.below(101),
@@ -289,14 +302,16 @@ fn random_revisions(edit rng: random.Rng, asked: [Asked]) -> List<Given> {
 
 test "the simulation agrees with the plain model" {
   var rng = random.new(u64(each(0..200)))
-  (asked, limit, budget) = (random_permits(edit rng), 100 + rng.below(61), 1 + rng.below(30))
+  (whole, limit, budget) = (random_permits(edit rng), 100 + rng.below(61), 1 + rng.below(30))
   plate = each(usual_plate, random_plate(edit rng))
-  revisions = each(List<Given>(), random_revisions(edit rng, asked))
+  revisions = each(List<Given>(), random_revisions(edit rng, whole))
+  asked = each(whole, with_withdrawals(edit rng, whole))
   given = [Given { at: 0, plate, limit, budget }] + revisions
   origin = new_year - 3_000
-  all = asked.map(permit => {
+  all = asked.filter_map(permit => {
     profile = permit.legs.map(leg => Segment { minutes: leg.length, extra_percent: u8(leg.extra) })
-    Overload(origin + permit.start, Celsius.units(permit.ambient * 10), profile)
+    overload = Overload(origin + permit.start, Celsius.units(permit.ambient * 10), profile)
+    if permit.kept is some(count) { overload.first_minutes(count) } else { some(overload) }
   })
 
   // A timeline takes these in any order.
