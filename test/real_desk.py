@@ -1,6 +1,6 @@
 #!/usr/bin/env python3
 """Runs two copies of the built program on one database: races between them, the largest permit,
-a pile of refused ones, and transformers with long histories of permits and of revisions."""
+piles of refused and withdrawn ones, and transformers with long histories of permits and of revisions."""
 import json
 import os
 import subprocess
@@ -76,10 +76,10 @@ class Desk:
     def register(self, name):
         return ok(self.manager, "POST", "/transformers", figures(name))["id"]
 
-    def ask(self, transformer, start, segments):
+    def ask(self, transformer, start, segments, **more):
         profile = [{"minutes": minutes, "extra_percent": extra} for minutes, extra in segments]
         body = {"transformer_id": transformer, "starts_at": start.isoformat(), "ambient_c": 30, "profile": profile}
-        return ok(self.operator, "POST", "/permits", body)["id"]
+        return ok(self.operator, "POST", "/permits", body | more)["id"]
 
 
 def race_two_copies(desk):
@@ -113,6 +113,24 @@ def race_an_approval_with_its_rivals(desk):
         assert (statuses, saved) in [((200, 409), "approved"), ((409, success), "refused")], (turn, statuses, saved)
 
 
+def race_a_replacement_with_a_withdrawal(desk):
+    """One copy approves a replacement while the other withdraws the old permit. Just one wins."""
+    profile = [(60, 35), (180, 45)]
+    for turn in range(40):
+        transformer = desk.register(f"moved {turn}")
+        old = desk.ask(transformer, NEXT_YEAR, profile)
+        ok(desk.engineer, "POST", f"/permits/{old}/approve")
+        new = desk.ask(transformer, NEXT_YEAR + timedelta(hours=1), profile, replaces=old)
+        with ThreadPoolExecutor(2) as pool:
+            approval = pool.submit(call, desk.engineer, "POST", f"/permits/{new}/approve")
+            withdrawal = pool.submit(call, desk.operator, "POST", f"/permits/{old}/withdraw", {"reason": "no"}, copy=1)
+        was, now = (ok(desk.engineer, "GET", f"/permits/{permit}") for permit in (old, new))
+        statuses = (approval.result()[0], withdrawal.result()[0])
+        outcome = (statuses, now["status"], was.get("replaced_by"), was.get("withdrawal_reason"))
+        assert was["status"] == "withdrawn", (turn, was)
+        assert outcome in [((200, 409), "approved", new, None), ((409, 200), "pending", None, "no")], (turn, outcome)
+
+
 def race_two_admins(desk):
     """Each removes the other, through a different copy. The one who's left is the only admin."""
     names = ["root", None]
@@ -144,17 +162,33 @@ def largest_permits(desk):
     assert ok(desk.engineer, "POST", f"/permits/{permits[0]}/approve")["status"] == "approved"
     assert len(ok(desk.engineer, "GET", f"/permits?transformer_id={transformer}&limit=100")["items"]) == 100
 
+    replacement = desk.ask(transformer, NEXT_YEAR + timedelta(days=1), LARGEST_PROFILE, replaces=permits[0])
+    review = ok(desk.engineer, "GET", f"/permits/{replacement}/review")
+    assert len(review["hot_spots_c"]) == 10080 and len(review["overlaps"]) == 99
+    assert ok(desk.engineer, "POST", f"/permits/{replacement}/approve")["status"] == "approved"
+    assert ok(desk.operator, "POST", f"/permits/{replacement}/withdraw", {"reason": "é" * 1000})["counted_minutes"] == 0
 
-def pile_of_refusals(desk):
-    """Refused permits are kept for ever, and any engineer can add more."""
+
+def pile_of_refusals_and_withdrawals(desk):
+    """Those permits are kept for ever, and any engineer can add more."""
     transformer = desk.register("pestered")
     refused = desk.ask(transformer, NEXT_YEAR, LARGEST_PROFILE)
     ok(desk.engineer, "POST", f"/permits/{refused}/refuse", {"reason": "no"})
-    columns = "transformer_id, requested_by, requested_at, start_minute, ambient_c, profile, status, decided_by, reason"
-    copy = f"insert into permit ({columns}) select {columns} from permit, generate_series(1, 1000) where id = {refused}"
+    withdrawn = desk.ask(transformer, NEXT_YEAR, LARGEST_PROFILE)
+    ok(desk.engineer, "POST", f"/permits/{withdrawn}/approve")
+    ok(desk.operator, "POST", f"/permits/{withdrawn}/withdraw", {"reason": "no"})
+    columns = (
+        "transformer_id, requested_by, requested_at, start_minute, ambient_c, profile, status, decided_by, reason,"
+        " withdrawn_by, withdrawal_reason, counted_minutes"
+    )
+    copy = (
+        f"insert into permit ({columns}) select {columns} from permit, generate_series(1, 1000)"
+        f" where id in ({refused}, {withdrawn})"
+    )
     subprocess.run(["psql", "--quiet", os.environ["DATABASE_URL"], "--command", copy], check=True)
 
     permit = desk.ask(transformer, NEXT_YEAR, [(100, 80)])
+    assert ok(desk.engineer, "GET", f"/permits/{permit}/review")["overlaps"] == []
     assert ok(desk.engineer, "POST", f"/permits/{permit}/approve")["status"] == "approved"
 
 
@@ -194,8 +228,8 @@ try:
         servers.append(subprocess.Popen([os.environ["PROGRAM"]], env=os.environ | settings))
         wait_until_up(copy)
     desk = Desk()
-    races = [race_two_copies, race_an_approval_with_its_rivals, race_two_admins]
-    for scene in races + [largest_permits, pile_of_refusals, long_history, many_revisions]:
+    races = [race_two_copies, race_an_approval_with_its_rivals, race_a_replacement_with_a_withdrawal, race_two_admins]
+    for scene in races + [largest_permits, pile_of_refusals_and_withdrawals, long_history, many_revisions]:
         began = time.monotonic()
         scene(desk)
         print(f"{scene.__name__} took {time.monotonic() - began:.1f} s")
