@@ -5,7 +5,7 @@ import json { AsText, Json }
 import maps
 import sql { Row }
 import unicode
-import ./minutes { Minute }
+import ./minutes { Minute, Span }
 import ./overloads { Overload, Profile, StartMinute }
 import ./simulation { Aging, Breach, Budget, BudgetHours, Cause, HotSpotLimit, Hours, Scenario }
 import ./thermal { Ambient, Celsius, Demand, Model, Ratings }
@@ -126,9 +126,20 @@ fn Permit.withdrawn(self, signature: Signature, counted_minutes: Size) -> Permit
 }
 
 // Its load in the minutes that it asked for, or once it's withdrawn, in any that it kept.
-pub fn Permit.overload(self) -> Overload? {
+fn Permit.overload(self) -> Overload? {
+  claim match result {
+    none => @end() == @request.start_minute
+    some(overload) => @is_run_as(overload)
+  }
+
   asked = @request.overload()
   if @status == :withdrawn { asked.first_minutes(try @counted_minutes) } else { asked }
+}
+
+pub fn Permit.span(self) -> Span? {
+  claim every minute: Minute { @has(minute) == (result is some(span) and span.has(minute)) }
+
+  @overload()?.span()
 }
 
 fn Permit.counted_overload(self) -> Overload? {
@@ -160,7 +171,7 @@ pub fn Book.scenario(self) -> Scenario {
     year_ends_with_its_figures(self, result, year)
   }
 
-  claim has_each_approved_once(result.overloads, @permits.values())
+  claim has_each_counted_once(result.overloads, @permits.values())
   claim every minute: Minute {
     result.is_simulated(minute) == needs_step(@permits.values(), minute)
       and is_demand_of(overloads.demand_at(result.overloads, minute), @permits.values(), minute)
@@ -176,11 +187,15 @@ pub fn Book.scenario(self) -> Scenario {
 }
 
 fn counted_overloads(permits: [Permit]) -> List<Overload> {
+  claim has_each_counted_once(result, permits)
+
   permits.filter_map(permit => permit.counted_overload())
 }
 
 // The last revision may have been dated by a clock that's ahead of this one.
 fn Book.current_minute(self, now: Moment) -> Int {
+  claim every minute: Int { (minute <= result) == @has_begun(minute, now) }
+
   this_minute = minutes.number_at(now)
   max(this_minute, @revisions.keys().max() else this_minute)
 }
@@ -188,6 +203,9 @@ fn Book.current_minute(self, now: Moment) -> Int {
 // How many minutes a permit would keep if it were withdrawn now, or none unless it's approved and
 // has some that haven't begun.
 fn Book.minutes_kept(self, id: Int, now: Moment) -> Size? {
+  claim (result is not none) == @can_cut_short(id, now)
+  claim if result is some(count) { @has_begun_just(count, @permits[id].request, now) }
+
   permit = try @permits.get(id)
   if permit.status != :approved { return none }
   (span, current) = (permit.request.overload().span(), @current_minute(now))
@@ -207,6 +225,20 @@ pub fn Book.supposing(self, id: Int, now: Moment) -> Book {
   require @permits.has(id)
   claim identical(result, Book { ..self, permits: result.permits })
   claim result.permits.keys() == @permits.keys()
+  claim every other_id, permit in @permits {
+    (asked, after) = (@permits[id], result.permits[other_id])
+    if other_id == id and permit.status != :withdrawn {
+      after == Permit { ..permit, status: :approved }
+    } else if asked.status == :pending
+        and asked.request.replaces == other_id
+        and @can_cut_short(other_id, now) {
+      after.counted_minutes is some(count)
+        and @has_begun_just(count, permit.request, now)
+        and after == Permit { ..permit, status: :withdrawn, counted_minutes: count }
+    } else {
+      after == permit
+    }
+  }
 
   var supposed = copy self
   if @permits[id].status != :withdrawn { supposed.permits[id].status = :approved }
@@ -253,7 +285,12 @@ pub fn Book.add_request(
   claim if succeeds and (old self).keeps_limits() { @keeps_limits() }
   claim succeeds
     == (signature.at < minutes.start_of(start_minute + 1)
-      and (old self).pending_count(signature.by) < 100)
+      and (old self).pending_count(signature.by) < 100
+      and if replaces is some(id) {
+        (old @permits).get(id) is some(replaced)
+          and replaced.status == :approved
+          and not (old self).has_begun(replaced.request.start_minute, signature.at)
+      })
 
   // The request is added as it was given, and nothing else changes.
   claim if succeeds {
@@ -313,9 +350,30 @@ pub fn Book.approve(edit self, signature: Signature, id: Int) {
     == ((old @permits).get(id) is some(asked)
       and asked.status == :pending
       and asked.request.requested_by != signature.by
-      and signature.at < minutes.start_of(asked.request.end()))
+      and signature.at < minutes.start_of(asked.request.end())
+      and if asked.request.replaces is some(replaced) {
+        (old self).can_cut_short(replaced, signature.at)
+      })
 
   claim if succeeds { @has_only_decided(old self, id, signature) }
+  claim if succeeds
+      and @permits[id].status == :approved
+      and @permits[id].request.replaces is some(replaced) {
+    (old self).is_withdrawal((old @permits)[replaced], @permits[replaced], signature)
+      and @permits[replaced].replaced_by == id
+      and @permits[replaced].withdrawal_reason is none
+  }
+
+  // Withdrawing the old permit doesn't rewrite the past, though a late approval adds its own load.
+  claim every minute: Minute {
+    if succeeds
+        and (old self).has_begun(minute, signature.at)
+        and minute < @permits[id].request.start_minute {
+      @scenario().agrees_at(minute, (old self).scenario())
+    }
+  } by {
+    same_past_gives_same_steps(self, old self, minute)
+  }
 
   claim if succeeds {
     @permits[id].status
@@ -364,7 +422,7 @@ pub fn Book.approve(edit self, signature: Signature, id: Int) {
       }
 
       @aging = aging
-      proof same_approvals(
+      proof same_counted_minutes(
         @permits.values(),
         (old self).supposing(id, signature.at).permits.values(),
       )
@@ -372,7 +430,7 @@ pub fn Book.approve(edit self, signature: Signature, id: Int) {
     :breached(breach) => {
       failed_step = AsText(FailedStep(breach, scenario))
       @permits[id] = Permit { ..permit.decided(:refused, signature), failed_step }
-      proof same_approvals(@permits.values(), (old @permits).values())
+      proof same_counted_minutes(@permits.values(), (old @permits).values())
     }
   }
 }
@@ -387,7 +445,7 @@ pub fn Book.refuse(edit self, signature: Signature, id: Int, reason: Str) {
   }
 
   @permits[id] = Permit { ..@pending_permit(id).decided(:refused, signature), reason }
-  proof same_approvals(@permits.values(), (old @permits).values())
+  proof same_counted_minutes(@permits.values(), (old @permits).values())
 }
 
 fn Book.pending_permit(self, id: Int) -> Permit {
@@ -403,15 +461,37 @@ fn already_decided(permit: Permit) -> error.Error {
 // Fails with a FailedStep if what's left wouldn't fit, since a cool permit lowers the aging of the
 // one before it.
 pub fn Book.withdraw(edit self, signature: Signature, is_engineer: Bool, id: Int, reason: Str) {
+  claim never panics
+  claim if succeeds and (old self).keeps_limits() { @keeps_limits() }
+  claim (fails error.Error(_)) == not (old self).may_withdraw(signature, is_engineer, id)
+  claim if (old self).may_withdraw(signature, is_engineer, id) {
+    @has_only_changed(old self, id)
+      and (old self).is_withdrawal((old @permits)[id], @permits[id], signature)
+      and @permits[id].withdrawal_reason == reason
+      and @permits[id].replaced_by is none
+      and succeeds == ((old @permits)[id].status == :pending or @scenario().is_safe())
+  }
+
+  claim if fails FailedStep(step) { @first_fails_at(step) }
+
+  // It doesn't rewrite the past, or the current minute.
+  claim every minute: Minute {
+    if succeeds and (old self).has_begun(minute, signature.at) {
+      @scenario().agrees_at(minute, (old self).scenario())
+    }
+  } by {
+    same_past_gives_same_steps(self, old self, minute)
+  }
+
   permit = @permits.get(id) else fail error.not_found()
   if not is_engineer and permit.request.requested_by != signature.by {
     fail error.forbidden("An operator can only withdraw their own permit.", code: "not_yours")
   }
 
   match permit.status {
-    :pending => @permits[id] = Permit {
-      ..permit.withdrawn(signature, 0),
-      withdrawal_reason: reason,
+    :pending => {
+      @permits[id] = Permit { ..permit.withdrawn(signature, 0), withdrawal_reason: reason }
+      proof same_counted_minutes(@permits.values(), (old @permits).values())
     }
     :approved => {
       kept = @minutes_kept(id, signature.at)

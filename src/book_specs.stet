@@ -23,43 +23,55 @@ pub spec fn Book.has_passed(self, minute: Int, now: Moment) -> Bool {
   has_ended(minute, now) or any until, _ in @revisions { minute < until }
 }
 
+pub spec fn Book.has_begun(self, minute: Int, now: Moment) -> Bool { @has_passed(minute - 1, now) }
+
 spec fn Book.lists_each_change(self) -> Bool {
   every minute: Int {
     @revisions.has(minute) == (@figures_at(minute - 1) != @figures_at(minute))
   }
 }
 
-// There's one overload for each approved permit, even if two are alike, and none for any other.
-spec fn has_each_approved_once(simulated: [Overload], permits: [Permit]) -> Bool {
-  approved = permits.filter(permit => permit.status == :approved)
-  simulated.size == approved.size and every i in 0..approved.size {
-    Request { start_minute, ambient_c, profile, .. } = approved[i].request
-    simulated[i].is_as_asked(start_minute, ambient_c, profile.value)
-  }
+// There's one overload for each permit that counts, even if two are alike, and none for any other.
+spec fn has_each_counted_once(simulated: [Overload], permits: [Permit]) -> Bool {
+  counted = permits.filter(permit => permit.counts())
+  simulated.size == counted.size
+    and every i in 0..counted.size { counted[i].is_run_as(simulated[i]) }
+}
+
+spec fn Permit.is_run_as(self, overload: Overload) -> Bool {
+  Request { start_minute, ambient_c, profile, .. } = @request
+  overload.is_as_asked(start_minute, @end(), ambient_c, profile.value)
 }
 
 spec fn Request.end(self) -> Int { @start_minute + overloads.length_of(@profile.value) }
 
-pub spec fn Request.has(self, minute: Minute) -> Bool { @start_minute <= minute < @end() }
+// A withdrawn permit ends with the minutes that it kept.
+spec fn Permit.end(self) -> Int {
+  if @status != :withdrawn { return @request.end() }
+  min(@request.start_minute + (@counted_minutes else 0), @request.end())
+}
 
-// A minute is simulated if it's in an approved permit, or in the 24 hours after one.
+pub spec fn Permit.has(self, minute: Minute) -> Bool { @request.start_minute <= minute < @end() }
+
+spec fn Permit.counts(self) -> Bool {
+  (@status == :approved or @status == :withdrawn) and @request.start_minute < @end()
+}
+
+// A minute is simulated if it's in a permit that counts, or in the 24 hours after one.
 spec fn needs_step(permits: [Permit], minute: Minute) -> Bool {
   any permit in permits {
-    permit.status == :approved
-      and permit.request.start_minute <= minute < permit.request.end() + 24 * 60
+    permit.counts() and permit.request.start_minute <= minute < permit.end() + 24 * 60
   }
 }
 
-spec fn Permit.runs_in(self, minute: Minute) -> Bool {
-  @status == :approved and @request.has(minute)
-}
+pub spec fn Permit.runs_in(self, minute: Minute) -> Bool { @counts() and @has(minute) }
 
 spec fn Permit.load_in(self, minute: Minute) -> Int {
-  if @status != :approved { return 0 }
+  if not @runs_in(minute) { return 0 }
   overloads.load_after(@request.profile.value, minute - @request.start_minute)
 }
 
-// The approved permits that are running add up their loads, and the hottest of their airs applies.
+// The permits that are running add up their loads, and the hottest of their airs applies.
 spec fn is_demand_of(simulated: Demand?, permits: [Permit], minute: Minute) -> Bool {
   demand = simulated else return every permit in permits { not permit.runs_in(minute) }
   demand.extra_percent == permits.sum(permit => permit.load_in(minute))
@@ -105,13 +117,57 @@ spec fn Book.pending_count(self, member: Str) -> Int {
     .count(permit => permit.status == :pending and permit.request.requested_by == member)
 }
 
-// This permit has this signature on its decision. Nothing else differs, except perhaps the aging.
-spec fn Book.has_only_decided(self, before: Book, id: Int, signature: Signature) -> Bool {
+// Nothing differs but this permit, any that it has just replaced, and perhaps the aging.
+spec fn Book.has_only_changed(self, before: Book, id: Int) -> Bool {
   identical(self, Book { ..before, permits: @permits, aging: @aging })
-    and (every other: Int {
-      other == id or @permits.get(other) == before.permits.get(other)
-    })
+    and @permits.get(id) is some(permit)
+    and every other: Int {
+      other == id
+        or (permit.status == :approved and permit.request.replaces == other)
+        or @permits.get(other) == before.permits.get(other)
+    }
+}
+
+// This permit has this signature on its decision, which is all that has changed.
+spec fn Book.has_only_decided(self, before: Book, id: Int, signature: Signature) -> Bool {
+  @has_only_changed(before, id)
     and @permits.get(id) is some(permit)
     and permit.decided_by == signature.by
     and permit.decided_at == signature.at
+}
+
+// It's approved, and its last minute hasn't begun.
+spec fn Book.can_cut_short(self, id: Int, now: Moment) -> Bool {
+  @permits.get(id) is some(permit)
+    and permit.status == :approved
+    and not @has_begun(permit.request.end() - 1, now)
+}
+
+spec fn Book.may_withdraw(self, signature: Signature, is_engineer: Bool, id: Int) -> Bool {
+  @permits.get(id) is some(permit)
+    and (is_engineer or permit.request.requested_by == signature.by)
+    and (permit.status == :pending or @can_cut_short(id, signature.at))
+}
+
+// The first `count` of this request's minutes have begun, and no more.
+spec fn Book.has_begun_just(self, count: Size, request: Request, now: Moment) -> Bool {
+  next = request.start_minute + count
+  next < request.end() and not @has_begun(next, now) and (count == 0 or @has_begun(next - 1, now))
+}
+
+// `after` is `before` withdrawn with this signature. It shows any approval as before, and then
+// keeps just the minutes that have begun. A pending one keeps none.
+pub spec fn Book.is_withdrawal(self, before: Permit, after: Permit, signature: Signature) -> Bool {
+  after.status == :withdrawn
+    and after.request == before.request
+    and after.decided_by == before.decided_by
+    and after.decided_at == before.decided_at
+    and after.withdrawn_by == signature.by
+    and after.withdrawn_at == signature.at
+    and after.counted_minutes is some(count)
+    and match before.status {
+      :pending => count == 0
+      :approved => @has_begun_just(count, before.request, signature.at)
+      :refused | :withdrawn => false
+    }
 }

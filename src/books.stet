@@ -7,6 +7,7 @@ import server/row
 import server/row_ids
 import server/tables
 import ./book { Book, Permit, Signature, Transformer }
+import ./minutes { Minute }
 import ./simulation { Aging, Budget }
 import ./timeline { Figures }
 
@@ -132,12 +133,50 @@ fn keep_rules<E>(
     }
   }
 
-  // No permit is lost or reworded, and a decision is final.
+  // No permit is lost or reworded, and a decision is final, except that an approval can be
+  // withdrawn.
   claim every id: Int {
     if succeeds and (old book).permits.get(id) is some(before) {
       book.permits.get(id) is some(after)
         and after.request == before.request
-        and (before.status == :pending or after == before)
+        and (after == before
+          or (before.status == :pending and after.status != :withdrawn)
+          or (old book).is_withdrawal(before, after, signature))
+    }
+  }
+
+  // No change takes a permit's load out of a minute that has begun.
+  claim every id: Int, minute: Minute {
+    if succeeds
+        and (old book).permits.get(id) is some(before)
+        and before.runs_in(minute)
+        and (old book).has_begun(minute, signature.at) {
+      book.permits[id].runs_in(minute)
+    }
+  }
+
+  // A replacement is only approved as its old permit goes from approved to withdrawn. That's
+  // final, so no permit is replaced twice.
+  claim every id: Int {
+    if succeeds
+        and is_approved(book, id)
+        and not is_approved(old book, id)
+        and book.permits[id].request.replaces is some(replaced) {
+      is_approved(old book, replaced)
+        and is_withdrawn(book, replaced)
+        and book.permits[replaced].replaced_by == id
+    }
+  }
+
+  // A withdrawal has a reason, or else names a replacement that's approved in the same change.
+  claim every id: Int {
+    if succeeds and is_withdrawn(book, id) and not is_withdrawn(old book, id) {
+      match book.permits[id].replaced_by {
+        none => book.permits[id].withdrawal_reason is not none
+        some(replacement) => is_approved(book, replacement)
+          and not is_approved(old book, replacement)
+          and book.permits[replacement].request.replaces == id
+      }
     }
   }
 
@@ -172,6 +211,10 @@ spec fn is_approved(book: Book, id: Int) -> Bool {
 
 spec fn is_refused(book: Book, id: Int) -> Bool {
   book.permits.get(id) is some(permit) and permit.status == :refused
+}
+
+spec fn is_withdrawn(book: Book, id: Int) -> Bool {
+  book.permits.get(id) is some(permit) and permit.status == :withdrawn
 }
 
 data RevisionRow is Row { until_minute: Int, replaced: Figures }

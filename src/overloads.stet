@@ -44,17 +44,22 @@ pub type Overload {
 }
   claim 1 <= @extra_by_minute.size <= max_minutes
 
-// It runs in just the minutes that were asked for, in that air, and each has its segment's load.
-pub spec fn Overload.is_as_asked(self, start: Int, ambient: Ambient, profile: [Segment]) -> Bool {
-  @span().start == start
-    and @span().end == start + length_of(profile)
-    and @ambient == ambient
-    and every minute: Minute { @extra_at(minute) == load_after(profile, minute - start) }
+// It runs in just the minutes from `start` to `end`, in that air, and each has its segment's load.
+pub spec fn Overload.is_as_asked(
+  self,
+  start: Int,
+  end: Int,
+  ambient: Ambient,
+  profile: [Segment],
+) -> Bool {
+  @span().start == start and @span().end == end and @ambient == ambient and every minute: Minute {
+    @extra_at(minute) == if minute < end { load_after(profile, minute - start) } else { 0 }
+  }
 }
 
 pub fn Overload.new(start: StartMinute, ambient: Ambient, profile: Profile) -> Overload {
   claim never panics
-  claim result.is_as_asked(start, ambient, profile)
+  claim result.is_as_asked(start, start + length_of(profile), ambient, profile)
 
   var extra_by_minute = List<ExtraPercent>()
   for at, segment in profile {

@@ -33,7 +33,7 @@ fn review(stored: Book, id: Int, now: Moment) -> Review {
   claim every other_id: Int {
     if succeeds {
       (any overlap in result.overlaps { overlap.id == other_id })
-        == is_live_overlap(stored, id, other_id)
+        == is_live_overlap(stored.supposing(id, now), id, other_id)
     }
   }
 
@@ -55,14 +55,9 @@ fn review(stored: Book, id: Int, now: Moment) -> Review {
   }
 
   permit = error.found(stored.permits.get(id))
-  own = permit.overload()?.span()
+  own = permit.span()
   supposed = stored.supposing(id, now)
-  overlaps = supposed.permits.filter_map((other_id, other) => {
-    if other_id == id or other.status == :refused { return none }
-    if not (try other.overload()).span().overlaps(try own) { return none }
-    some(Overlap { id: other_id, status: other.status })
-  })
-
+  overlaps = overlaps_of(supposed, id)
   scenario = supposed.scenario()
   var hot_spots_c = List<Celsius>()
   outcome = scenario.run_and_watch((minute, step) => {
@@ -88,11 +83,25 @@ fn review(stored: Book, id: Int, now: Moment) -> Review {
   }
 }
 
+fn overlaps_of(stored: Book, id: Int) -> List<Overlap> {
+  require stored.permits.has(id)
+  claim every other_id: Int {
+    (any overlap in result { overlap.id == other_id }) == is_live_overlap(stored, id, other_id)
+  }
+
+  own = stored.permits[id].span() else return []
+  stored.permits.filter_map((other_id, other) => {
+    if other_id == id or other.status == :refused { return none }
+    if not (try other.span()).overlaps(own) { return none }
+    some(Overlap { id: other_id, status: other.status })
+  })
+}
+
 // The other permit hasn't been refused, and shares a minute with this one.
 spec fn is_live_overlap(stored: Book, id: Int, other_id: Int) -> Bool {
   permit = stored.permits.get(id) else return false
   other = stored.permits.get(other_id) else return false
   other_id != id
     and other.status != :refused
-    and any minute: Minute { permit.request.has(minute) and other.request.has(minute) }
+    and any minute: Minute { permit.has(minute) and other.has(minute) }
 }

@@ -1,23 +1,22 @@
-// Why a book's scenario follows its approved permits, and nothing else.
+// Why a book's scenario follows the minutes that count, and nothing else.
 part of book
 
-// A scenario depends on nothing of the permits but which are approved, and what those ask for.
-proof fn same_approvals(these: [Permit], those: [Permit]) {
+// A scenario depends on nothing of the permits but the overloads that count.
+proof fn same_counted_minutes(these: [Permit], those: [Permit]) {
   require these.size == those.size
   require every i in 0..these.size {
-    (these[i].status == :approved) == (those[i].status == :approved)
-      and identical(these[i].request, those[i].request)
+    identical(these[i].counted_overload(), those[i].counted_overload())
   }
 
   claim identical(counted_overloads(these), counted_overloads(those))
 
   if these.size > 0 {
-    same_approvals(these[..these.size - 1], those[..those.size - 1])
+    same_counted_minutes(these[..these.size - 1], those[..those.size - 1])
   }
 }
 
 proof fn steps_follow_the_permits(scenario: Scenario, permits: [Permit], minute: Minute) {
-  require has_each_approved_once(scenario.overloads, permits)
+  require has_each_counted_once(scenario.overloads, permits)
   claim scenario.is_simulated(minute) == needs_step(permits, minute)
   claim is_demand_of(overloads.demand_at(scenario.overloads, minute), permits, minute)
 
@@ -25,12 +24,12 @@ proof fn steps_follow_the_permits(scenario: Scenario, permits: [Permit], minute:
 }
 
 proof fn loads_add_up(simulated: [Overload], permits: [Permit], minute: Minute) {
-  require has_each_approved_once(simulated, permits)
+  require has_each_counted_once(simulated, permits)
   claim simulated.sum(overload => overload.extra_at(minute))
     == permits.sum(permit => permit.load_in(minute))
 
   if permits.last() is some(last) {
-    earlier = if last.status == :approved { simulated[..simulated.size - 1] } else { simulated }
+    earlier = if last.counts() { simulated[..simulated.size - 1] } else { simulated }
     loads_add_up(earlier, permits[..permits.size - 1], minute)
   }
 }
@@ -53,6 +52,83 @@ proof fn same_figures_give_same_steps(this: Book, that: Book, minute: Minute, no
   claim if has_ended(minute, now) { this.scenario().agrees_at(minute, that.scenario()) }
 
   if has_ended(minute, now) {
-    simulation.later_figures_dont_matter(this.scenario(), that.scenario(), minute)
+    simulation.later_minutes_dont_matter(this.scenario(), that.scenario(), minute)
+  }
+}
+
+// They ask for the same, and the same minutes of it count, up to and including this one.
+spec fn Permit.agrees_until(self, minute: Minute, other: Permit) -> Bool {
+  identical(@request, other.request)
+    and (minute < @request.start_minute
+      or (@counts() == other.counts()
+        and if @counts() { min(@end(), minute + 1) == min(other.end(), minute + 1) }))
+}
+
+spec fn agree_until(these: [Permit], those: [Permit], minute: Minute) -> Bool {
+  these.size == those.size and every i in 0..these.size { these[i].agrees_until(minute, those[i]) }
+}
+
+proof fn same_past_gives_same_steps(this: Book, that: Book, minute: Minute) {
+  spec is_same_past = identical(this.transformer, that.transformer)
+    and identical(this.revisions, that.revisions)
+    and agree_until(this.permits.values(), that.permits.values(), minute)
+  claim if is_same_past { this.scenario().agrees_at(minute, that.scenario()) }
+
+  if is_same_past {
+    prove every earlier: Minute {
+      if earlier <= minute { this.scenario().has_same_load_at(earlier, that.scenario()) }
+    } by {
+      same_past_gives_same_load(this, that, earlier)
+    }
+
+    simulation.later_minutes_dont_matter(this.scenario(), that.scenario(), minute)
+  }
+}
+
+proof fn same_past_gives_same_load(this: Book, that: Book, minute: Minute) {
+  claim if agree_until(this.permits.values(), that.permits.values(), minute) {
+    this.scenario().has_same_load_at(minute, that.scenario())
+  }
+
+  (these, those) = (this.permits.values(), that.permits.values())
+  if agree_until(these, those, minute) {
+    same_past_needs_same_step(these, those, minute)
+    same_past_gives_same_demand(
+      these,
+      those,
+      minute,
+      overloads.demand_at(this.scenario().overloads, minute),
+      overloads.demand_at(that.scenario().overloads, minute),
+    )
+  }
+}
+
+proof fn same_past_needs_same_step(these: [Permit], those: [Permit], minute: Minute) {
+  require agree_until(these, those, minute)
+  claim needs_step(these, minute) == needs_step(those, minute)
+}
+
+proof fn same_past_gives_same_demand(
+  these: [Permit],
+  those: [Permit],
+  minute: Minute,
+  this: Demand?,
+  that: Demand?,
+) {
+  require agree_until(these, those, minute)
+  require is_demand_of(this, these, minute), is_demand_of(that, those, minute)
+  claim this == that
+
+  prove every i in 0..these.size { these[i].runs_in(minute) == those[i].runs_in(minute) }
+
+  same_past_gives_same_sum(these, those, minute)
+}
+
+proof fn same_past_gives_same_sum(these: [Permit], those: [Permit], minute: Minute) {
+  require agree_until(these, those, minute)
+  claim these.sum(permit => permit.load_in(minute)) == those.sum(permit => permit.load_in(minute))
+
+  if these.size > 0 {
+    same_past_gives_same_sum(these[..these.size - 1], those[..those.size - 1], minute)
   }
 }

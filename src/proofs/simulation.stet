@@ -77,17 +77,22 @@ proof fn stays_within_budget(scenario: Scenario, year: Int, end: Minute) {
   if end > 0 { stays_within_budget(scenario, year, end - 1) }
 }
 
-// A step depends on no figures but those of its own minute and earlier ones.
-pub proof fn later_figures_dont_matter(this: Scenario, that: Scenario, minute: Minute) {
-  require identical(this.overloads, that.overloads)
+pub spec fn Scenario.has_same_load_at(self, minute: Minute, other: Scenario) -> Bool {
+  @is_simulated(minute) == other.is_simulated(minute)
+    and overloads.demand_at(@overloads, minute) == overloads.demand_at(other.overloads, minute)
+}
+
+// A step depends on no figures or loads but those of its own minute and earlier ones.
+pub proof fn later_minutes_dont_matter(this: Scenario, that: Scenario, minute: Minute) {
   require every earlier: Minute {
     if earlier <= minute {
       identical(this.timeline.period_of(earlier), that.timeline.period_of(earlier))
+        and this.has_same_load_at(earlier, that)
     }
   }
 
   claim this.agrees_at(minute, that)
   claim identical(this.heat_before(minute), that.heat_before(minute))
 
-  if minute > 0 { later_figures_dont_matter(this, that, minute - 1) }
+  if minute > 0 { later_minutes_dont_matter(this, that, minute - 1) }
 }
