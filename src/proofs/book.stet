@@ -120,15 +120,4 @@ proof fn same_past_gives_same_demand(
   claim this == that
 
   prove every i in 0..these.size { these[i].runs_in(minute) == those[i].runs_in(minute) }
-
-  same_past_gives_same_sum(these, those, minute)
-}
-
-proof fn same_past_gives_same_sum(these: [Permit], those: [Permit], minute: Minute) {
-  require agree_until(these, those, minute)
-  claim these.sum(permit => permit.load_in(minute)) == those.sum(permit => permit.load_in(minute))
-
-  if these.size > 0 {
-    same_past_gives_same_sum(these[..these.size - 1], those[..those.size - 1], minute)
-  }
 }
