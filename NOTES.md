@@ -1,7 +1,8 @@
 # Notes
 
 ## Open questions about the spec
-None.
+- **May an engineer approve a permit that they asked for and then handed over?** The ticket makes it the new member's "as if they had asked for it", which would let any engineer approve their own request in two calls. Rule 5 outranks that, so the handover succeeds, and their approval gets 403 `own_permit`. An engineer who only held it in between may approve it.
+- **And if the member who asked has been disabled since?** They may be back under a new name, as after a lost password. So for rule 5, an engineer whose account was made after the request gets 409 `requester_disabled`. Any other may approve it, as the ticket says.
 
 ## Rules that must always hold
 The minutes that *count* are all of an approved permit's, and those that a withdrawn one kept.
@@ -10,13 +11,15 @@ The minutes that *count* are all of an approved permit's, and those that a withd
 2. Their total aging within a calendar year never exceeds that year's budget.
 3. Two permits overlap exactly when they share a minute. A withdrawn permit has only those that it kept.
 4. The steps of a simulated window cover every minute once, with no gaps.
-5. No engineer approves a permit that they requested themselves.
+5. No engineer approves a permit that they requested themselves, even once they've handed it over, or one that's been handed to them and is still theirs.
 6. When the desk refuses a permit, it names the first step that fails.
 7. A permit says what was asked for, and once it's decided, it never changes, except that an approved one can be withdrawn. A withdrawn one never changes.
 8. A revision never changes the hot-spot, aging or limit of a minute that has passed, or the budget of a year that has ended.
 9. There's always an enabled admin who has joined.
 10. A withdrawal never changes the hot-spot or aging of a minute that has begun.
 11. A replacement is approved and its old permit withdrawn together or not at all, and no permit is replaced twice.
+12. A handover changes only whose permit it is, and never its minutes, its load, its status or a year's aging.
+13. No member ever has more than 100 permits pending on a transformer.
 
 ## Other rules
 The owner has settled these:
@@ -56,6 +59,13 @@ Replacements:
 - Once the old permit is withdrawn, or its minutes have all begun, approving a replacement gets 409 `not_replaceable`, and it stays pending. `already_decided`, `own_permit` and `expired` come before that, and `requester_disabled` after it.
 - A pending replacement's review has the old permit as approving it now would leave it, so an overlap with that shows as `withdrawn`. If the old one can't be replaced any more, or the replacement was refused, the review is an ordinary permit's.
 
+Handovers:
+- A permit is its requester's until it's handed over, and then the new member's. `requested_by` shows whose it is, and that's who may withdraw it or hand it on, and whose pending permits it counts among. The desk keeps who first asked, but doesn't show it.
+- `to` is matched without regard to case. An invited member is eligible even if their code has expired.
+- The first failure that applies is the reply: `wrong_role`, `not_yours`, `already_decided`, `requester_disabled` if the member who has it is disabled, `not_eligible`, and `too_many_pending`. Both accounts are judged once the change has the transformer's lock.
+- Handing a permit to the member who has it changes nothing, even if they have 100 pending. It gets `not_eligible` if they're no longer an operator or an engineer.
+- A pending permit can be handed over even after it has ended, or once the permit that it would replace is gone.
+
 Permits and accounts:
 - A step is one minute, and is judged by the hot-spot at its end. Hot-spots are rounded up to 0.1 °C, each step's aging to a millisecond, and reported aging to 0.001 h. Those rounded figures may reach a limit exactly.
 - A permit that ends at 13:00 doesn't overlap one that starts at 13:00, but its heat carries over to it. So the step that fails may be in a later permit that's already approved.
@@ -65,7 +75,6 @@ Permits and accounts:
 - A permit starts on a whole minute that hasn't passed, before the year 9999, and lasts at most 7 days. It adds 0 to 200% of the nameplate rating, in air of -60 to 60 °C. It needn't take the load over 100%. A request of over 64 KiB, which is about 2,000 segments, gets 413.
 - A permit can be approved after it has started, but not after it has ended. It then stays pending until an engineer refuses it.
 - An engineer may refuse their own permit.
-- A member may have 100 permits pending on each transformer.
 - A transformer's name is unique as it's spelled, so `T1` and `t1` are two transformers. Its normal load is at most 100%, its hot-spot limit 200 °C, its budget 200,000 h, and its time constants 360 minutes for the oil and 60 for the winding.
 - Each member has one role, and no role includes another's rights, so an admin can't approve a permit.
 - An admin can change any other member, including another admin and the first one. A change to their own account gets 403 `outranked`.
