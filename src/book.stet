@@ -92,9 +92,10 @@ pub fn FailedStep.new(breach: Breach, scenario: Scenario) -> FailedStep {
 
 // A refusal has the engineer's reason, or else the step that failed. A withdrawal has a reason, or
 // else the permit that replaced this one. No other module can make a permit or edit one, so none
-// can get around `approve`, `refuse` and `withdraw`.
+// can get around `approve`, `refuse`, `withdraw` and `hand_over`.
 pub type Permit {
   pub readonly request: Request,
+  pub readonly handed_to: Text? = none,
   pub readonly status: Status = :pending,
   pub readonly decided_by: Text? = none,
   pub readonly decided_at: Moment? = none,
@@ -109,13 +110,25 @@ pub type Permit {
 
 pub Permit is Row
 
+// Whose permit it is. Its request goes on naming whoever asked, since they may never approve it.
+fn Permit.holder(self) -> Str {
+  if @handed_to is some(member) { member } else { @request.requested_by }
+}
+
 fn Permit.decided(self, status: Status, signature: Signature) -> Permit {
-  Permit { request: @request, status, decided_by: signature.by, decided_at: signature.at }
+  Permit {
+    request: @request,
+    handed_to: @handed_to,
+    status,
+    decided_by: signature.by,
+    decided_at: signature.at,
+  }
 }
 
 fn Permit.withdrawn(self, signature: Signature, counted_minutes: Size) -> Permit {
   Permit {
     request: @request,
+    handed_to: @handed_to,
     status: :withdrawn,
     decided_by: @decided_by,
     decided_at: @decided_at,
@@ -273,6 +286,11 @@ pub fn Book.is_sound(self) -> Bool {
 // For each member, on each transformer.
 const max_pending = 100
 
+fn Book.has_room_for(self, member: Str) -> Bool {
+  @permits.count((_, permit) => permit.status == :pending and permit.holder() == member)
+    < max_pending
+}
+
 pub fn Book.add_request(
   edit self,
   signature: Signature,
@@ -319,9 +337,7 @@ pub fn Book.add_request(
     )
   }
 
-  pending =
-    @permits.count((_, permit) => permit.status == :pending and permit.request.requested_by == by)
-  if pending >= max_pending {
+  if not @has_room_for(by) {
     fail error.conflict(
       "You have {max_pending} permits pending on this transformer.",
       code: "too_many_pending",
@@ -394,7 +410,7 @@ pub fn Book.approve(edit self, signature: Signature, id: Int) {
   }
 
   permit = @pending_permit(id)
-  if permit.request.requested_by == signature.by {
+  if permit.request.requested_by == signature.by or permit.holder() == signature.by {
     fail error.forbidden("Another engineer has to approve your own permit.", code: "own_permit")
   }
 
@@ -484,7 +500,7 @@ pub fn Book.withdraw(edit self, signature: Signature, is_engineer: Bool, id: Int
   }
 
   permit = @permits.get(id) else fail error.not_found()
-  if not is_engineer and permit.request.requested_by != signature.by {
+  if not is_engineer and permit.holder() != signature.by {
     fail error.forbidden("An operator can only withdraw their own permit.", code: "not_yours")
   }
 
@@ -501,6 +517,44 @@ pub fn Book.withdraw(edit self, signature: Signature, is_engineer: Bool, id: Int
     }
     :refused | :withdrawn => fail already_decided(permit)
   }
+}
+
+// `recipient` is none if the name that was given isn't that of a member who may have a permit.
+pub fn Book.hand_over(
+  edit self,
+  signature: Signature,
+  is_engineer: Bool,
+  id: Int,
+  is_holder_disabled: Bool,
+  recipient: Text?,
+) {
+  permit = @permits.get(id) else fail error.not_found()
+  if not is_engineer and permit.holder() != signature.by {
+    fail error.forbidden("An operator can only hand over their own permit.", code: "not_yours")
+  }
+
+  if permit.status != :pending { fail already_decided(permit) }
+  if is_holder_disabled {
+    fail error.conflict(
+      "The account that has this permit is disabled, so it has to be asked for again.",
+      code: "requester_disabled",
+    )
+  }
+
+  to = recipient else fail error.conflict(
+    "A permit can only be handed to an enabled operator or engineer.",
+    code: "not_eligible",
+  )
+
+  if permit.holder() == to { return }
+  if not @has_room_for(to) {
+    fail error.conflict(
+      "That member has {max_pending} permits pending on this transformer.",
+      code: "too_many_pending",
+    )
+  }
+
+  @permits[id].handed_to = to
 }
 
 // This and `set_budget` fail with a FailedStep if the minutes that count would no longer fit.

@@ -1,6 +1,8 @@
 // Where the books are stored. Other modules can only read their tables.
 import error
 import sql { Row }
+import unicode
+import server/account
 import server/db { Tx }
 import server/db_group
 import server/row
@@ -51,15 +53,16 @@ pub fn open(edit tx: Tx, transformer: Transformer) -> Int {
 // Locks a transformer's book, loads it, has `change` edit it for `member`, and saves the
 // difference. Returns the book as it's now stored.
 //
-// Besides the permits with minutes that count, the book has only the member's own pending ones and
-// the one that's being decided or withdrawn, with any that it has replaced. The rest take no part
-// in a change, and could pile up until it ran out of memory.
+// Besides the permits with minutes that count, the book has only the member's own pending ones, or
+// in a handover the recipient's, and the one that the change is about, with any that it has
+// replaced. The rest take no part in a change, and could pile up until it ran out of memory.
 pub fn update<E>(
   edit tx: Tx,
   transformer_id: Int,
   member: Str,
   deciding: Int?,
   change: pure fn(edit Book, Signature) fails E | error.Error,
+  recipient: Str? = none,
 ) -> Book {
   claim if succeeds { keep_rules returned _ }
   claim before keep_rules(_, signed, _) { signed.by == member }
@@ -68,7 +71,7 @@ pub fn update<E>(
   signature = Signature { by: member, at: Clock.now() }
   needed = permits().where("""
     status = 'approved' or counted_minutes > 0
-      or (status = 'pending' and requested_by = {member})
+      or (status = 'pending' and coalesce(handed_to, requested_by) = {recipient else member})
       or id = {deciding} or replaced_by = {deciding}
     """)
 
@@ -83,7 +86,7 @@ pub fn update<E>(
 }
 
 // Waits for the lock of the book's group, which is then held until the commit.
-fn lock(edit tx: Tx, transformer_id: Int) {
+pub fn lock(edit tx: Tx, transformer_id: Int) {
   missing: Transformer? = none
   _ = db_group.update(
     edit tx,
@@ -299,8 +302,31 @@ pub fn transformer_id_of(edit tx: Tx, permit_id: Int) -> Int {
   error.found(tx.one<Int>("select transformer_id from {permits()} where id = {permit_id}"))
 }
 
-// The library's own lookups of a member can't be made in a transaction, so this reads its table.
 pub fn is_requester_disabled(edit tx: Tx, permit_id: Int) -> Bool {
   member = error.found(tx.one<Text>("select requested_by from {permits()} where id = {permit_id}"))
+  is_disabled(edit tx, member)
+}
+
+pub fn is_holder_disabled(edit tx: Tx, permit_id: Int) -> Bool {
+  member = error.found(
+    tx.one<Text>("select coalesce(handed_to, requested_by) from {permits()} where id = {permit_id}")
+  )
+  is_disabled(edit tx, member)
+}
+
+// The library's own lookups of a member can't be made in a transaction, so these read its table.
+fn is_disabled(edit tx: Tx, member: Str) -> Bool {
   row.required(tx.one<Bool>(db.unchecked("select disabled from st_member where id = {member}")))
+}
+
+pub data Account is Row { id: Text, role: Int, disabled: Bool }
+
+// An exact match comes first, since the library tells "ſam" from "sam", and `fold_simple` doesn't.
+pub fn account_named(edit tx: Tx, name: Str) -> Account? {
+  if not account.is_valid_name(name) { return none }
+  folded = unicode.fold_simple(unicode.nfc(name))
+  tx.one<Account>(db.unchecked("""
+    select id, role, disabled from st_member where (name = {name} or login_name = {folded})
+    order by name = {name} desc limit 1
+    """))
 }

@@ -131,5 +131,15 @@ pub Migrations is db.Schema {
           where replaces is not null and decided_by is not null and status <> 'refused'
         """,
     ).block_rollback(),
+    // An older build would take a permit that's been handed over for its first requester's.
+    db.step(
+      "add_handovers",
+      """
+        alter table permit
+          add column handed_to text references st_member,
+          add constraint no_approval_by_holder
+            check (status not in ('approved', 'withdrawn') or decided_by <> handed_to)
+        """,
+    ).block_rollback(),
   ]
 }

@@ -51,7 +51,7 @@ fn approve(engineer: Engineer, edit tx: Tx, id: Int) -> Verdict {
 
   // Someone who's lost a password comes back under a new name, and might be this engineer. This
   // undoes the decision, and comes last so that a permit that's already decided says so.
-  if books.is_requester_disabled(edit tx, id) {
+  if books.is_holder_disabled(edit tx, id) or books.is_requester_disabled(edit tx, id) {
     fail error.conflict(
       "The account that asked for this permit is disabled, so it has to be asked for again.",
       code: "requester_disabled",

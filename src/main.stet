@@ -16,20 +16,22 @@ import ./book { Book }
 import ./books
 import ./database
 import ./decisions
+import ./handovers
 import ./permits
 import ./reports
 import ./reviews
 import ./roles { Role }
 import ./transformers
 
-// Only these functions write to the desk's own tables.
-claim never uses Db.write except [books.open, books.update]
+// Only these functions write to the desk's own tables, and `lock` writes just the lock's row.
+claim never uses Db.write except [books.open, books.lock, books.update]
 
 // Each change to a book has one handler, whose first parameter says which role it's for.
 claim never uses Book.add_request except [permits.request]
 claim never uses Book.approve except [decisions.approve]
 claim never uses Book.refuse except [decisions.refuse]
 claim never uses Book.withdraw except [decisions.withdraw]
+claim never uses Book.hand_over except [handovers.hand_over]
 claim never uses Book.revise except [transformers.revise]
 claim never uses Book.set_budget except [transformers.set_budget]
 
@@ -45,6 +47,7 @@ fn add_routes(edit router: http.Router<Text>) {
     permits.add_routes(edit group)
     reviews.add_routes(edit group)
     decisions.add_routes(edit group)
+    handovers.add_routes(edit group)
     reports.add_routes(edit group)
   })
 

@@ -7,8 +7,8 @@ import server/access_test { Customer }
 import server/scenarios { wait }
 import server/test_db
 import ./scenes {
-  hire, member_id, open_desk, permit_json, replacing, signed_in, transformer_json, with_server,
-  withdraw,
+  pass_on, hire, member_id, open_desk, permit_json, replacing, signed_in, transformer_json,
+  with_server, withdraw,
 }
 
 with scenarios, Keys, KeyChecks = FakeKeys.with_keys([("DATABASE_URL", "".bytes)])
@@ -56,6 +56,22 @@ test "the database itself refuses a self-approval" {
   })
 }
 
+test "the database itself refuses an approval by the member who was handed the permit" {
+  with_server(() => {
+    desk = open_desk()
+    expect pass_on(desk.operator, desk.ask(noon, 10, 10), "eva").status() == 200
+    with db.Pool = db.new_pool(), Db = test_db.of_scene() {
+      expect db.transaction(tx => {
+        tx.execute("update permit set status = 'approved', decided_by = handed_to")
+      }) fails error.Error { .. }
+
+      db.transaction(
+        tx => tx.execute("update permit set status = 'refused', decided_by = handed_to")
+      )
+    }
+  })
+}
+
 test "the database itself refuses a second approved replacement of one permit" {
   with_server(() => {
     desk = open_desk()
@@ -89,6 +105,7 @@ fn set_up_staff(name: Str) -> Customer {
   _ = engineer.post("/permits/{permits[0]}/approve", "")
   _ = engineer.post("/permits/{permits[1]}/refuse", `{"reason":"no"}`)
   _ = withdraw(operator, permits[2])
+  _ = pass_on(operator, permits[3], "{name}-e")
   _ = operator.post("/permits", replacing(permits[0], permit_json(id, noon, 10, 10)))
   _ = manager.get("/reports/aging/2027")
   statuses: Sql = "select id, status from permit where status <> 'pending'"
@@ -98,6 +115,7 @@ fn set_up_staff(name: Str) -> Customer {
     people: [manager, engineer, operator, admin],
     never_changes: [
       ([manager, admin], statuses),
+      ([manager, admin], "select id, handed_to from permit where handed_to is not null"),
       ([operator, manager, admin], decisions),
       ([operator, engineer, admin], "select * from transformer"),
       ([operator, engineer, admin], "select * from revision"),

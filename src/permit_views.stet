@@ -15,17 +15,18 @@ pub data NamedPermit is Row {
   id: Id<Permits>,
   transformer_id: Int,
   permit: Permit,
-  requester_name: Text,
+  holder_name: Text,
   decider_name: Text?,
   withdrawer_name: Text?,
 }
 
 pub fn named_permits() -> sql.Rows<NamedPermit> {
   """
-    select permit.*, requester.name as requester_name, decider.name as decider_name,
+    select permit.*, holder.name as holder_name, decider.name as decider_name,
       withdrawer.name as withdrawer_name
     from {books.permits()}
-    join {members_sql.member_names()} requester on requester.id = permit.requested_by
+    join {members_sql.member_names()} holder
+      on holder.id = coalesce(permit.handed_to, permit.requested_by)
     left join {members_sql.member_names()} decider on decider.id = permit.decided_by
     left join {members_sql.member_names()} withdrawer on withdrawer.id = permit.withdrawn_by
     """
@@ -67,7 +68,7 @@ pub fn NamedPermit.view(self) -> PermitView {
     ambient_c: request.ambient_c,
     profile: request.profile.value,
     replaces: request.replaces,
-    requested_by: @requester_name,
+    requested_by: @holder_name,
     requested_at: request.requested_at,
     decided_by: @decider_name,
     decided_at: @permit.decided_at,

@@ -13,7 +13,7 @@ pub fn Role.of_rank(rank: Int) -> Role {
   Role.all.get(rank) else panic("an account's rank is the position of a role")
 }
 
-// Someone who may ask for a permit, or withdraw one.
+// Someone who may ask for a permit, withdraw one or hand one over.
 pub check Requester { pub readonly id: Text, pub readonly is_engineer: Bool }
 
 pub Requester is verbs.Caller<Text> {

@@ -107,6 +107,10 @@ pub fn withdraw(member: TestClient, id: Int) -> Reply {
   member.post("/permits/{id}/withdraw", `{"reason":"The job moved."}`)
 }
 
+pub fn pass_on(member: TestClient, id: Int, to: Str) -> Reply {
+  member.post("/permits/{id}/hand-over", json.object().put("to", to).finish())
+}
+
 pub fn code_of(reply: Reply) -> Text { "{reply.status()} {reply.text_at("code")}" }
 
 pub fn Desk.status_of(self, id: Int) -> Text { @operator.get("/permits/{id}").text_at("status") }

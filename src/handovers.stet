@@ -1,0 +1,42 @@
+// The route with which a pending permit is passed on to another member, as at a change of shift.
+import json { Json }
+import server/db { Tx }
+import server/http
+import server/verbs { Verbs }
+import ./book { Book }
+import ./books { Account }
+import ./permit_views { PermitView }
+import ./roles { Requester, Role }
+
+pub fn add_routes(edit router: http.Router<Text>) {
+  router.change("POST /permits/:id/hand-over", hand_over)
+}
+
+data Handover is Json { to: Text }
+
+fn hand_over(member: Requester, edit tx: Tx, id: Int, handover: Handover) -> PermitView {
+  // Until the book is locked, another handover could change whose account matters.
+  transformer_id = books.transformer_id_of(edit tx, id)
+  books.lock(edit tx, transformer_id)
+  is_holder_disabled = books.is_holder_disabled(edit tx, id)
+  recipient = id_if_eligible(books.account_named(edit tx, handover.to))
+
+  _ = books.update(
+    edit tx,
+    transformer_id,
+    member.id,
+    id,
+    (book, signature) => book.hand_over(
+      signature, member.is_engineer, id, is_holder_disabled, recipient,
+    ),
+    recipient,
+  )
+
+  permit_views.find(edit tx, id)
+}
+
+fn id_if_eligible(found: Account?) -> Text? {
+  account = try found
+  if account.disabled or Role.of_rank(account.role) is not :operator | :engineer { return none }
+  account.id
+}

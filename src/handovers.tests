@@ -1,0 +1,228 @@
+// Handing permits over, on README.md's transformer. Permit 1 is its first, which olu asked for.
+import keys { FakeKeys }
+import server/scenarios { TestClient, kill, start }
+import server/test_db
+import ./scenes {
+  Desk, accept_invitation, code_of, disable, pass_on, hire, member_id, open_desk, repair_json,
+  replacing, send_invitation, set_role, signed_in, with_server, withdraw,
+}
+
+with scenarios, Keys, KeyChecks = FakeKeys.with_keys([("DATABASE_URL", "".bytes)])
+
+// The desk on 30 June 2040, with permit 1 pending, and a second operator, oda, and engineer, eli.
+fn change_of_shift() -> (Desk, TestClient, TestClient) {
+  var desk = open_desk()
+  desk.go_to("2040-06-30T09:00:00")
+  (oda, eli) = (hire("oda", "operator"), hire("eli", "engineer"))
+  expect desk.ask_for_noon_on("2040-07-01") == 1
+  (desk, oda, eli)
+}
+
+fn ask(member: TestClient) -> Int {
+  member.post("/permits", repair_json("2040-07-01T12:00:00")).int_at("id")
+}
+
+fn Desk.holder_of(self, id: Int) -> Text { @manager.get("/permits/{id}").text_at("requested_by") }
+
+// The member then has this many more pending.
+fn pile_up(member: TestClient, count: Int) {
+  id = ask(member)
+  with db.Pool = db.new_pool(), db.Db = test_db.of_scene() {
+    db.transaction(tx => tx.execute("""
+      insert into permit (transformer_id, requested_by, requested_at, start_minute, ambient_c, profile, status)
+      select transformer_id, requested_by, requested_at, start_minute, ambient_c, profile, status
+      from permit, generate_series(2, {count}::int) where id = {id}
+      """))
+  }
+}
+
+test "a permit that's handed over is the new member's, and otherwise as it was" {
+  with_server(() => {
+    (desk, oda, _) = change_of_shift()
+    before = oda.get("/permits/1").body
+    reply = pass_on(desk.operator, 1, "oda")
+    expect reply.status() == 200 and reply.text_at("requested_by") == "oda"
+    expect reply.body == before.replace(`"olu"`, `"oda"`)
+    for _ in 0..2 {
+      expect oda.get("/permits/1").body == reply.body
+      expect oda.get("/permits").json_at("items") == "[{reply.body}]"
+      kill()
+      start([])
+    }
+
+    expect code_of(withdraw(desk.operator, 1)) == "403 not_yours"
+    expect code_of(pass_on(desk.operator, 1, "olu")) == "403 not_yours"
+    withdrawn = withdraw(oda, 1)
+    expect withdrawn.status() == 200 and withdrawn.text_at("requested_by") == "oda"
+  })
+}
+
+test "an engineer hands over anyone's permit, and can then approve it" {
+  with_server(() => {
+    (desk, oda, _) = change_of_shift()
+    expect pass_on(desk.engineer, 1, "oda").status() == 200
+    approved = desk.approve(1)
+    expect approved.text_at("requested_by") == "oda" and approved.text_at("decided_by") == "eva"
+    expect desk.download(2040) == "5.020 of 100.000"
+    expect code_of(pass_on(oda, 1, "olu")) == "409 already_decided"
+    expect withdraw(oda, 1).status() == 200 and desk.download(2040) == "0.000 of 100.000"
+  })
+}
+
+test "a handover that's refused, or is to the member who has the permit, changes nothing" {
+  with_server(() => {
+    (desk, oda, _) = change_of_shift()
+    (olu, before) = (desk.operator, test_db.rows("select * from permit"))
+    expect code_of(pass_on(oda, 1, "eli")) == "403 not_yours"
+    for other in [desk.manager, signed_in("root")] {
+      expect code_of(pass_on(other, 1, "eli")) == "403 wrong_role"
+    }
+
+    expect pass_on(olu, 99, "oda").status() == 404
+    expect olu.post("/permits/1/hand-over", `{}`).status() == 400
+    disable("oda", "operator")
+    for name in ["mia", "root", "nobody", "oda", "", "eli ", "e\u{0}li", "%", member_id("eli")] {
+      expect code_of(pass_on(olu, 1, name)) == "409 not_eligible"
+    }
+
+    expect pass_on(olu, 1, "olu").body == olu.get("/permits/1").body
+    expect test_db.rows("select * from permit") == before
+  })
+}
+
+test "a permit counts among the new member's pending ones, in place of the other's" {
+  with_server(() => {
+    (desk, oda, _) = change_of_shift()
+    (olu, body) = (desk.operator, repair_json("2040-07-01T12:00:00"))
+    pile_up(oda, 100)
+    pile_up(olu, 99)
+    for sender in [olu, desk.engineer] {
+      expect code_of(pass_on(sender, 1, "oda")) == "409 too_many_pending"
+    }
+
+    expect desk.holder_of(1) == "olu" and pass_on(olu, 1, "olu").status() == 200
+    expect desk.engineer.post("/permits/2/refuse", `{"reason":"no"}`).status() == 200
+    expect pass_on(olu, 1, "oda").status() == 200 and pass_on(oda, 1, "oda").status() == 200
+    expect code_of(oda.post("/permits", body)) == "409 too_many_pending"
+    expect olu.post("/permits", body).status() == 201
+    expect code_of(pass_on(oda, 1, "olu")) == "409 too_many_pending"
+  })
+}
+
+test "a replacement that's handed on still replaces its permit" {
+  with_server(() => {
+    (desk, _, eli) = change_of_shift()
+    expect desk.approve(1).status() == 200
+    id = desk.operator.post("/permits", replacing(1, repair_json("2040-07-01T13:00:00")))
+      .int_at("id")
+    expect pass_on(desk.operator, id, "eli").status() == 200
+    expect pass_on(eli, id, "oda").status() == 200
+    (new, replaced) = (desk.approve(id), eli.get("/permits/1"))
+    expect new.text_at("requested_by") == "oda" and new.int_at("replaces") == 1
+    expect replaced.text_at("status") == "withdrawn" and replaced.int_at("replaced_by") == id
+    expect replaced.text_at("requested_by") == "olu" and desk.download(2040) == "5.020 of 100.000"
+  })
+}
+
+test "a disabled member's permit can't be handed over" {
+  with_server(() => {
+    (desk, _, _) = change_of_shift()
+    olu_id = member_id("olu")
+    disable("olu", "operator")
+    for name in ["oda", "mia", "olu"] {
+      expect code_of(pass_on(desk.engineer, 1, name)) == "409 requester_disabled"
+    }
+
+    enabled = signed_in("root").put("/members/{olu_id}", `{"role":"operator","disabled":false}`)
+    expect enabled.status() == 204 and pass_on(desk.engineer, 1, "oda").status() == 200
+
+    // From then on, it's oda's account that matters.
+    disable("oda", "operator")
+    expect code_of(pass_on(desk.engineer, 1, "olu")) == "409 requester_disabled"
+    expect code_of(desk.approve(1)) == "409 requester_disabled"
+  })
+}
+
+test "of several failures, the reply is the first that the ticket lists" {
+  with_server(() => {
+    (desk, oda, eli) = change_of_shift()
+    (withdrawn, pending) = (ask(desk.operator), ask(eli))
+    expect desk.engineer.post("/permits/1/refuse", `{"reason":"no"}`).status() == 200
+    expect withdraw(desk.operator, withdrawn).status() == 200
+    disable("olu", "operator")
+    for id in [1, withdrawn] {
+      expect code_of(pass_on(oda, id, "mia")) == "403 not_yours"
+      expect code_of(pass_on(eli, id, "mia")) == "409 already_decided"
+    }
+
+    pile_up(oda, 100)
+    set_role("oda", "asset_manager")
+    for id in [pending, pending + 1] {
+      expect code_of(pass_on(eli, id, "oda")) == "409 not_eligible"
+    }
+  })
+}
+
+test "a permit can be handed to someone who has only been invited" {
+  with_server(() => {
+    (desk, _, _) = change_of_shift()
+    _ = send_invitation(signed_in("root"), "ann", "operator")
+    expect pass_on(desk.operator, 1, "ann").text_at("requested_by") == "ann"
+    code = send_invitation(signed_in("root"), "ann", "operator").text_at("code")
+    expect accept_invitation(code, "ann's password").status() == 204
+    expect withdraw(signed_in("ann"), 1).status() == 200
+  })
+}
+
+test "a name is found whatever its case" {
+  with_server(() => {
+    (desk, _, _) = change_of_shift()
+    for name in ["Éva", "ΟΔΟΣ", "sam", "ſam"] {
+      expect send_invitation(signed_in("root"), name, "operator").status() == 201
+    }
+
+    for (typed, name) in [
+      ("ODA", "oda"),
+      ("e\u{301}va", "Éva"),
+      ("οδος", "ΟΔΟΣ"),
+      ("ſam", "ſam"),
+      ("Sam", "sam"),
+    ] {
+      expect pass_on(desk.engineer, 1, typed).text_at("requested_by") == name
+    }
+  })
+}
+
+test "an engineer can't approve what they asked for by having it handed over" {
+  with_server(() => {
+    (desk, oda, eli) = change_of_shift()
+    id = ask(desk.engineer)
+    for (sender, to) in [(desk.engineer, "oda"), (oda, "eva"), (eli, "olu")] {
+      expect pass_on(sender, id, to).status() == 200
+      expect code_of(desk.approve(id)) == "403 own_permit"
+    }
+
+    expect eli.post("/permits/{id}/approve", "").text_at("status") == "approved"
+  })
+}
+
+test "an engineer who's handed a permit can't approve it until they've handed it on" {
+  with_server(() => {
+    (desk, _, _) = change_of_shift()
+    expect pass_on(desk.operator, 1, "eva").status() == 200
+    expect code_of(desk.approve(1)) == "403 own_permit"
+    expect pass_on(desk.engineer, 1, "oda").status() == 200 and desk.approve(1).status() == 200
+  })
+}
+
+test "an engineer who's back under a new name can't approve what they asked for and handed over" {
+  with_server(() => {
+    (desk, _, _) = change_of_shift()
+    id = ask(desk.engineer)
+    expect pass_on(desk.engineer, id, "oda").status() == 200
+    disable("eva", "engineer")
+    expect code_of(hire("eva2", "engineer").post("/permits/{id}/approve", ""))
+      == "409 requester_disabled"
+    expect desk.status_of(id) == "pending"
+  })
+}
