@@ -38,6 +38,13 @@ pub fn add_first_admin() {
   members.add_admin_from_env("ADMIN_NAME", "ADMIN_PASSWORD", accounts, role: Int(Role.admin))
 }
 
+// The library has no column for this, but its ids are "m", then the microsecond in 14 hex digits,
+// and then random ones. It doesn't promise that, so a test checks it.
+pub fn made_at(id: Str) -> Moment? {
+  digits = try id.strip_prefix("m")?.slice(0, 14)
+  Moment.checked_from_micros(try digits.parse_digits(16))
+}
+
 data MemberView is Json { id: Text, name: Text, role: Role, disabled: Bool }
 
 fn view(member: Member) -> MemberView {

@@ -30,6 +30,15 @@ test "an invitation works once, and gives its role" {
   })
 }
 
+test "an account's id says when it was first invited" {
+  with_server(() => {
+    wait(each(1s, 5h))
+    (root, before) = (signed_in("root"), Clock.now())
+    id = send_invitation(root, "ann", "engineer").text_at("id")
+    expect made_at(id) is some(made) and before <= made <= Clock.now()
+  })
+}
+
 test "an invitation that has expired can be sent again" {
   with_server(() => {
     expired = send_invitation(signed_in("root"), "ann", "engineer").text_at("code")

@@ -302,11 +302,6 @@ pub fn transformer_id_of(edit tx: Tx, permit_id: Int) -> Int {
   error.found(tx.one<Int>("select transformer_id from {permits()} where id = {permit_id}"))
 }
 
-pub fn is_requester_disabled(edit tx: Tx, permit_id: Int) -> Bool {
-  member = error.found(tx.one<Text>("select requested_by from {permits()} where id = {permit_id}"))
-  is_disabled(edit tx, member)
-}
-
 pub fn is_holder_disabled(edit tx: Tx, permit_id: Int) -> Bool {
   member = error.found(
     tx.one<Text>("select coalesce(handed_to, requested_by) from {permits()} where id = {permit_id}")
@@ -315,7 +310,7 @@ pub fn is_holder_disabled(edit tx: Tx, permit_id: Int) -> Bool {
 }
 
 // The library's own lookups of a member can't be made in a transaction, so these read its table.
-fn is_disabled(edit tx: Tx, member: Str) -> Bool {
+pub fn is_disabled(edit tx: Tx, member: Str) -> Bool {
   row.required(tx.one<Bool>(db.unchecked("select disabled from st_member where id = {member}")))
 }
 

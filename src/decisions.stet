@@ -5,7 +5,8 @@ import server/db { Tx }
 import server/http { Response }
 import server/row_ids
 import server/verbs { Verbs }
-import ./book { Book, FailedStep }
+import ./accounts
+import ./book { Book, FailedStep, Request }
 import ./books
 import ./permit_views { PermitView }
 import ./roles { Engineer, Requester }
@@ -38,10 +39,11 @@ pub fn over_limit(step: FailedStep) -> Response {
 fn approve(engineer: Engineer, edit tx: Tx, id: Int) -> Verdict {
   claim before Book.approve(_, signed, decided) { signed.by == engineer.id and decided == id }
   claim if succeeds { Book.approve returned _ }
-  claim if succeeds { books.is_requester_disabled(permit_id: id) returned false }
+  claim if succeeds { books.is_holder_disabled(permit_id: id) returned false }
+  claim if succeeds { may_have_asked(engineer_id: engineer.id) returned false }
 
   transformer_id = books.transformer_id_of(edit tx, id)
-  _ = books.update(
+  saved = books.update(
     edit tx,
     transformer_id,
     engineer.id,
@@ -51,7 +53,8 @@ fn approve(engineer: Engineer, edit tx: Tx, id: Int) -> Verdict {
 
   // Someone who's lost a password comes back under a new name, and might be this engineer. This
   // undoes the decision, and comes last so that a permit that's already decided says so.
-  if books.is_holder_disabled(edit tx, id) or books.is_requester_disabled(edit tx, id) {
+  if books.is_holder_disabled(edit tx, id)
+      or may_have_asked(edit tx, engineer.id, saved.permits[id].request) {
     fail error.conflict(
       "The account that asked for this permit is disabled, so it has to be asked for again.",
       code: "requester_disabled",
@@ -59,6 +62,13 @@ fn approve(engineer: Engineer, edit tx: Tx, id: Int) -> Verdict {
   }
 
   Verdict { permit: permit_views.find(edit tx, id) }
+}
+
+// Whether this engineer could be a disabled requester who's back under a new name. If their account
+// was already there when the permit was asked for, it's someone else's.
+fn may_have_asked(edit tx: Tx, engineer_id: Str, request: Request) -> Bool {
+  is_older = accounts.made_at(engineer_id) is some(made) and made < request.requested_at
+  not is_older and books.is_disabled(edit tx, request.requested_by)
 }
 
 type Reason = Text where not it.is_blank() and it.char_count() <= 1_000

@@ -215,14 +215,26 @@ test "an engineer who's handed a permit can't approve it until they've handed it
   })
 }
 
-test "an engineer who's back under a new name can't approve what they asked for and handed over" {
+test "someone who's back under a new name can't approve what they asked for and handed over" {
+  (name, role) = each(("olu", "operator"), ("eva", "engineer"))
+  with_server(() => {
+    (desk, _, eli) = change_of_shift()
+    (member, id) = (signed_in(name), ask(signed_in(name)))
+    expect pass_on(member, id, "oda").status() == 200
+    disable(name, role)
+    expect code_of(hire("{name}2", "engineer").post("/permits/{id}/approve", ""))
+      == "409 requester_disabled"
+    expect desk.manager.get("/permits/{id}").text_at("status") == "pending"
+
+    // Eli was there before the request, so can't be the same person.
+    expect eli.post("/permits/{id}/approve", "").text_at("status") == "approved"
+  })
+}
+
+test "a new engineer can approve a handed-over permit while its first requester is enabled" {
   with_server(() => {
     (desk, _, _) = change_of_shift()
-    id = ask(desk.engineer)
-    expect pass_on(desk.engineer, id, "oda").status() == 200
-    disable("eva", "engineer")
-    expect code_of(hire("eva2", "engineer").post("/permits/{id}/approve", ""))
-      == "409 requester_disabled"
-    expect desk.status_of(id) == "pending"
+    expect pass_on(desk.operator, 1, "oda").status() == 200
+    expect hire("ed", "engineer").post("/permits/1/approve", "").text_at("status") == "approved"
   })
 }
