@@ -10,8 +10,8 @@ import ./book { FailedStep }
 import ./minutes
 import ./overloads { Profile, Segment }
 import ./scenes {
-  hire, open_desk, permit_json, signed_in, skip_to, transformer_json, while_locked, with_server,
-  withdraw,
+  hire, open_desk, pass_on, permit_json, signed_in, skip_to, transformer_json, while_locked,
+  with_server, withdraw,
 }
 import ./simulation { Hours }
 import ./thermal { Celsius, Ratings, Ratio }
@@ -132,6 +132,14 @@ fn Mirror.withdraw(edit self, permit: Filed, member: Member) {
   })
 }
 
+fn Mirror.hand_over(edit self, permit: Filed, member: Member) {
+  to = copy @engineers[@rng.below(2)].name
+  @follow(permit.book, pass_on(member.client, permit.id, to), book => {
+    book.hand_over(member.signature(), true, permit.key, false, to)
+    200
+  })
+}
+
 fn Mirror.revise(edit self, at: Int) {
   revised = random_transformer(edit @rng, "T{at}-{@rng.below(100)}")
   @follow(at, @manager.put("/transformers/{at + 1}", json.encode(revised)), book => {
@@ -159,7 +167,7 @@ fn Mirror.act(edit self) {
   permit = copy @rng.choice(latest) else return @ask(at, member)
   approved = @filed.filter(filed => @books[filed.book].permits[filed.key].status == :approved)
   standing = copy (@rng.choice(approved) else permit)
-  match @rng.below(26) {
+  match @rng.below(30) {
     0..=5 => @ask(at, member)
     6..=13 => @approve(permit, member)
     14 => @refuse(permit, member)
@@ -168,6 +176,7 @@ fn Mirror.act(edit self) {
     19 => @withdraw(permit, member)
     20..=21 => @withdraw(standing, member)
     22..=24 => @replace(standing, member)
+    25..=28 => @hand_over(permit, member)
     else => {
       kill()
       start([])
@@ -234,7 +243,7 @@ fn Mirror.check_permit(self, filed: Filed) {
     ends_at: minutes.start_of(request.start_minute + profile.sum(segment => Int(segment.minutes))),
     ambient_c: request.ambient_c,
     profile,
-    requested_by: request.requested_by,
+    requested_by: permit.handed_to else request.requested_by,
     decided_by: permit.decided_by,
     reason: permit.reason,
     failed_step: permit.failed_step?.value,
@@ -276,7 +285,7 @@ test "the server agrees with plain books, through changes of every kind and rest
       mirror.books.push(Book { transformer })
     }
 
-    for turn in 0..65 {
+    for turn in 0..75 {
       if turn % 16 == 15 { mirror.renew_sessions() }
       mirror.act()
       for year in [2027, 2028] { mirror.check_report(year) }
@@ -334,6 +343,7 @@ test "no change loads a refused permit or another member's pending one, unless i
       expect eva.post("/permits/{id}/{decision}", sent).status() == 200
     }
 
+    expect pass_on(ed, ed.post("/permits", body).int_at("id"), "eva").status() == 200
     expect mia.put("/transformers/1", transformer_json("T2")).status() == 204
     expect mia.put("/transformers/1/budgets/2027", `{"hours":50}`).status() == 204
     for id in [refused, pending] { expect desk.approve(id).status() == 500 }

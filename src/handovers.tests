@@ -1,10 +1,15 @@
 // Handing permits over, on README.md's transformer. Permit 1 is its first, which olu asked for.
 import keys { FakeKeys }
-import server/scenarios { TestClient, kill, start }
+import sql
+import tasks
+import server/db { Schema }
+import server/scenarios { TestClient, kill, start, wait }
 import server/test_db
+import ./database
+import ./main
 import ./scenes {
   Desk, accept_invitation, code_of, disable, pass_on, hire, member_id, open_desk, repair_json,
-  replacing, send_invitation, set_role, signed_in, with_server, withdraw,
+  replacing, send_invitation, set_role, signed_in, while_locked, with_server, withdraw,
 }
 
 with scenarios, Keys, KeyChecks = FakeKeys.with_keys([("DATABASE_URL", "".bytes)])
@@ -237,4 +242,110 @@ test "a new engineer can approve a handed-over permit while its first requester 
     expect pass_on(desk.operator, 1, "oda").status() == 200
     expect hire("ed", "engineer").post("/permits/1/approve", "").text_at("status") == "approved"
   })
+}
+
+test "of two changes at once that would each give a member their 100th permit, one succeeds" {
+  is_asking = each(false, true)
+  with_server(() => {
+    (desk, oda, _) = change_of_shift()
+    second = ask(desk.operator)
+    pile_up(oda, 99)
+    (first, other) = simulate(
+      only: [],
+      () => tasks.all(
+        () => pass_on(desk.operator, 1, "oda"),
+        () => {
+          if is_asking {
+            return oda.post("/permits", repair_json("2040-07-01T12:00:00"))
+          }
+
+          pass_on(desk.operator, second, "oda")
+        },
+      ),
+    )
+
+    (won, lost) = if first.status() == 200 { (first, other) } else { (other, first) }
+    expect won.text_at("requested_by") == "oda" and code_of(lost) == "409 too_many_pending"
+    expect desk.holder_of(1) == if first.status() == 200 { "oda" } else { "olu" }
+  })
+}
+
+test "a permit that's handed over as it's approved is handed over first, or not at all" {
+  with_server(() => {
+    (desk, _, _) = change_of_shift()
+    (handover, approval) = simulate(
+      only: [],
+      () => tasks.all(() => pass_on(desk.operator, 1, "oda"), () => desk.approve(1)),
+    )
+
+    expect approval.status() == 200 and desk.download(2040) == "5.020 of 100.000"
+    if handover.status() != 200 { expect code_of(handover) == "409 already_decided" }
+    expect desk.holder_of(1) == if handover.status() == 200 { "oda" } else { "olu" }
+  })
+}
+
+test "an operator who hands one permit to two members at once gives it to just one" {
+  with_server(() => {
+    (desk, _, _) = change_of_shift()
+    names = ["oda", "eli"]
+    statuses = simulate(
+      only: [],
+      () => tasks.map_index(2, i => pass_on(desk.operator, 1, names[i]).status()),
+    )
+    expect statuses.sorted() == [200, 403]
+    expect desk.holder_of(1) == names[if statuses[0] == 200 { 0 } else { 1 }]
+  })
+}
+
+test "a handover that waits for the book goes by the accounts as they are when it has it" {
+  (name, refusal) = each(("olu", "409 requester_disabled"), ("oda", "409 not_eligible"))
+  with_server(() => {
+    (desk, _, _) = change_of_shift()
+    (reply, _) = tasks.all(
+      () => while_locked(1, 20s, () => pass_on(desk.engineer, 1, "oda")),
+      () => {
+        wait(5s)
+        disable(name, "operator")
+      },
+    )
+
+    expect code_of(reply) == refusal and desk.holder_of(1) == "olu"
+  })
+}
+
+test "whatever fails, a handover that's sent again with its key gets its answer" {
+  set_time_limit(5m)
+  with_server(() => {
+    desk = open_desk()
+    (id, olu) =
+      (desk.ask_for_noon_on("2040-07-01"), desk.operator.with_header("idempotency-key", "k"))
+    _ = simulate(() => pass_on(olu, id, "eva"))
+    expect pass_on(olu, id, "eva").text_at("requested_by") == "eva" and desk.holder_of(id) == "eva"
+  })
+}
+
+// These rows are as the build before handovers wrote them.
+test "a permit that was already stored is its requester's, and can be handed over" {
+  stored: [Sql] = [
+    "insert into st_member (id, name, login_name, stamp) values ('a', 'ann', 'ann', '')",
+    "insert into transformer values (1, 'T1', 140, 100, 70, 55, 25, 5, 180, 5)",
+    """
+      insert into permit
+      values (1, 1, 'a', now(), 37079280, 30, '[\{"minutes": 60, "extra_percent": 35}]', 'pending')
+      """,
+  ]
+
+  settings = ["ADMIN_NAME=root", "ADMIN_PASSWORD=root's password"]
+  test_db.run(
+    main.main,
+    database.Migrations.steps[..14],
+    settings: settings,
+    inserts: stored,
+    () => {
+      eva = hire("eva", "engineer")
+      before = eva.get("/permits/1")
+      expect before.text_at("requested_by") == "ann"
+      expect pass_on(eva, 1, "eva").body == before.body.replace(`"ann"`, `"eva"`)
+    },
+  )
 }

@@ -34,6 +34,12 @@ fn writes() -> List<Write> {
       body: `{"reason":"no"}`,
     },
     Write {
+      allowed: engineers,
+      method: "POST",
+      path: "/permits/1/hand-over",
+      body: `{"to":"eva"}`,
+    },
+    Write {
       allowed: managers,
       method: "POST",
       path: "/transformers",

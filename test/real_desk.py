@@ -70,16 +70,17 @@ class Desk:
     def __init__(self):
         admin = log_in("root")
         self.operator = hire(admin, "olu", "operator")
+        self.relief = hire(admin, "oda", "operator")
         self.engineer = hire(admin, "eva", "engineer")
         self.manager = hire(admin, "mia", "asset_manager")
 
     def register(self, name):
         return ok(self.manager, "POST", "/transformers", figures(name))["id"]
 
-    def ask(self, transformer, start, segments, **more):
+    def ask(self, transformer, start, segments, by=None, **more):
         profile = [{"minutes": minutes, "extra_percent": extra} for minutes, extra in segments]
         body = {"transformer_id": transformer, "starts_at": start.isoformat(), "ambient_c": 30, "profile": profile}
-        return ok(self.operator, "POST", "/permits", body | more)["id"]
+        return ok(by or self.operator, "POST", "/permits", body | more)["id"]
 
 
 def race_two_copies(desk):
@@ -131,6 +132,38 @@ def race_a_replacement_with_a_withdrawal(desk):
         assert outcome in [((200, 409), "approved", new, None), ((409, 200), "pending", None, "no")], (turn, outcome)
 
 
+def race_two_handovers(desk):
+    """Each copy hands over a permit to a member who has room for one more. Just one wins."""
+    transformer = desk.register("crowded")
+    for _ in range(99):
+        desk.ask(transformer, NEXT_YEAR, [(1, 1)], by=desk.relief)
+    permits = [desk.ask(transformer, NEXT_YEAR, [(1, 1)]) for _ in range(2)]
+
+    def hand_over(i):
+        status, body = call(desk.operator, "POST", f"/permits/{permits[i]}/hand-over", {"to": "oda"}, copy=i)
+        return status, body.get("code"), ok(desk.operator, "GET", f"/permits/{permits[i]}")["requested_by"]
+
+    for turn in range(30):
+        with ThreadPoolExecutor(2) as pool:
+            outcomes = list(pool.map(hand_over, [0, 1]))
+        won = (200, None, "oda")
+        assert sorted(outcomes) == [won, (409, "too_many_pending", "olu")], (turn, outcomes)
+        ok(desk.relief, "POST", f"/permits/{permits[outcomes.index(won)]}/hand-over", {"to": "olu"})
+
+
+def race_a_handover_with_an_approval(desk):
+    transformer = desk.register("between shifts")
+    for turn in range(30):
+        permit = desk.ask(transformer, NEXT_YEAR + timedelta(days=turn), [(1, 1)])
+        with ThreadPoolExecutor(2) as pool:
+            handover = pool.submit(call, desk.operator, "POST", f"/permits/{permit}/hand-over", {"to": "oda"})
+            approval = pool.submit(call, desk.engineer, "POST", f"/permits/{permit}/approve", copy=1)
+        saved = ok(desk.engineer, "GET", f"/permits/{permit}")
+        outcome = (handover.result()[0], handover.result()[1].get("code"), saved["requested_by"])
+        assert approval.result()[0] == 200 and saved["status"] == "approved", (turn, saved)
+        assert outcome in [(200, None, "oda"), (409, "already_decided", "olu")], (turn, outcome)
+
+
 def race_two_admins(desk):
     """Each removes the other, through a different copy. The one who's left is the only admin."""
     names = ["root", None]
@@ -167,6 +200,11 @@ def largest_permits(desk):
     assert len(review["hot_spots_c"]) == 10080 and len(review["overlaps"]) == 99
     assert ok(desk.engineer, "POST", f"/permits/{replacement}/approve")["status"] == "approved"
     assert ok(desk.operator, "POST", f"/permits/{replacement}/withdraw", {"reason": "é" * 1000})["counted_minutes"] == 0
+
+    last, extra = (desk.ask(transformer, NEXT_YEAR, LARGEST_PROFILE, by=desk.relief) for _ in range(2))
+    assert ok(desk.relief, "POST", f"/permits/{last}/hand-over", {"to": "olu"})["requested_by"] == "olu"
+    for name, code in [("olu", "too_many_pending"), ("o" * 65_000, "not_eligible")]:
+        assert call(desk.relief, "POST", f"/permits/{extra}/hand-over", {"to": name})[1]["code"] == code
 
 
 def pile_of_refusals_and_withdrawals(desk):
@@ -228,7 +266,10 @@ try:
         servers.append(subprocess.Popen([os.environ["PROGRAM"]], env=os.environ | settings))
         wait_until_up(copy)
     desk = Desk()
-    races = [race_two_copies, race_an_approval_with_its_rivals, race_a_replacement_with_a_withdrawal, race_two_admins]
+    races = [
+        race_two_copies, race_an_approval_with_its_rivals, race_a_replacement_with_a_withdrawal,
+        race_two_handovers, race_a_handover_with_an_approval, race_two_admins,
+    ]
     for scene in races + [largest_permits, pile_of_refusals_and_withdrawals, long_history, many_revisions]:
         began = time.monotonic()
         scene(desk)
