@@ -366,6 +366,7 @@ pub fn Book.approve(edit self, signature: Signature, id: Int) {
     == ((old @permits).get(id) is some(asked)
       and asked.status == :pending
       and asked.request.requested_by != signature.by
+      and not asked.belongs_to(signature.by)
       and signature.at < minutes.start_of(asked.request.end())
       and if asked.request.replaces is some(replaced) {
         (old self).can_cut_short(replaced, signature.at)
@@ -528,6 +529,28 @@ pub fn Book.hand_over(
   is_holder_disabled: Bool,
   recipient: Text?,
 ) {
+  claim never panics
+  claim if succeeds and (old self).keeps_limits() { @keeps_limits() }
+  claim succeeds
+    == ((old @permits).get(id) is some(asked)
+      and (is_engineer or asked.belongs_to(signature.by))
+      and asked.status == :pending
+      and not is_holder_disabled
+      and recipient is some(member)
+      and (asked.belongs_to(member) or (old self).pending_count(member) < 100))
+
+  claim if succeeds and recipient is some(member) {
+    @has_only_handed_over(old self, id) and @permits[id].belongs_to(member)
+  }
+
+  claim every member: Text {
+    @pending_count(member) <= max((old self).pending_count(member), 100)
+  }
+
+  claim if fails or (recipient is some(member) and (old @permits)[id].belongs_to(member)) {
+    identical(self, old self)
+  }
+
   permit = @permits.get(id) else fail error.not_found()
   if not is_engineer and permit.holder() != signature.by {
     fail error.forbidden("An operator can only hand over their own permit.", code: "not_yours")
@@ -555,6 +578,7 @@ pub fn Book.hand_over(
   }
 
   @permits[id].handed_to = to
+  proof same_counted_minutes(@permits.values(), (old @permits).values())
 }
 
 // This and `set_budget` fail with a FailedStep if the minutes that count would no longer fit.

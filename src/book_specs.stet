@@ -112,9 +112,27 @@ pub spec fn FailedStep.shows_an_excess(self) -> Bool {
   }
 }
 
-spec fn Book.pending_count(self, member: Str) -> Int {
-  @permits.values()
-    .count(permit => permit.status == :pending and permit.request.requested_by == member)
+pub spec fn Permit.belongs_to(self, member: Str) -> Bool {
+  match @handed_to {
+    none => @request.requested_by == member
+    some(recipient) => recipient == member
+  }
+}
+
+pub spec fn Book.pending_count(self, member: Str) -> Int {
+  @permits.values().count(permit => permit.status == :pending and permit.belongs_to(member))
+}
+
+// This permit was pending, and nothing in the book differs but whose it is.
+pub spec fn Book.has_only_handed_over(self, before: Book, id: Int) -> Bool {
+  identical(self, Book { ..before, permits: @permits })
+    and before.permits.get(id) is some(was)
+    and @permits.get(id) is some(permit)
+    and was.status == :pending
+    and permit == Permit { ..was, handed_to: permit.handed_to }
+    and every other: Int {
+      other == id or @permits.get(other) == before.permits.get(other)
+    }
 }
 
 // Nothing differs but this permit, any that it has just replaced, and perhaps the aging.
@@ -145,7 +163,7 @@ spec fn Book.can_cut_short(self, id: Int, now: Moment) -> Bool {
 
 spec fn Book.may_withdraw(self, signature: Signature, is_engineer: Bool, id: Int) -> Bool {
   @permits.get(id) is some(permit)
-    and (is_engineer or permit.request.requested_by == signature.by)
+    and (is_engineer or permit.belongs_to(signature.by))
     and (permit.status == :pending or @can_cut_short(id, signature.at))
 }
 
@@ -160,6 +178,7 @@ spec fn Book.has_begun_just(self, count: Size, request: Request, now: Moment) ->
 pub spec fn Book.is_withdrawal(self, before: Permit, after: Permit, signature: Signature) -> Bool {
   after.status == :withdrawn
     and after.request == before.request
+    and after.handed_to == before.handed_to
     and after.decided_by == before.decided_by
     and after.decided_at == before.decided_at
     and after.withdrawn_by == signature.by

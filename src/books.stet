@@ -108,19 +108,37 @@ fn keep_rules<E>(
 ) {
   claim if succeeds and (old book).keeps_limits() { book.keeps_limits() }
 
-  // A permit is approved in the name of whoever makes the change, who isn't its requester.
+  // A permit is approved in the name of whoever makes the change, who didn't ask for it and doesn't
+  // have it.
   claim every id: Int {
     if succeeds and is_approved(book, id) and not is_approved(old book, id) {
       book.permits[id].decided_by == signature.by
         and book.permits[id].request.requested_by != signature.by
+        and not book.permits[id].belongs_to(signature.by)
     }
   }
 
   // A new permit is pending, and in the name of whoever makes the change.
   claim every id: Int {
     if succeeds and book.permits.get(id) is some(permit) and not (old book).permits.has(id) {
-      permit.status == :pending and permit.request.requested_by == signature.by
+      permit.status == :pending
+        and permit.request.requested_by == signature.by
+        and permit.belongs_to(signature.by)
     }
+  }
+
+  // A change that hands a permit over does nothing else.
+  claim every id: Int {
+    if succeeds
+        and (old book).permits.get(id) is some(before)
+        and book.permits[id].handed_to != before.handed_to {
+      book.has_only_handed_over(old book, id)
+    }
+  }
+
+  // No change takes a member past 100 pending permits.
+  claim every member: Text {
+    if succeeds and (old book).pending_count(member) <= 100 { book.pending_count(member) <= 100 }
   }
 
   // A refusal has the engineer's reason, or else the first step that fails if the permit is

@@ -15,6 +15,20 @@ pub fn add_routes(edit router: http.Router<Text>) {
 data Handover is Json { to: Text }
 
 fn hand_over(member: Requester, edit tx: Tx, id: Int, handover: Handover) -> PermitView {
+  claim before Book.hand_over(_, signed, is_engineer, handed, is_disabled, to) {
+    signed.by == member.id
+      and is_engineer == member.is_engineer
+      and handed == id
+      and (any books.is_holder_disabled(_, asked) returned found {
+        asked == id and found == is_disabled
+      })
+      and (any books.account_named(_, name) returned named {
+        name == handover.to and to == id_if_eligible(named)
+      })
+  }
+
+  claim if succeeds { Book.hand_over returned _ }
+
   // Until the book is locked, another handover could change whose account matters.
   transformer_id = books.transformer_id_of(edit tx, id)
   books.lock(edit tx, transformer_id)
@@ -36,6 +50,14 @@ fn hand_over(member: Requester, edit tx: Tx, id: Int, handover: Handover) -> Per
 }
 
 fn id_if_eligible(found: Account?) -> Text? {
+  claim match found {
+    some(account)
+      if not account.disabled
+        and (account.role == Int(Role.operator) or account.role == Int(Role.engineer)) =>
+          result == account.id
+    else => result is none
+  }
+
   account = try found
   if account.disabled or Role.of_rank(account.role) is not :operator | :engineer { return none }
   account.id
