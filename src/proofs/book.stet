@@ -121,3 +121,17 @@ proof fn same_past_gives_same_demand(
 
   prove every i in 0..these.size { these[i].runs_in(minute) == those[i].runs_in(minute) }
 }
+
+// A member's count can't rise unless some permit becomes pending and theirs.
+pub proof fn no_more_pending(after: [Permit], before: [Permit], member: Str) {
+  claim if after.size == before.size and every i in 0..after.size {
+    if after[i].status == :pending and after[i].belongs_to(member) { after[i] == before[i] }
+  } {
+    after.count(permit => permit.status == :pending and permit.belongs_to(member))
+      <= before.count(permit => permit.status == :pending and permit.belongs_to(member))
+  }
+
+  if after.size > 0 and before.size > 0 {
+    no_more_pending(after[..after.size - 1], before[..before.size - 1], member)
+  }
+}
