@@ -381,6 +381,13 @@ pub fn Book.approve(edit self, signature: Signature, id: Int) {
       and @permits[replaced].withdrawal_reason is none
   }
 
+  claim if succeeds { identical(@permits[id].request, (old @permits)[id].request) }
+  claim every member: Text {
+    if succeeds { @pending_count(member) <= (old self).pending_count(member) }
+  } by {
+    no_more_pending(@permits.values(), (old @permits).values(), member)
+  }
+
   // Withdrawing the old permit doesn't rewrite the past, though a late approval adds its own load.
   claim every minute: Minute {
     if succeeds

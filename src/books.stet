@@ -8,7 +8,7 @@ import server/db_group
 import server/row
 import server/row_ids
 import server/tables
-import ./book { Book, Permit, Signature, Transformer, no_more_pending }
+import ./book { Book, Permit, Signature, Transformer }
 import ./minutes { Minute }
 import ./simulation { Aging, Budget }
 import ./timeline { Figures }
@@ -139,8 +139,6 @@ fn keep_rules<E>(
   // No change takes a member past 100 pending permits.
   claim every member: Text {
     if succeeds and (old book).pending_count(member) <= 100 { book.pending_count(member) <= 100 }
-  } by {
-    no_more_pending(book.permits.values(), (old book).permits.values(), member)
   }
 
   // A refusal has the engineer's reason, or else the first step that fails if the permit is

@@ -123,7 +123,7 @@ proof fn same_past_gives_same_demand(
 }
 
 // A member's count can't rise unless some permit becomes pending and theirs.
-pub proof fn no_more_pending(after: [Permit], before: [Permit], member: Str) {
+proof fn no_more_pending(after: [Permit], before: [Permit], member: Str) {
   claim if after.size == before.size and every i in 0..after.size {
     if after[i].status == :pending and after[i].belongs_to(member) { after[i] == before[i] }
   } {
