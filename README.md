@@ -75,46 +75,52 @@ Loads are in percent of the nameplate rating, and `extra_percent` is on top of t
 A list takes `limit`, and `after` with the last page's `next`. Send an `Idempotency-Key` header to retry a request, a decision, a withdrawal or a handover safely.
 
 ## What's proved
-The proofs are about a transformer's *book*, which is its figures, revisions, budgets, permits and yearly totals as they're loaded. The minutes that *count* are all of an approved permit's, and those that a withdrawn one kept. A member *has* a permit that they asked for, until it's handed to another. A change loads the permits that have minutes that count, the one that it's about, and the caller's own pending ones, or in a handover the new member's. A review loads every pending one too.
+The proofs are about a transformer's *book*: its figures, revisions, budgets, permits and yearly totals, once they're in memory. They take the thermal equations as given, and know a person only by their account. Loading and saving a book is only tested, and so is looking up an account.
 
-A minute has *begun* if it has by the clock of the copy that makes the change, or is no later than the transformer's last revision.
+- The minutes that *count* are all of an approved permit's, and those that a withdrawn one kept.
+- They *fit* if no simulated hot-spot is above the limit in force at its step, and no year's aging is over that year's budget.
+- A member *has* a permit from when they ask for it, or are handed it, until it's handed to another.
+- A minute has *begun*, or *passed*, by the server's clock. If that's behind the transformer's last revision, the revision's time is used.
 
-**For every change that the program makes to a book:**
-- If the book was within its limits, as a new one is, it stays so. The minutes that count never give a simulated hot-spot above the limit that's in force at any step, their aging in a year never exceeds that year's budget, and the yearly totals are the simulation's.
-- Nobody approves a permit that they requested, even after handing it over, or one that they have.
-- If it hands a permit over, that permit is pending, and nothing else in the book changes: no minutes, load, status or aging.
-- It takes no member past 100 pending permits in the book. Loading all of that member's is only tested.
-- A refusal has the engineer's reason, or else names the first step that fails. Its minute, cause, hot-spot, year, aging, limit and budget are all that step's.
-- No permit is lost or reworded, and a decision is final, except that an approved permit can be withdrawn. A withdrawal is final too.
-- A withdrawn permit shows any approval as before. If it was approved, it keeps exactly the minutes that have begun, and otherwise none. No change takes a permit's load out of a minute that has begun.
-- A replacement is approved and its old permit withdrawn together or not at all, and no permit is replaced twice.
-- It doesn't alter both the permits and the transformer, its revisions or its budgets.
-- Each minute that has passed when it's dated keeps its limit and ratings, and every other minute has the latest ones. A minute has also passed if it's before the last revision.
+**Every change to a book:**
+- If the minutes that count fit, as they do in a new book, they still fit afterward, and the yearly totals are still the simulation's.
+- Nobody approves a permit that they have, or one that they asked for, even after handing it over.
+- A refusal has the engineer's reason, or else names the first step that fails, with that step's true figures.
+- No permit is lost or reworded. A decision is final, except that an approved permit can be withdrawn. A withdrawal is final too.
+- A withdrawn permit still shows any approval. If it was approved, it keeps exactly the minutes that have begun, and otherwise none. No change takes a permit's load out of a minute that has begun.
+- A replacement is approved and its old permit withdrawn together or not at all. No permit is replaced twice.
+- Only a pending permit is handed over, and nothing changes but who has it.
+- No member goes past 100 pending permits.
+- A change to the permits leaves the transformer's figures and budgets alone.
+- A minute that has passed keeps its limit and ratings. Every other minute has the latest ones.
 
-**Of the simulation:**
-- Each step runs on the transformer's ratings and limit that are in force in its minute. It counts each approved permit once, even if two are alike, a withdrawn one for just the minutes that it kept, and no pending or refused one except the permit that's being judged.
-- Until a step fails, it takes exactly one step for each minute that counts, and for the 24 hours after each permit that has any. A step has the summed load of the profile segments that fall on its minute, and the hottest ambient temperature of the permits that are running.
-- A minute's aging goes to its calendar year in UTC, and is held against that year's own budget, or else the usual one that's in force in the year's last minute.
+**The simulation:**
+- Until a step fails, it takes exactly one step for each minute that counts, and for each minute of the 24 hours after a permit's last counted one.
+- It includes each approved permit once, even if two are alike, and a withdrawn one for just the minutes that it kept. It leaves out pending and refused permits, except the one that's being judged.
+- A step has the ratings and limit in force in its minute, the summed load of the permits that are running, and the hottest of their ambient temperatures.
+- A minute's aging goes to its calendar year in UTC. A year with no budget of its own has the usual budget, as that stands in the year's last minute.
 - Two permits overlap exactly when they share a minute.
 
-**Of what's accepted:**
-- A request is accepted exactly when its first minute hasn't passed, its requester has fewer than 100 pending on that transformer, and any permit that it replaces is approved and hasn't begun. It's added as it was given.
-- The book takes an engineer's approval of a pending permit that they didn't ask for and don't have, and which hasn't ended, exactly when that's safe. Otherwise the permit is refused, with figures that are over the limit as they're shown. A replacement is judged with its old permit as it would be left, and can't be approved unless that's still approved and has a minute that hasn't begun. Any pending permit can be refused with a reason. Neither decision touches the transformer, a budget or another permit, except that an approval withdraws the one that it replaces.
-- An engineer or the member who has it, and nobody else, can withdraw a pending permit, or an approved one that has a minute that hasn't begun. For an approved one, that's accepted exactly when what's left fits. Otherwise it fails with the first step that would.
-- A withdrawal never changes the hot-spot or aging of a minute that has begun. Nor does approving a replacement, in any minute before the replacement's own start.
-- A handover is accepted exactly when the permit is pending, the caller is an engineer or has it, its member wasn't found to be disabled, and the new member was found to be eligible and either has it already or has fewer than 100 pending. The permit is then the new member's. If it fails, or they had it already, nothing changes. Which failure is the reply is only tested.
-- A revision or a budget is accepted exactly when the minutes that count fit it, and goes into the book as it was given. Otherwise it fails with the first step that would.
-- A revision never changes the hot-spot, aging or limit of a minute that has passed, or the budget of a year that has ended. It keeps the book's revisions at one for each minute in which a figure changed.
-- None of those changes panics, unless a request finds no temporary key left for its row.
+**What a book accepts:**
+- **A request** is accepted exactly when its first minute hasn't passed, its requester has fewer than 100 pending there, and any permit that it replaces is approved and hasn't begun. It's added as it was given.
+- **An approval** is judged exactly when the permit is pending and hasn't ended, and the engineer didn't ask for it and doesn't have it. The permit is approved if the result fits, and otherwise refused, with figures that visibly exceed the limit. No other permit changes, except one that it replaces.
+- **A replacement** also needs its old permit to be approved still, with a minute that hasn't begun. It's judged as if that were withdrawn. Approving it changes no hot-spot or aging in a minute that has begun, except from its own start onward.
+- **A refusal** with a reason is accepted for any pending permit, and changes no other.
+- **A withdrawal** can be made only by an engineer or the member who has the permit. A pending permit can always be withdrawn. An approved one can be, exactly when it has a minute that hasn't begun and what's left fits. That never changes the hot-spot or aging of a minute that has begun.
+- **A handover** is accepted exactly when the permit is pending, the caller is an engineer or has it, the member who has it is enabled, and the new member is an enabled operator or engineer who has it already or has fewer than 100 pending. It's then the new member's. If it fails, or they had it already, nothing changes. Which failure is the reply is only tested.
+- **A revision or a year's budget** is accepted, as it was given, exactly when the minutes that count still fit.
+- **A revision** never changes the hot-spot, aging or limit of a minute that has passed, or the budget of a year that has ended. Setting that year's own budget can still change it. The book lists one revision for each minute in which a figure changed.
+- A withdrawal, revision or budget that doesn't fit fails with the first step that would fail.
+- None of these changes panics, unless a request runs out of temporary row ids. A very long history can still stop them, as the last paragraph below says.
 
-**Of the routes:**
-- The routes that ask, approve, refuse, withdraw and hand over act in the caller's name. They and the routes that revise and set a budget give their change the values that were read from the request.
-- Asking, approving, refusing, withdrawing and handing over each have just one handler, and no handler can make or edit a permit by itself.
-- An approval succeeds only if the account that has the permit was found to be enabled, and the approver wasn't found to be a possible new account of a disabled requester.
-- A handover's new member is eligible exactly when the account that was found for `to` is an enabled operator's or engineer's.
-- The check for each of the operator's, engineer's and asset manager's routes lets in no other role, except that engineers may also ask, withdraw and hand over. It tells a withdrawal or a handover truly whether its caller is an engineer.
-- The route that disables a member or sets their role never does either to its caller's id.
-- A review lists exactly the other permits that aren't refused and share a minute with its own. For a withdrawn permit, or one that its approval would withdraw, that goes by the minutes kept. It names the first step that would fail, or none if the permit is safe, and any yearly total that it shows is the simulation's.
+**The routes:**
+- Asking, approving, refusing, withdrawing and handing over each have just one handler, which acts in the caller's name. No handler can make or edit a permit by itself.
+- Those handlers, and the two that revise and set a budget, pass on the values that were read from the request.
+- The operator's, engineer's and asset manager's checks each let in no other role, except that engineers may also ask, withdraw and hand over. Only an engineer is given an engineer's rights over other members' permits.
+- An approval succeeds only after two checks pass: that the member who has the permit is enabled, and that the approver couldn't be a disabled requester under a new name. It's proved that both are made and obeyed. Their answers are only tested.
+- An admin can't disable their own account or set their own role.
+- A review lists exactly the other permits that aren't refused and share a minute with its own. A withdrawn permit has only the minutes that it kept, and so does one that this approval would withdraw.
+- A review names the first step that would fail, or none if the permit fits. Any yearly total that it shows is the simulation's.
 
 ## What's checked as it runs
 - Each time that a book is saved, it's simulated again, and has to be within its limits and match its yearly totals. That check is proved to pass exactly those books. Its permits also have to read back as they were saved.
@@ -123,7 +129,7 @@ A minute has *begun* if it has by the clock of the copy that makes the change, o
 
 ## What's only tested
 - **The thermal equations,** which the proofs take as given, along with their rounding, what they count during a cool-down, and the heat that they carry across a change of ratings. They're tested against the standard's aging factors, closed-form results, and a separate plain model on 200 random transformers, with and without revisions and withdrawals.
-- **Locking, loading and saving,** including which permits are loaded, that a replacement and its old permit are saved together, and that a change is dated after its wait for the lock. The server is compared with books in memory over random changes and restarts, and is tried under crashes, lost replies and races between two copies.
+- **Locking, loading and saving,** including which permits are loaded, that a replacement and its old permit are saved together, and that a change is dated after its wait for the lock. A change loads the permits with minutes that count, the one that it's about, and the caller's pending ones, or in a handover the new member's. The limit of 100 rests on that. A review loads every pending one too. The server is compared with books in memory over random changes and restarts, and is tried under crashes, lost replies and races between two copies.
 - **Signing in, which role a member has and a route asks for, finding an account by its name, and whether it's disabled or is newer than a request.** An account's age is read from its id, whose form the library doesn't promise, so a test checks that. Each write is tried while its sender's role is being changed. Another test finds that no reply to an admin or a stranger, except to a sign-in, depends on a member's password.
 - **That an enabled admin who has joined is always left,** once `ADMIN_NAME` has made the first. That rests on the server's holding a caller's account until their change is saved, and on nobody who has joined being invited again. Two admins are raced to remove each other, through one copy and through two. If the two changes meet, Postgres takes a second to pick the one that stands, and the other gets 401.
 - **What's sent:** the replies' JSON, a review's list of hot-spots and that it leaves out no year, the list of revisions, and the download, including which budget it shows.
