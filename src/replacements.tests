@@ -5,7 +5,7 @@ import server/scenarios
 import server/test_db
 import ./scenes {
   Desk, code_of, desk_with_permit, disable, hire, moment, permit_json, repair_json, replacing,
-  too_hot, transformer_json, with_server, withdraw,
+  too_hot, transformer_json, while_locked, with_server, withdraw,
 }
 
 with scenarios, Keys, KeyChecks = FakeKeys.with_keys([("DATABASE_URL", "".bytes)])
@@ -105,6 +105,87 @@ test "a permit that begins while its replacement is pending keeps those minutes"
     expect desk.operator.get("/permits/1").int_at("counted_minutes") == 6
     expect desk.hot_spots(1) == before[..6] and desk.hot_spots(id).max() == 119.0
     expect desk.download(2040) == "5.150 of 100.000"
+  })
+}
+
+// The desk at this time on 1 July. Permit 2 was asked for the day before, to replace permit 1 with
+// the same job from `starts_at`.
+fn replacement_pending(starts_at: Str, now: Str) -> Desk {
+  var desk = desk_with_permit()
+  desk.go_to("2040-06-30T09:00:00")
+  expect desk.ask_to_replace(1, repair_json("2040-07-01T{starts_at}")) == 2
+  desk.go_to("2040-07-01T{now}")
+  desk
+}
+
+test "a replacement can be approved until it and its old permit have both begun" {
+  (starts_at, now, kept, peak, hours) = each(
+    ("12:00:00", "11:59:59", 0, "118.8", "5.020"),
+    ("13:00:00", "12:59:59", 60, "120.6", "6.816"),
+    ("11:00:00", "11:30:00", 0, "118.8", "5.020"),
+  )
+
+  with_server(() => {
+    desk = replacement_pending(starts_at, now)
+    expect desk.approve(2).status() == 200
+    expect desk.operator.get("/permits/1").int_at("counted_minutes") == kept
+    expect desk.hot_spots(2).max() is some(hottest) and "{hottest}" == peak
+    expect desk.download(2040) == "{hours} of 100.000"
+  })
+}
+
+test "a replacement stays pending once it and its old permit have both begun" {
+  (starts_at, now) = each(
+    ("12:00:00", "12:00:00"),
+    ("12:00:00", "13:00:00"),
+    ("12:00:00", "13:30:00"),
+    ("13:00:00", "13:00:00"),
+    ("11:00:00", "12:00:00"),
+  )
+
+  with_server(() => {
+    desk = replacement_pending(starts_at, now)
+    before = test_db.rows("select * from permit order by id")
+    reply = desk.approve(2)
+    expect code_of(reply) == "409 not_replaceable" and reply.contains("have both begun")
+    expect test_db.rows("select * from permit order by id") == before
+    expect desk.status_of(2) == "pending" and desk.status_of(1) == "approved"
+    expect desk.download(2040) == "5.020 of 100.000"
+    expect desk.engineer.post("/permits/2/refuse", `{"reason":"Too late."}`).status() == 200
+  })
+}
+
+test "a replacement that's too late to approve has an ordinary permit's review" {
+  with_server(() => {
+    review = replacement_pending("13:00:00", "13:00:00").review(2)
+    expect review.json_at("overlaps") == `[{"id":1,"status":"approved"}]`
+    expect review.text_at("failed_step.starts_at") == "2040-07-01T14:04:00.000Z"
+    expect review.json_at("failed_step.hot_spot_c") == "140.2"
+  })
+}
+
+test "a late replacement's failure comes after own_permit and expired, and before requester_disabled" {
+  with_server(() => {
+    var desk = replacement_pending("12:00:00", "11:00:00")
+    body = replacing(1, repair_json("2040-07-01T12:00:00"))
+    (own, anns) = (
+      desk.engineer.post("/permits", body).int_at("id"),
+      hire("ann", "operator").post("/permits", body).int_at("id"),
+    )
+
+    disable("ann", "operator")
+    desk.go_to("2040-07-01T12:30:00")
+    expect code_of(desk.approve(own)) == "403 own_permit"
+    expect code_of(desk.approve(anns)) == "409 not_replaceable"
+    desk.go_to("2040-07-01T16:00:00")
+    expect code_of(desk.approve(2)) == "409 expired"
+  })
+}
+
+test "a replacement that begins while its approval waits for the book isn't approved" {
+  with_server(() => {
+    desk = replacement_pending("12:00:00", "11:59:45")
+    expect code_of(while_locked(1, 20s, () => desk.approve(2))) == "409 not_replaceable"
   })
 }
 
