@@ -189,6 +189,16 @@ fn keep_rules<E>(
     }
   }
 
+  // A replacement and its old permit are one job, so no minute is left with the load of both.
+  claim every id: Int, minute: Minute {
+    if succeeds
+        and is_approved(book, id)
+        and not is_approved(old book, id)
+        and book.permits[id].request.replaces is some(replaced) {
+      not (book.permits[id].runs_in(minute) and book.permits[replaced].runs_in(minute))
+    }
+  }
+
   // A withdrawal has a reason, or else names a replacement that's approved in the same change.
   claim every id: Int {
     if succeeds and is_withdrawn(book, id) and not is_withdrawn(old book, id) {
