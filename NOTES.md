@@ -20,6 +20,7 @@ The minutes that *count* are all of an approved permit's, and those that a withd
 11. A replacement is approved and its old permit withdrawn together or not at all, and no permit is replaced twice.
 12. A handover changes only whose permit it is, and never its minutes, its load, its status or a year's aging.
 13. No member ever has more than 100 permits pending on a transformer.
+14. Approving a replacement never leaves a minute with both its load and its old permit's.
 
 ## Other rules
 The owner has settled these:
@@ -55,9 +56,9 @@ Replacements:
 - `replaces` names an approved permit on the same transformer, whoever asked for it, that hasn't begun. Any other id gets 409 `not_replaceable`.
 - The old permit stands until a replacement is approved, and several may be pending. The approval withdraws it in the approver's name, with `replaced_by` in place of a reason. Withdrawing the replacement later doesn't bring it back.
 - The desk judges only the end result. If that fails, the replacement is refused, and the old permit stands.
-- The old permit keeps any minutes that have begun meanwhile. A replacement that's approved after its own start adds its load to those, as any late approval does.
-- Once the old permit is withdrawn, or its minutes have all begun, approving a replacement gets 409 `not_replaceable`, and it stays pending. `already_decided`, `own_permit` and `expired` come before that, and `requester_disabled` after it.
-- A pending replacement's review has the old permit as approving it now would leave it, so an overlap with that shows as `withdrawn`. If the old one can't be replaced any more, or the replacement was refused, the review is an ordinary permit's.
+- The old permit keeps any minutes that have begun meanwhile. A replacement can be approved after its own start only while the old permit hasn't begun. One that an earlier build approved later than that keeps its minutes, as does its old permit.
+- Once the old permit is withdrawn, or its minutes have all begun, or it and the replacement have both begun, approving a replacement gets 409 `not_replaceable`, and it stays pending. `already_decided`, `own_permit` and `expired` come before that, and `requester_disabled` after it.
+- A pending replacement's review has the old permit as approving it now would leave it, so the two don't overlap. If the old one can't be replaced any more, or the replacement was refused, the review is an ordinary permit's.
 
 Handovers:
 - A permit is its requester's until it's handed over, and then the new member's. `requested_by` shows whose it is, and that's who may withdraw it or hand it on, and whose pending permits it counts among. The desk keeps who first asked, but doesn't show it.

@@ -49,6 +49,8 @@ If the job moves by an hour, ask for a replacement. Approving that withdraws the
     post /permits/3/approve "$eva"
     post /permits/3/withdraw "$olu" '{"reason": "The line is back."}'
 
+A replacement can't be approved once it and its old permit have both begun, since the desk can't know which of the two loads the crew ran. The reply is then 409 `not_replaceable`, it stays pending, and the old permit stands.
+
 Loads are in percent of the nameplate rating, and `extra_percent` is on top of the normal load, so the first permit runs at 105% and then 115%. The rises are those at nameplate load: the top oil's over the air, and the hot spot's over the top oil. Aging is in hours of insulation life at 110 °C.
 
 ## Routes
@@ -88,7 +90,7 @@ The proofs are about a transformer's *book*: its figures, revisions, budgets, pe
 - A refusal has the engineer's reason, or else names the first step that fails, with that step's true figures.
 - No permit is lost or reworded. A decision is final, except that an approved permit can be withdrawn. A withdrawal is final too.
 - A withdrawn permit still shows any approval. If it was approved, it keeps exactly the minutes that have begun, and otherwise none. No change takes a permit's load out of a minute that has begun.
-- A replacement is approved and its old permit withdrawn together or not at all. No permit is replaced twice.
+- A replacement is approved and its old permit withdrawn together or not at all. No permit is replaced twice. The approval leaves no minute with the load of both.
 - Only a pending permit is handed over, and nothing changes but who has it.
 - No member goes past 100 pending permits.
 - A change to the permits leaves the transformer's figures and budgets alone.
@@ -104,7 +106,7 @@ The proofs are about a transformer's *book*: its figures, revisions, budgets, pe
 **What a book accepts:**
 - **A request** is accepted exactly when its first minute hasn't passed, its requester has fewer than 100 pending there, and any permit that it replaces is approved and hasn't begun. It's added as it was given.
 - **An approval** is judged exactly when the permit is pending and hasn't ended, and the engineer didn't ask for it and doesn't have it. The permit is approved if the result fits, and otherwise refused, with figures that visibly exceed the limit. No other permit changes, except one that it replaces.
-- **A replacement** also needs its old permit to be approved still, with a minute that hasn't begun. It's judged as if that were withdrawn. Approving it changes no hot-spot or aging in a minute that has begun, except from its own start onward.
+- **A replacement** also needs its old permit to be approved still, with a minute that hasn't begun, and the two mustn't both have begun. It's judged as if the old one were withdrawn. Approving it changes no hot-spot or aging in a minute that has begun, except from its own start onward.
 - **A refusal** with a reason is accepted for any pending permit, and changes no other.
 - **A withdrawal** can be made only by an engineer or the member who has the permit. A pending permit can always be withdrawn. An approved one can be, exactly when it has a minute that hasn't begun and what's left fits. That never changes the hot-spot or aging of a minute that has begun.
 - **A handover** is accepted exactly when the permit is pending, the caller is an engineer or has it, the member who has it is enabled, and the new member is an enabled operator or engineer who has it already or has fewer than 100 pending. It's then the new member's. If it fails, or they had it already, nothing changes. Which failure is the reply is only tested.

@@ -230,7 +230,11 @@ fn Book.minutes_kept(self, id: Int, now: Moment) -> Size? {
 fn Book.displaced_by(self, permit: Permit, now: Moment) -> (Int, Size)? {
   if permit.status != :pending { return none }
   replaced = try permit.request.replaces
-  (replaced, try @minutes_kept(replaced, now))
+  kept = try @minutes_kept(replaced, now)
+
+  // Once both have begun, the desk can't know which of the two loads the crew ran.
+  if kept > 0 and permit.request.start_minute <= @current_minute(now) { return none }
+  (replaced, kept)
 }
 
 // The book as it would be if this permit were approved now. A withdrawn one stays as it is.
@@ -244,7 +248,7 @@ pub fn Book.supposing(self, id: Int, now: Moment) -> Book {
       after == Permit { ..permit, status: :approved }
     } else if asked.status == :pending
         and asked.request.replaces == other_id
-        and @can_cut_short(other_id, now) {
+        and @can_replace(other_id, asked.request, now) {
       after.counted_minutes is some(count)
         and @has_begun_just(count, permit.request, now)
         and after == Permit { ..permit, status: :withdrawn, counted_minutes: count }
@@ -369,7 +373,7 @@ pub fn Book.approve(edit self, signature: Signature, id: Int) {
       and not asked.belongs_to(signature.by)
       and signature.at < minutes.start_of(asked.request.end())
       and if asked.request.replaces is some(replaced) {
-        (old self).can_cut_short(replaced, signature.at)
+        (old self).can_replace(replaced, asked.request, signature.at)
       })
 
   claim if succeeds { @has_only_decided(old self, id, signature) }
@@ -427,9 +431,13 @@ pub fn Book.approve(edit self, signature: Signature, id: Int) {
   }
 
   displaced = @displaced_by(permit, signature.at)
-  if permit.request.replaces is not none and displaced is none {
+  if permit.request.replaces is some(replaced) and displaced is none {
     fail error.conflict(
-      "The permit that this would replace is withdrawn, or its minutes have all begun.",
+      if @minutes_kept(replaced, signature.at) is none {
+        "The permit that this would replace is withdrawn, or its minutes have all begun."
+      } else {
+        "This permit and the one that it would replace have both begun, so the desk can't know which load was run."
+      },
       code: "not_replaceable",
     )
   }

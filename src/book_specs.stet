@@ -161,6 +161,13 @@ spec fn Book.can_cut_short(self, id: Int, now: Moment) -> Bool {
     and not @has_begun(permit.request.end() - 1, now)
 }
 
+// That permit can be cut short, and it and its replacement haven't both begun.
+spec fn Book.can_replace(self, id: Int, replacement: Request, now: Moment) -> Bool {
+  @can_cut_short(id, now)
+    and not (@has_begun(@permits[id].request.start_minute, now)
+      and @has_begun(replacement.start_minute, now))
+}
+
 spec fn Book.may_withdraw(self, signature: Signature, is_engineer: Bool, id: Int) -> Bool {
   @permits.get(id) is some(permit)
     and (is_engineer or permit.belongs_to(signature.by))

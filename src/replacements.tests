@@ -1,7 +1,8 @@
 // Replacing permits, on README.md's transformer. Permit 1 is its first, on 1 July 2040 from noon.
 import keys { FakeKeys }
 import tasks
-import server/scenarios
+import server/db
+import server/scenarios { move_clock }
 import server/test_db
 import ./scenes {
   Desk, code_of, desk_with_permit, disable, hire, moment, permit_json, repair_json, replacing,
@@ -189,13 +190,41 @@ test "a replacement that begins while its approval waits for the book isn't appr
   })
 }
 
-test "a replacement's review lists the old permit if it overlaps the minutes that would be kept" {
+test "a replacement has begun for a clock that's behind, if it had by the last revision" {
+  with_server(() => {
+    desk = replacement_pending("12:00:00", "12:00:05")
+    expect desk.manager.put("/transformers/1", transformer_json("T1", limit: "139")).status() == 204
+    move_clock(-20s)
+    expect code_of(desk.approve(2)) == "409 not_replaceable"
+  })
+}
+
+test "a replacement that an earlier build approved after both had begun keeps its total" {
+  with_server(() => {
+    var desk = desk_with_permit()
+    id = desk.ask_for_noon_on("2040-07-01")
+    desk.go_to("2040-07-01T13:00:00")
+    expect withdraw(desk.engineer, 1).status() == 200 and desk.approve(id).status() == 200
+    with db.Pool = db.new_pool(), db.Db = test_db.of_scene() {
+      db.transaction(tx => {
+        tx.execute("update permit set replaced_by = {id}, withdrawal_reason = null where id = 1")
+        tx.execute("update permit set replaces = 1 where id = {id}")
+      })
+    }
+
+    expect desk.review(id).json_at("overlaps") == `[{"id":1,"status":"withdrawn"}]`
+    expect desk.manager.put("/transformers/1/budgets/2040", `{"hours":50}`).status() == 204
+    expect desk.status_of(id) == "approved" and desk.download(2040) == "9.728 of 50.000"
+  })
+}
+
+test "a replacement's review lists the old permit only once that can't be replaced" {
   with_server(() => {
     var desk = desk_with_permit()
     id = desk.ask_to_replace(1, permit_json(1, "2040-07-01T13:00:00Z", 240, 5))
     for (when, overlaps) in [
       ("12:59:00", "[]"),
-      ("13:00:00", `[{"id":1,"status":"withdrawn"}]`),
+      ("13:00:00", `[{"id":1,"status":"approved"}]`),
       ("15:59:00", `[{"id":1,"status":"approved"}]`),
     ] {
       desk.go_to("2040-07-01T{when}")
