@@ -4,14 +4,14 @@ import json
 import keys { FakeKeys }
 import maps
 import random
-import server/scenarios { Reply, TestClient, kill, start, wait }
+import server/scenarios { Checkpoint, Reply, TestClient, checkpoint, kill, start, wait }
 import server/test_db
 import ./book { FailedStep }
 import ./minutes
 import ./overloads { Profile, Segment }
 import ./scenes {
-  hire, open_desk, pass_on, permit_json, signed_in, skip_to, transformer_json, while_locked,
-  with_server, withdraw,
+  hire, open_desk, pass_on, permit_json, repair_json, replacing, signed_in, skip_to,
+  transformer_json, while_locked, with_server, withdraw,
 }
 import ./simulation { Hours }
 import ./thermal { Celsius, Ratings, Ratio }
@@ -376,5 +376,32 @@ test "no change is saved to a book whose yearly totals don't match its permits" 
     expect desk.operator.post("/permits", permit_json(1, "2027-03-02T12:00:00Z", 1, 1)).status()
       == 500
     expect test_db.rows("select id from permit").size == 1
+  })
+}
+
+fn has_logged_damage(since: Checkpoint) -> Bool { since.was_logged("already break their rule") }
+
+test "a day's changes log no damage, but an approval does once a total is altered by hand" {
+  with_server(() => {
+    var desk = open_desk()
+    desk.go_to("2040-06-30T09:00:00")
+    (olu, mia, since) = (desk.operator, desk.manager, checkpoint())
+    expect desk.approve(desk.ask_for_noon_on("2040-07-01")).status() == 200
+    moved = olu.post("/permits", replacing(1, repair_json("2040-07-01T13:00:00"))).int_at("id")
+    expect desk.approve(moved).status() == 200 and withdraw(olu, moved).status() == 200
+    expect desk.approve(desk.ask_for_noon_on("2040-07-01")).status() == 200
+    other = desk.ask_for_noon_on("2040-07-02")
+    expect pass_on(olu, other, "eva").status() == 200
+    expect desk.engineer.post("/permits/{other}/refuse", `{"reason":"no"}`).status() == 200
+    expect mia.put("/transformers/1", transformer_json("T1", limit: "139")).status() == 204
+    expect mia.put("/transformers/1/budgets/2040", `{"hours":50}`).status() == 204
+    later = desk.ask_for_noon_on("2040-08-01")
+    expect not has_logged_damage(since)
+
+    with db.Pool = db.new_pool(), db.Db = test_db.of_scene() {
+      db.transaction(tx => tx.execute("update yearly_aging set ms = ms - 1"))
+    }
+
+    expect desk.approve(later).status() == 200 and has_logged_damage(since)
   })
 }
