@@ -10,8 +10,8 @@ import ./book { FailedStep }
 import ./minutes
 import ./overloads { Profile, Segment }
 import ./scenes {
-  hire, open_desk, pass_on, permit_json, repair_json, replacing, signed_in, skip_to,
-  transformer_json, while_locked, with_server, withdraw,
+  desk_with_permit, hire, open_desk, pass_on, permit_json, repair_json, replacing, signed_in,
+  skip_to, transformer_json, while_locked, with_server, withdraw,
 }
 import ./simulation { Hours }
 import ./thermal { Celsius, Ratings, Ratio }
@@ -21,6 +21,8 @@ with scenarios, Keys, KeyChecks = FakeKeys.with_keys([("DATABASE_URL", "".bytes)
 const new_year = 30_504_960  // 2028-01-01T00:00:00Z
 
 fn this_minute() -> Int { minutes.number_at(Clock.now()) }
+
+fn has_logged_damage(since: Checkpoint) -> Bool { since.was_logged("already break their rule") }
 
 data Member { name: Text, client: TestClient }
 
@@ -287,7 +289,9 @@ test "the server agrees with plain books, through changes of every kind and rest
 
     for turn in 0..75 {
       if turn % 16 == 15 { mirror.renew_sessions() }
+      since = checkpoint()
       mirror.act()
+      expect not has_logged_damage(since)
       for year in [2027, 2028] { mirror.check_report(year) }
     }
 
@@ -379,8 +383,6 @@ test "no change is saved to a book whose yearly totals don't match its permits" 
   })
 }
 
-fn has_logged_damage(since: Checkpoint) -> Bool { since.was_logged("already break their rule") }
-
 test "a day's changes log no damage, but an approval does once a total is altered by hand" {
   with_server(() => {
     var desk = open_desk()
@@ -403,5 +405,51 @@ test "a day's changes log no damage, but an approval does once a total is altere
     }
 
     expect desk.approve(later).status() == 200 and has_logged_damage(since)
+  })
+}
+
+type Damage = nothing | total_altered | totals_deleted | load_altered | budget_lowered
+
+fn Damage.apply(self) {
+  statement: sql.Statement = match self {
+    :nothing => return
+    :total_altered => "update yearly_aging set ms = ms - 1"
+    :totals_deleted => "delete from yearly_aging"
+    :load_altered => "update permit set ambient_c = 29 where id = 1"
+    :budget_lowered => "update yearly_budget set hours = 1"
+  }
+
+  with db.Pool = db.new_pool(), db.Db = test_db.of_scene() {
+    db.transaction(tx => tx.execute(statement))
+  }
+}
+
+test "each kind of change logs damage exactly when the stored book has some" {
+  set_time_limit(120s)
+  damage = each(Damage.all)
+  (method, path, body) = each(
+    ("POST", "/permits", permit_json(1, "2040-09-01T12:00:00Z", 10, 10)),
+    ("POST", "/permits/2/approve", Text("")),
+    ("POST", "/permits/3/approve", Text("")),
+    ("POST", "/permits/2/refuse", Text(`{"reason":"no"}`)),
+    ("POST", "/permits/1/withdraw", Text(`{"reason":"no"}`)),
+    ("POST", "/permits/2/withdraw", Text(`{"reason":"no"}`)),
+    ("POST", "/permits/2/hand-over", Text(`{"to":"eva"}`)),
+    ("PUT", "/transformers/1", transformer_json("T1").replace(":70", ":60")),
+    ("PUT", "/transformers/1/budgets/2040", Text(`{"hours":60}`)),
+  )
+
+  with_server(() => {
+    desk = desk_with_permit()
+    expect desk.manager.put("/transformers/1/budgets/2040", `{"hours":50}`).status() == 204
+    expect desk.ask_for_noon_on("2041-07-01") == 2
+    moved = replacing(1, repair_json("2040-07-01T13:00:00"))
+    expect desk.operator.post("/permits", moved).int_at("id") == 3
+
+    damage.apply()
+    (member, since) = (if method == "PUT" { desk.manager } else { desk.engineer }, checkpoint())
+    status = member.call(method, path, body).status()
+    expect has_logged_damage(since) == (damage != :nothing)
+    if damage == :nothing { expect status < 300 }
   })
 }
