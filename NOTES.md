@@ -21,6 +21,7 @@ The minutes that *count* are all of an approved permit's, and those that a withd
 12. A handover changes only whose permit it is, and never its minutes, its load, its status or a year's aging.
 13. No member ever has more than 100 permits pending on a transformer.
 14. Approving a replacement never leaves a minute with both its load and its old permit's.
+15. The log reports broken data only when the stored data is broken.
 
 ## Other rules
 The owner has settled these:

@@ -126,12 +126,14 @@ The proofs are about a transformer's *book*: its figures, revisions, budgets, pe
 
 ## What's checked as it runs
 - Each time that a book is saved, it's simulated again, and has to be within its limits and match its yearly totals. That check is proved to pass exactly those books. Its permits also have to read back as they were saved.
+- The book as it was stored gets the same check at each save. If it fails, the log says that the stored rows "already break their rule", and only a change that leaves it sound goes through.
 - The database refuses an approval by the member who asked for a permit or has it, a decision with no decider, a withdrawal with no withdrawer and a second approved replacement of one permit, whichever program writes it.
 - A request's figures are checked against their ranges as they're read.
 
 ## What's only tested
 - **The thermal equations,** which the proofs take as given, along with their rounding, what they count during a cool-down, and the heat that they carry across a change of ratings. They're tested against the standard's aging factors, closed-form results, and a separate plain model on 200 random transformers, with and without revisions and withdrawals.
 - **Locking, loading and saving,** including which permits are loaded, that a replacement and its old permit are saved together, and that a change is dated after its wait for the lock. A change loads the permits with minutes that count, the one that it's about, and the caller's pending ones, or in a handover the new member's. The limit of 100 rests on that. A review loads every pending one too. The server is compared with books in memory over random changes and restarts, and is tried under crashes, lost replies and races between two copies.
+- **That the log reports damage exactly when a change comes to save a damaged book.** One that's turned down before that logs nothing. The log is read after each of those random changes, and each kind of change is tried on four kinds of damage.
 - **Signing in, which role a member has and a route asks for, finding an account by its name, and whether it's disabled or is newer than a request.** An account's age is read from its id, whose form the library doesn't promise, so a test checks that. Each write is tried while its sender's role is being changed. Another test finds that no reply to an admin or a stranger, except to a sign-in, depends on a member's password.
 - **That an enabled admin who has joined is always left,** once `ADMIN_NAME` has made the first. That rests on the server's holding a caller's account until their change is saved, and on nobody who has joined being invited again. Two admins are raced to remove each other, through one copy and through two. If the two changes meet, Postgres takes a second to pick the one that stands, and the other gets 401.
 - **What's sent:** the replies' JSON, a review's list of hot-spots and that it leaves out no year, the list of revisions, and the download, including which budget it shows.

@@ -82,7 +82,7 @@ pub fn update<E>(
   save_permits(edit tx, transformer_id, before.permits, changed.permits)
   saved = load_permits(edit tx, transformer_id, needed)
   if saved.values() != changed.permits.values() { panic("permits read back as they were saved") }
-  save_figures(edit tx, transformer_id, Book { ..changed, permits: saved })
+  save_figures(edit tx, transformer_id, before, Book { ..changed, permits: saved })
 }
 
 // Waits for the lock of the book's group, which is then held until the commit.
@@ -271,14 +271,24 @@ fn save_permits(
   }
 }
 
-// Saves the rest of a book, and fails unless the whole of it is sound.
-fn save_figures(edit tx: Tx, transformer_id: Int, changed: Book) -> Book {
+// Saves the rest of a book, and fails unless the whole of it is sound. The log says if it wasn't
+// sound before.
+fn save_figures(edit tx: Tx, transformer_id: Int, before: Book, changed: Book) -> Book {
+  // The group judges the totals that it loads by the changed permits. If other minutes count now,
+  // that's a book which was never stored, so `before` is judged in its place, in the same words.
+  is_recounted = not changed.counts_same_minutes_as(before)
+  if is_recounted and not before.is_sound() {
+    Log.line(
+      "The stored rows of a group of transformer already break their rule. An older build, a migration or another program may have written them."
+    )
+  }
+
   (_, saved) = db_group.update(
     edit tx,
     key_of(transformer_id),
     Book { transformer: changed.transformer, permits: changed.permits },
     declare_figures,
-    Book.is_sound,
+    book => (is_recounted and book != changed) or book.is_sound(),
     book => book = changed,
   )
   saved

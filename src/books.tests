@@ -449,7 +449,11 @@ test "each kind of change logs damage exactly when the stored book has some" {
     damage.apply()
     (member, since) = (if method == "PUT" { desk.manager } else { desk.engineer }, checkpoint())
     status = member.call(method, path, body).status()
-    expect has_logged_damage(since) == (damage != :nothing)
     if damage == :nothing { expect status < 300 }
+
+    // That revision doesn't fit, so it never comes to the save, where a book is checked.
+    is_turned_down = damage == :budget_lowered and path == "/transformers/1"
+    expect (status == 409) == is_turned_down
+    expect has_logged_damage(since) == (damage != :nothing and not is_turned_down)
   })
 }
