@@ -3,7 +3,7 @@ import tasks
 import server/scenarios { anonymous, as_user, day, kill, start, wait }
 import server/two_worlds
 import ./scenes {
-  hire, member_id, send_invitation, accept_invitation, try_login, signed_in, with_server,
+  hire, member_id, send_invitation, accept_invitation, try_login, signed_in, skip_to, with_server,
 }
 
 // The test database accepts any client, so its password is empty.
@@ -158,6 +158,53 @@ test "disabling an account ends its invitation for good" {
         == 204
       expect accept_invitation(invited.text_at("code"), "ann's password").status() == 403
     }
+  })
+}
+
+fn pass_time(time: Duration) { skip_to(Clock.now() + time) }
+
+test "an invitation outlasts a change of role, for the rest of its 7 days" {
+  (role, days_after, status) =
+    each(("engineer", 0, 204), ("operator", 0, 204), ("engineer", 2, 403))
+  with_server(() => {
+    invited = send_invitation(signed_in("root"), "ned", "operator")
+    pass_time(day * 6)
+    path = "/members/{invited.text_at("id")}"
+    expect signed_in("root").put(path, access_json(role, false)).status() == 204
+    pass_time(day * days_after)
+    joined = accept_invitation(invited.text_at("code"), "ned's password")
+    expect joined.status() == status
+    if status == 204 {
+      expect try_login("ned", "ned's password").text_at("role") == role
+    } else {
+      expect joined.text_at("code") == "bad_code"
+    }
+  })
+}
+
+test "someone who joins as their role is set gets in with that role, and can be signed out" {
+  with_server(() => {
+    root = signed_in("root")
+    invited = send_invitation(root, "ned", "operator")
+    (path, code) = ("/members/{invited.text_at("id")}", invited.text_at("code"))
+    (set, joined) = simulate(
+      only: [],
+      () => tasks.all(
+        () => root.put(path, access_json("engineer", false)),
+        () => accept_invitation(code, "ned's password"),
+      ),
+    )
+
+    expect set.status() == 204
+    if joined.status() != 204 {
+      expect accept_invitation(code, "ned's password").status() == 204
+    }
+
+    login = try_login("ned", "ned's password")
+    ned = as_user("ned").with_login(login)
+    expect login.text_at("role") == "engineer" and ned.get("/permits").status() == 200
+    expect root.put(path, access_json("engineer", false)).status() == 204
+    expect ned.get("/permits").status() == 401
   })
 }
 
