@@ -1,9 +1,11 @@
 import keys { FakeKeys }
+import random
 import tasks
 import server/scenarios { anonymous, as_user, day, kill, start, wait }
 import server/two_worlds
 import ./scenes {
-  hire, member_id, send_invitation, accept_invitation, try_login, signed_in, skip_to, with_server,
+  code_of, disable, hire, member_id, send_invitation, accept_invitation, try_login, signed_in,
+  skip_to, with_server,
 }
 
 // The test database accepts any client, so its password is empty.
@@ -178,6 +180,65 @@ test "an invitation outlasts a change of role, for the rest of its 7 days" {
       expect try_login("ned", "ned's password").text_at("role") == role
     } else {
       expect joined.text_at("code") == "bad_code"
+    }
+  })
+}
+
+// What the rules say of an invited member. `code` is their latest.
+type Invitee { id: Text, code: Text, role: Role, works_until: Moment, is_disabled: Bool = false }
+
+fn invite_ned(role: Role) -> Invitee {
+  reply = send_invitation(signed_in("root"), "ned", role.name)
+  (id, code) = (reply.text_at("id"), reply.text_at("code"))
+  Invitee { id, code, role, works_until: Clock.now() + day * 7 }
+}
+
+fn Invitee.set_access(edit self, role: Role, is_disabled: Bool) {
+  expect signed_in("root").put("/members/{@id}", access_json(role.name, is_disabled)).status()
+    == 204
+  @role = role
+  @is_disabled = is_disabled
+  if is_disabled { @works_until = Clock.now() }
+}
+
+// A password that's too short is only looked at if the code is good, and doesn't use it up.
+fn works(code: Str) -> Bool {
+  answer = code_of(accept_invitation(code, "short"))
+  expect answer is "400 bad_password" | "403 bad_code"
+  answer == "400 bad_password"
+}
+
+test "an invitation works until it's used, is sent again, is 7 days old or its account is disabled" {
+  seed = each(0..8)
+  with_server(() => {
+    var rng = random.new(u64(seed)), ned = invite_ned(:operator)
+    for turn in 0..20 {
+      role = Role.all[rng.below(Role.all.size)]
+      match rng.below(10) {
+        0..=3 => ned.set_access(role, false)
+        4 => ned.set_access(role, true)
+        5..=6 => if ned.is_disabled {
+          expect send_invitation(signed_in("root"), "ned", role.name).status() == 409
+        } else {
+          earlier = copy ned.code
+          ned = invite_ned(role)
+          expect not works(earlier)
+        }
+        7 => pass_time(day * (1 + rng.below(5)) + 1h)
+        8 => expect try_login("ned", "ned's password").status() == 401
+        else => {
+          _ = hire("other {turn}", "admin")
+          disable("other {turn}", role.name)
+        }
+      }
+
+      expect works(ned.code) == (Clock.now() < ned.works_until)
+    }
+
+    if Clock.now() < ned.works_until {
+      expect accept_invitation(ned.code, "ned's password").status() == 204
+      expect try_login("ned", "ned's password").text_at("role") == ned.role.name
+      expect not works(ned.code)
     }
   })
 }
