@@ -22,6 +22,7 @@ The minutes that *count* are all of an approved permit's, and those that a withd
 13. No member ever has more than 100 permits pending on a transformer.
 14. Approving a replacement never leaves a minute with both its load and its old permit's.
 15. The log reports broken data only when the stored data is broken.
+16. An invitation works until it's used, is sent again, is 7 days old, or its account is disabled.
 
 ## Other rules
 The owner has settled these:
@@ -80,7 +81,7 @@ Permits and accounts:
 - A transformer's name is unique as it's spelled, so `T1` and `t1` are two transformers. Its normal load is at most 100%, its hot-spot limit 200 °C, its budget 200,000 h, and its time constants 360 minutes for the oil and 60 for the winding.
 - Each member has one role, and no role includes another's rights, so an admin can't approve a permit.
 - An admin can change any other member, including another admin and the first one. A change to their own account gets 403 `outranked`.
-- Setting a member's role signs them out, and stops any write of theirs that's under way.
-- An invitation works once, for 7 days, and can be sent again until it's used, which ends the earlier code. Disabling its account ends it too. A session lasts 24 hours.
+- Setting a member's role signs them out, and stops any write of theirs that's under way. Someone who's only invited keeps their code, and joins with the role that was last set.
+- An invitation works once, for 7 days, and can be sent again until it's used, which ends the earlier code. Disabling its account ends it for good. A session lasts 24 hours.
 - An admin can't set a password, since they could then decide in an engineer's name. Someone who forgets theirs is disabled, and invited under a new name.
 - While an account is disabled, its pending permits can be refused but not approved (409 `requester_disabled`), since the approver might be the same person. Its approved permits stand.

@@ -69,7 +69,7 @@ Loads are in percent of the nameplate rating, and `extra_percent` is on top of t
 | `PUT /transformers/:id/budgets/:year` | asset_manager | Gives one year a budget of its own, in `hours` |
 | `GET /reports/aging/:year` | asset_manager | Downloads each transformer's aging against its budget, as CSV |
 | `POST /members`, `GET /members` | admin | Invites someone by `name` and `role`, and replies with a `code` to hand over. Lists the members |
-| `PUT /members/:id` | admin | Sets any other member's `role`, even an admin's, and whether they're `disabled`, and signs them out |
+| `PUT /members/:id` | admin | Sets any other member's `role`, even an admin's, and whether they're `disabled`, and signs them out. An invitation goes on working, unless they're disabled |
 | `POST /join`, `POST /login` | anyone | Sets a `password` with a `code`. Gives a bearer `token` for a `name` and `password` |
 | `POST /password`, `POST /logout` | any member | Replaces an `old_password` with a `new_password`. Ends the session |
 | `GET /healthz` | anyone | Says whether the server is ready, without asking the database |
@@ -135,6 +135,7 @@ The proofs are about a transformer's *book*: its figures, revisions, budgets, pe
 - **Locking, loading and saving,** including which permits are loaded, that a replacement and its old permit are saved together, and that a change is dated after its wait for the lock. A change loads the permits with minutes that count, the one that it's about, and the caller's pending ones, or in a handover the new member's. The limit of 100 rests on that. A review loads every pending one too. The server is compared with books in memory over random changes and restarts, and is tried under crashes, lost replies and races between two copies.
 - **That the log reports damage exactly when a change comes to save a damaged book.** One that's turned down before that logs nothing. The log is read after each of those random changes, and each kind of change is tried on four kinds of damage.
 - **Signing in, which role a member has and a route asks for, finding an account by its name, and whether it's disabled or is newer than a request.** An account's age is read from its id, whose form the library doesn't promise, so a test checks that. Each write is tried while its sender's role is being changed. Another test finds that no reply to an admin or a stranger, except to a sign-in, depends on a member's password.
+- **That an invitation works until it's used, is sent again, is 7 days old, or its account is disabled.** It's tried after each of a random series of events, and a join is raced with a change of role.
 - **That an enabled admin who has joined is always left,** once `ADMIN_NAME` has made the first. That rests on the server's holding a caller's account until their change is saved, and on nobody who has joined being invited again. Two admins are raced to remove each other, through one copy and through two. If the two changes meet, Postgres takes a second to pick the one that stands, and the other gets 401.
 - **What's sent:** the replies' JSON, a review's list of hot-spots and that it leaves out no year, the list of revisions, and the download, including which budget it shows.
 

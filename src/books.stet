@@ -352,6 +352,13 @@ pub fn is_disabled(edit tx: Tx, member: Str) -> Bool {
   row.required(tx.one<Bool>(db.unchecked("select disabled from st_member where id = {member}")))
 }
 
+// Their row is held until the commit, so that they can't join meanwhile.
+pub fn has_joined(edit tx: Tx, member: Str) -> Bool {
+  row.required(tx.one<Bool>(db.unchecked("""
+    select login <> 'invited' from st_member where id = {member} for no key update
+    """)))
+}
+
 pub data Account is Row { id: Text, role: Int, disabled: Bool }
 
 // An exact match comes first, since the library tells "ſam" from "sam", and `fold_simple` doesn't.

@@ -186,6 +186,25 @@ def race_two_admins(desk):
         assert [m["name"] for m in members if m["role"] == "admin" and not m["disabled"]] == [names[0]]
 
 
+def race_a_join_with_a_change_of_role(desk):
+    admin = log_in("root")
+    for turn in range(20):
+        name = f"ned{turn}"
+        invited = ok(admin, "POST", "/members", {"name": name, "role": "operator"})
+        join = (None, "POST", "/join", {"code": invited["code"], "password": f"{name}'s long password"})
+        promote = (admin, "PUT", f"/members/{invited['id']}", {"role": "engineer", "disabled": False})
+        with ThreadPoolExecutor(1) as pool:
+            joined = pool.submit(call, *join, copy=1)
+            time.sleep(turn * 0.002)  # A join hashes the password first.
+            ok(*promote)
+        if joined.result()[0] != 204:
+            ok(*join)
+        ned = ok(None, "POST", "/login", {"name": name, "password": f"{name}'s long password"})
+        assert ned["role"] == "engineer", (turn, ned["role"])
+        ok(*promote)
+        assert call(ned["token"], "GET", "/permits")[0] == 401, turn
+
+
 def largest_permits(desk):
     """Seven days in a body of nearly 64 KiB, as many times as one member may have pending."""
     transformer = desk.register("largest")
@@ -268,7 +287,7 @@ try:
     desk = Desk()
     races = [
         race_two_copies, race_an_approval_with_its_rivals, race_a_replacement_with_a_withdrawal,
-        race_two_handovers, race_a_handover_with_an_approval, race_two_admins,
+        race_two_handovers, race_a_handover_with_an_approval, race_a_join_with_a_change_of_role, race_two_admins,
     ]
     for scene in races + [largest_permits, pile_of_refusals_and_withdrawals, long_history, many_revisions]:
         began = time.monotonic()
