@@ -198,6 +198,20 @@ test "a name is found whatever its case" {
   })
 }
 
+test "a permit can be handed to a member whose name begins like one of the library's ids" {
+  with_server(() => {
+    (desk, _, _) = change_of_shift()
+    for name in ["ext:4412", "Key: Ann", "visitor:jo", "tenant:x"] {
+      _ = hire(name, "operator")
+      expect pass_on(desk.engineer, 1, name).text_at("requested_by") == name
+    }
+
+    expect code_of(pass_on(desk.engineer, 1, "ext:9999")) == "409 not_eligible"
+    expect pass_on(desk.engineer, 1, "EXT:4412").text_at("requested_by") == "ext:4412"
+    expect withdraw(signed_in("ext:4412"), 1).status() == 200
+  })
+}
+
 test "an engineer can't approve what they asked for by having it handed over" {
   with_server(() => {
     (desk, oda, eli) = change_of_shift()
