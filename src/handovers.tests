@@ -1,5 +1,6 @@
 // Handing permits over, on README.md's transformer. Permit 1 is its first, which olu asked for.
 import keys { FakeKeys }
+import random
 import sql
 import tasks
 import server/db { Schema }
@@ -209,6 +210,40 @@ test "a permit can be handed to a member whose name begins like one of the libra
     expect code_of(pass_on(desk.engineer, 1, "ext:9999")) == "409 not_eligible"
     expect pass_on(desk.engineer, 1, "EXT:4412").text_at("requested_by") == "ext:4412"
     expect withdraw(signed_in("ext:4412"), 1).status() == 200
+  })
+}
+
+// Some words, and some characters from each of several blocks, including the control characters.
+fn random_name(edit rng: random.Rng) -> Text {
+  words = "ext:,KEY:,tenant:,Visitor:,m0,ann,@desk.example, ,',%,\u{0}".split(',').list()
+  blocks = [0, 0x80, 0x300, 0x380, 0x600, 0x2000, 0x4E00, 0x1F600]
+  var name = ""
+  for _ in 0..1 + rng.below(4) {
+    if rng.below(2) == 0 {
+      name.add(words[rng.below(words.size)])
+    } else {
+      number = blocks[rng.below(blocks.size)] + rng.below(0x80)
+      name.push_char(Char.of(u32(number)) else panic("those blocks have no surrogates"))
+    }
+  }
+
+  name
+}
+
+test "a permit can be handed to any name that an operator can be invited by, and to no other" {
+  seed = each(0..4)
+  with_server(() => {
+    (desk, _, _) = change_of_shift()
+    var rng = random.new(u64(seed)), root = signed_in("root")
+    for _ in 0..40 {
+      name = random_name(edit rng)
+      (invited, handed) = (send_invitation(root, name, "operator"), pass_on(desk.engineer, 1, name))
+      if invited.status() == 201 {
+        expect handed.text_at("requested_by") == invited.text_at("name")
+      } else {
+        expect invited.status() == 400 and code_of(handed) == "409 not_eligible"
+      }
+    }
   })
 }
 
