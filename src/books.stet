@@ -2,7 +2,6 @@
 import error
 import sql { Row }
 import unicode
-import server/account
 import server/db { Tx }
 import server/db_group
 import server/row
@@ -363,7 +362,7 @@ pub data Account is Row { id: Text, role: Int, disabled: Bool }
 
 // An exact match comes first, since the library tells "ſam" from "sam", and `fold_simple` doesn't.
 pub fn account_named(edit tx: Tx, name: Str) -> Account? {
-  if not account.is_valid_name(name) { return none }
+  if name.has('\u{0}') { return none }  // Postgres can't be sent one.
   folded = unicode.fold_simple(unicode.nfc(name))
   tx.one<Account>(db.unchecked("""
     select id, role, disabled from st_member where (name = {name} or login_name = {folded})

@@ -222,7 +222,8 @@ def largest_permits(desk):
 
     last, extra = (desk.ask(transformer, NEXT_YEAR, LARGEST_PROFILE, by=desk.relief) for _ in range(2))
     assert ok(desk.relief, "POST", f"/permits/{last}/hand-over", {"to": "olu"})["requested_by"] == "olu"
-    for name, code in [("olu", "too_many_pending"), ("o" * 65_000, "not_eligible")]:
+    accents = "o" + "\u0301" * 5_400 + "\u0323" * 5_400  # These have to be put in order.
+    for name, code in [("olu", "too_many_pending"), ("o" * 65_000, "not_eligible"), (accents, "not_eligible")]:
         assert call(desk.relief, "POST", f"/permits/{extra}/hand-over", {"to": name})[1]["code"] == code
 
 
