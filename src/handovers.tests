@@ -285,6 +285,20 @@ test "someone who's back under a new name can't approve what they asked for and 
   })
 }
 
+test "a new engineer is told that an older one can approve a disabled requester's permit" {
+  with_server(() => {
+    (desk, _, eli) = change_of_shift()
+    id = ask(desk.engineer)
+    expect pass_on(desk.engineer, id, "olu").status() == 200
+    disable("eva", "engineer")
+    reply = hire("eve", "engineer").post("/permits/{id}/approve", "")
+    expect code_of(reply) == "409 requester_disabled"
+    expect reply.contains("an engineer whose account is older than the request can approve it")
+    expect not reply.text_at("error").contains("again")
+    expect eli.post("/permits/{id}/approve", "").status() == 200
+  })
+}
+
 test "a new engineer can approve a handed-over permit while its first requester is enabled" {
   with_server(() => {
     (desk, _, _) = change_of_shift()
