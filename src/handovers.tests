@@ -299,6 +299,24 @@ test "a new engineer is told that an older one can approve a disabled requester'
   })
 }
 
+test "whoever is disabled, a reply says to ask again only if no engineer can approve the permit" {
+  (holder, disabled) = (each("olu", "oda"), each("olu", "oda", "olu oda"))
+  with_server(() => {
+    (desk, _, eli) = change_of_shift()
+    expect pass_on(desk.operator, 1, holder).status() == 200
+    for name in disabled.words() { disable(name, "operator") }
+
+    eve = hire("eve", "engineer")
+    replies = [pass_on(eve, 1, holder), eve.post("/permits/1/approve", "")]
+    is_older_let_in = eli.post("/permits/1/approve", "").status() == 200
+    for reply in replies.filter(reply => reply.status() != 200) {
+      expect code_of(reply) == "409 requester_disabled"
+      expect reply.contains("asked for again") == not is_older_let_in
+      expect reply.contains("older than the request") == is_older_let_in
+    }
+  })
+}
+
 test "a new engineer can approve a handed-over permit while its first requester is enabled" {
   with_server(() => {
     (desk, _, _) = change_of_shift()
