@@ -51,12 +51,18 @@ fn approve(engineer: Engineer, edit tx: Tx, id: Int) -> Verdict {
     (book, signature) => book.approve(signature, id),
   )
 
-  // Someone who's lost a password comes back under a new name, and might be this engineer. This
-  // undoes the decision, and comes last so that a permit that's already decided says so.
-  if books.is_holder_disabled(edit tx, id)
-      or may_have_asked(edit tx, engineer.id, saved.permits[id].request) {
+  // Someone who's lost a password comes back under a new name, and might be this engineer. These
+  // undo the decision, and come last so that a permit that's already decided says so.
+  if books.is_holder_disabled(edit tx, id) {
     fail error.conflict(
       "The account that asked for this permit is disabled, so it has to be asked for again.",
+      code: "requester_disabled",
+    )
+  }
+
+  if may_have_asked(edit tx, engineer.id, saved.permits[id].request) {
+    fail error.conflict(
+      "The account that made this request is disabled, but an engineer whose account is older than the request can approve it.",
       code: "requester_disabled",
     )
   }
