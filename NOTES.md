@@ -1,8 +1,7 @@
 # Notes
 
 ## Open questions about the spec
-- **May an engineer approve a permit that they asked for and then handed over?** The ticket makes it the new member's "as if they had asked for it", which would let any engineer approve their own request in two calls. Rule 5 outranks that, so the handover succeeds, and their approval gets 403 `own_permit`. An engineer who only held it in between may approve it.
-- **And if the member who asked has been disabled since?** They may be back under a new name, as after a lost password. So for rule 5, an engineer whose account was made after the request gets 409 `requester_disabled`. Any other may approve it, as the ticket says.
+None.
 
 ## Rules that must always hold
 The minutes that *count* are all of an approved permit's, and those that a withdrawn one kept.
@@ -34,6 +33,8 @@ The owner has settled these:
 - Admins are trusted with who is who. The desk knows people only by their accounts.
 - Invitations outlive the admin who sent them. An unused code, even for another admin's account, works for the rest of its 7 days, so after removing an admin, disable any account that you don't know.
 - The ceilings on a history and on revisions, which README.md gives, are acceptable.
+- Whoever asked for a permit may never approve it. They can hand it over, but their approval still gets 403 `own_permit`. An engineer who only held it in between may approve it.
+- While the member who asked is disabled, nor may an account that's newer than the request, since they may be back under a new name. It gets 409 `requester_disabled`. If the permit has been handed to an enabled member, an older engineer may approve it, and the reply says so.
 
 Revisions:
 - A revised limit and ratings apply from the start of the minute in which they're saved. Each earlier minute keeps the figures that were in force then, even for a permit that's approved later. The registered figures cover all minutes before the first revision.
