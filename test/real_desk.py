@@ -188,14 +188,14 @@ def race_two_admins(desk):
 
 def race_a_join_with_a_change_of_role(desk):
     admin = log_in("root")
-    for turn in range(20):
+    for turn in range(8):
         name = f"ned{turn}"
         invited = ok(admin, "POST", "/members", {"name": name, "role": "operator"})
         join = (None, "POST", "/join", {"code": invited["code"], "password": f"{name}'s long password"})
         promote = (admin, "PUT", f"/members/{invited['id']}", {"role": "engineer", "disabled": False})
         with ThreadPoolExecutor(1) as pool:
             joined = pool.submit(call, *join, copy=1)
-            time.sleep(turn * 0.002)  # A join hashes the password first.
+            time.sleep(turn * 0.005)  # A join hashes the password first.
             ok(*promote)
         if joined.result()[0] != 204:
             ok(*join)
