@@ -163,6 +163,15 @@ test "disabling an account ends its invitation for good" {
   })
 }
 
+test "an invitation outlives the admin who sent it" {
+  with_server(() => {
+    code = send_invitation(hire("ada", "admin"), "abe", "admin").text_at("code")
+    disable("ada", "admin")
+    expect accept_invitation(code, "abe's password").status() == 204
+    expect try_login("abe", "abe's password").text_at("role") == "admin"
+  })
+}
+
 fn pass_time(time: Duration) { skip_to(Clock.now() + time) }
 
 test "an invitation outlasts a change of role, for the rest of its 7 days" {

@@ -10,8 +10,8 @@ import ./book { FailedStep }
 import ./minutes
 import ./overloads { Profile, Segment }
 import ./scenes {
-  desk_with_permit, hire, open_desk, pass_on, permit_json, repair_json, replacing, signed_in,
-  skip_to, transformer_json, while_locked, with_server, withdraw,
+  desk_in_june, desk_with_permit, hire, open_desk, pass_on, permit_json, repair_json, replacing,
+  signed_in, skip_to, transformer_json, while_locked, with_server, withdraw,
 }
 import ./simulation { Hours }
 import ./thermal { Celsius, Ratings, Ratio }
@@ -385,8 +385,7 @@ test "no change is saved to a book whose yearly totals don't match its permits" 
 
 test "a day's changes log no damage, but an approval does once a total is altered by hand" {
   with_server(() => {
-    var desk = open_desk()
-    desk.go_to("2040-06-30T09:00:00")
+    desk = desk_in_june()
     (olu, mia, since) = (desk.operator, desk.manager, checkpoint())
     expect desk.approve(desk.ask_for_noon_on("2040-07-01")).status() == 200
     moved = olu.post("/permits", replacing(1, repair_json("2040-07-01T13:00:00"))).int_at("id")

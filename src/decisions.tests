@@ -2,8 +2,8 @@ import keys { FakeKeys }
 import tasks
 import server/scenarios { wait }
 import ./scenes {
-  disable, hire, member_id, open_desk, permit_json, set_role, signed_in, transformer_json,
-  while_locked, with_server,
+  code_of, moment, too_hot, desk_in_june, disable, hire, member_id, open_desk, permit_json,
+  set_role, signed_in, transformer_json, while_locked, with_server,
 }
 
 with scenarios, Keys, KeyChecks = FakeKeys.with_keys([("DATABASE_URL", "".bytes)])
@@ -32,6 +32,17 @@ test "an engineer refuses a permit, which then takes up no room" {
     expect refused.text_at("status") == "refused" and refused.text_at("reason") == "Use the spare."
     expect desk.approve(id).text_at("code") == "already_decided"
     expect desk.approve(desk.ask(noon, 102, 80)).status() == 200
+  })
+}
+
+test "a reason has at most 1,000 characters" {
+  with_server(() => {
+    desk = desk_in_june()
+    id = desk.ask_for_noon_on("2040-07-01")
+    for (length, status) in [(1_001, 400), (1_000, 200)] {
+      body = json.object().put("reason", "é".repeat(length)).finish()
+      expect desk.engineer.post("/permits/{id}/refuse", body).status() == status
+    }
   })
 }
 
@@ -223,5 +234,21 @@ test "a permit can be approved just while its requester's account is enabled" {
 
     expect desk.approve(ids[0]).text_at("code") == "already_decided"
     expect desk.status_of(ids[0]) == "approved"
+  })
+}
+
+test "a permit that's too hot isn't refused while its requester is disabled" {
+  with_server(() => {
+    desk = desk_in_june()
+    (id, olu_id) = (desk.ask("2040-07-01T12:00:00Z", 240, 80), member_id("olu"))
+    disable("olu", "operator")
+    expect code_of(desk.approve(id)) == "409 requester_disabled"
+    permit = desk.engineer.get("/permits/{id}")
+    expect permit.text_at("status") == "pending" and not permit.contains("failed_step")
+
+    enabled = signed_in("root").put("/members/{olu_id}", `{"role":"operator","disabled":false}`)
+    expect enabled.status() == 204
+    expect too_hot(desk.approve(id)) == (moment("2040-07-01T13:42:00"), 140.2, 140)
+    expect desk.engineer.get("/permits/{id}").text_at("status") == "refused"
   })
 }

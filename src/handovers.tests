@@ -9,16 +9,15 @@ import server/test_db
 import ./database
 import ./main
 import ./scenes {
-  Desk, accept_invitation, code_of, disable, pass_on, hire, member_id, open_desk, repair_json,
-  replacing, send_invitation, set_role, signed_in, while_locked, with_server, withdraw,
+  desk_in_june, Desk, accept_invitation, code_of, disable, pass_on, hire, member_id, open_desk,
+  repair_json, replacing, send_invitation, set_role, signed_in, while_locked, with_server, withdraw,
 }
 
 with scenarios, Keys, KeyChecks = FakeKeys.with_keys([("DATABASE_URL", "".bytes)])
 
 // The desk on 30 June 2040, with permit 1 pending, and a second operator, oda, and engineer, eli.
 fn change_of_shift() -> (Desk, TestClient, TestClient) {
-  var desk = open_desk()
-  desk.go_to("2040-06-30T09:00:00")
+  desk = desk_in_june()
   (oda, eli) = (hire("oda", "operator"), hire("eli", "engineer"))
   expect desk.ask_for_noon_on("2040-07-01") == 1
   (desk, oda, eli)
@@ -127,6 +126,25 @@ test "a replacement that's handed on still replaces its permit" {
     expect new.text_at("requested_by") == "oda" and new.int_at("replaces") == 1
     expect replaced.text_at("status") == "withdrawn" and replaced.int_at("replaced_by") == id
     expect replaced.text_at("requested_by") == "olu" and desk.download(2040) == "5.020 of 100.000"
+  })
+}
+
+test "a pending permit can be handed over even when it can't be approved any more" {
+  with_server(() => {
+    var desk = change_of_shift().0
+    expect desk.approve(1).status() == 200
+    id = desk.operator.post("/permits", replacing(1, repair_json("2040-07-01T13:00:00")))
+      .int_at("id")
+    expect withdraw(desk.operator, 1).status() == 200
+    handed = pass_on(desk.operator, id, "oda")
+    expect handed.status() == 200 and handed.int_at("replaces") == 1
+    expect code_of(desk.approve(id)) == "409 not_replaceable"
+    expect desk.status_of(id) == "pending" and desk.holder_of(id) == "oda"
+
+    ended = ask(desk.operator)
+    desk.go_to("2040-07-02T09:00:00")
+    expect pass_on(desk.operator, ended, "oda").status() == 200
+    expect code_of(desk.approve(ended)) == "409 expired"
   })
 }
 

@@ -1,6 +1,8 @@
 import keys { FakeKeys }
 import server/scenarios { anonymous }
-import ./scenes { hire, open_desk, permit_json, transformer_json, with_server }
+import ./scenes {
+  code_of, desk_in_june, hire, open_desk, permit_json, transformer_json, with_server,
+}
 
 with scenarios, Keys, KeyChecks = FakeKeys.with_keys([("DATABASE_URL", "".bytes)])
 
@@ -49,6 +51,43 @@ test "a request needs a real transformer, and whole minutes that haven't passed"
 
     expect olu.post("/permits", permit_json(1, "2027-03-01T09:00:00Z", 90, 40)).status() == 201
     expect olu.post("/permits", permit_json(1, "9998-12-31T23:59:00Z", 10_080, 40)).status() == 201
+  })
+}
+
+test "a request can't be too large, too heavy or in the past" {
+  with_server(() => {
+    (olu, starts_at) = (desk_in_june().operator, "2040-07-01T12:00:00Z")
+    large = json.object()
+      .put("transformer_id", 1)
+      .put("starts_at", starts_at)
+      .put("ambient_c", 30)
+      .put("profile", List.filled(2_500, overloads.Segment { minutes: 1, extra_percent: 10 }))
+    expect olu.post("/permits", large.finish()).status() == 413
+    expect olu.post("/permits", permit_json(1, starts_at, 10, 201)).status() == 400
+    past = permit_json(1, "2020-07-01T12:00:00Z", 10, 10)
+    expect code_of(olu.post("/permits", past)) == "400 in_the_past"
+  })
+}
+
+test "a list keeps to its transformer and status from page to page" {
+  with_server(() => {
+    desk = desk_in_june()
+    other = desk.manager.post("/transformers", transformer_json("T2")).int_at("id")
+    var ids = List<Int>()
+    for day in ["01", "08", "15", "22"] {
+      starts_at = "2040-07-{day}T12:00:00Z"
+      ids.push(desk.ask(starts_at, 10, 10))
+      expect desk.operator.post("/permits", permit_json(other, starts_at, 10, 10)).status() == 201
+    }
+
+    expect desk.approve(ids[1]).status() == 200
+    path = "/permits?transformer_id=1&status=pending&limit=2"
+    first = desk.operator.get(path)
+    expect first.int_at("items.size") == 2
+    expect first.int_at("items.0.id") == ids[0] and first.int_at("items.1.id") == ids[2]
+    second = desk.operator.get("{path}&after={first.text_at("next")}")
+    expect second.int_at("items.size") == 1 and second.int_at("items.0.id") == ids[3]
+    expect json.parse(second.body).at("next").opt_text() is none
   })
 }
 

@@ -5,8 +5,8 @@ import server/db
 import server/scenarios { move_clock }
 import server/test_db
 import ./scenes {
-  Desk, code_of, desk_with_permit, disable, hire, moment, permit_json, repair_json, replacing,
-  too_hot, transformer_json, while_locked, with_server, withdraw,
+  desk_in_june, Desk, code_of, desk_with_permit, disable, hire, moment, permit_json, repair_json,
+  replacing, too_hot, transformer_json, while_locked, with_server, withdraw,
 }
 
 with scenarios, Keys, KeyChecks = FakeKeys.with_keys([("DATABASE_URL", "".bytes)])
@@ -87,6 +87,20 @@ test "a request can only replace an approved permit on its transformer, whoever 
 
     asked = hire("oli", "operator").post("/permits", replacing(1, an_hour_later()))
     expect asked.status() == 201 and asked.int_at("replaces") == 1
+  })
+}
+
+test "an engineer can approve another member's replacement of their own permit" {
+  with_server(() => {
+    desk = desk_in_june()
+    expect desk.engineer.post("/permits", repair_json("2040-07-01T12:00:00")).int_at("id") == 1
+    expect hire("eli", "engineer").post("/permits/1/approve", "").status() == 200
+    id = desk.ask_to_replace(1, an_hour_later())
+    expect desk.approve(id).status() == 200
+    replaced = desk.operator.get("/permits/1")
+    expect replaced.text_at("requested_by") == "eva" and replaced.text_at("decided_by") == "eli"
+    expect replaced.text_at("withdrawn_by") == "eva" and replaced.int_at("replaced_by") == id
+    expect desk.download(2040) == "5.020 of 100.000"
   })
 }
 

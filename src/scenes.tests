@@ -148,6 +148,13 @@ pub fn Desk.go_to(edit self, when: Str) {
   @manager = signed_in("mia")
 }
 
+// The desk on 30 June 2040, with no permits yet.
+pub fn desk_in_june() -> Desk {
+  var desk = open_desk()
+  desk.go_to("2040-06-30T09:00:00")
+  desk
+}
+
 pub fn repair_json(starts_at: Str) -> Text {
   """
     \{"transformer_id":1,"starts_at":"{starts_at}Z","ambient_c":30,

@@ -43,6 +43,38 @@ test "a transformer's figures have to be in range" {
   })
 }
 
+fn largest_json(
+  name: Str,
+  budget: Str = "200000",
+  normal_load: Int = 100,
+  oil_minutes: Int = 360,
+  winding_minutes: Int = 60,
+) -> Text {
+  transformer_json(name, "200", budget)
+    .replace(":70", ":{normal_load}")
+    .replace(":180", ":{oil_minutes}")
+    .replace(":5}", ":{winding_minutes}}")
+}
+
+test "a transformer's figures may reach the top of their ranges, and a 400 names one that's over" {
+  with_server(() => {
+    mia = hire("mia", "asset_manager")
+    for (name, status) in [("T9", 201), ("t9", 201), ("T9", 409)] {
+      expect mia.post("/transformers", largest_json(name)).status() == status
+    }
+
+    for (body, field) in [
+      (largest_json("T10", budget: "200000.001"), "yearly_aging_budget_hours"),
+      (largest_json("T10", normal_load: 101), "ratings.normal_load_percent"),
+      (largest_json("T10", oil_minutes: 361), "ratings.oil_time_constant_minutes"),
+      (largest_json("T10", winding_minutes: 61), "ratings.winding_time_constant_minutes"),
+    ] {
+      reply = mia.post("/transformers", body)
+      expect reply.status() == 400 and reply.text_at("field") == field
+    }
+  })
+}
+
 test "a year's own budget replaces the usual one" {
   with_server(() => {
     desk = open_desk()

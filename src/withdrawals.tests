@@ -9,8 +9,8 @@ import server/test_db
 import ./database
 import ./main
 import ./scenes {
-  code_of, desk_with_permit, failed_step, hire, moment, permit_json, repair_json, signed_in,
-  transformer_json, while_locked, with_server, withdraw,
+  desk_in_june, code_of, desk_with_permit, failed_step, hire, moment, permit_json, repair_json,
+  signed_in, transformer_json, while_locked, with_server, withdraw,
 }
 
 with scenarios, Keys, KeyChecks = FakeKeys.with_keys([("DATABASE_URL", "".bytes)])
@@ -194,6 +194,30 @@ test "a retried withdrawal gets its answer, even if a reply is lost" {
     olu = desk_with_permit().operator.with_header("idempotency-key", "k")
     _ = simulate(only: [:lost_reply], () => withdraw(olu, 1))
     expect withdraw(olu, 1).text_at("status") == "withdrawn"
+  })
+}
+
+test "a withdrawal that didn't fit is tried afresh under its key, but the desk's refusal is repeated" {
+  with_server(() => {
+    desk = desk_in_june()
+    expect desk.approve(desk.ask_for_noon_on("2040-07-01")).status() == 200
+    body = permit_json(1, "2040-07-01T16:00:00Z", 1, 0).replace(":30,", ":20,")
+    cool = desk.operator.post("/permits", body).int_at("id")
+    expect desk.approve(cool).status() == 200
+    expect desk.manager.put("/transformers/1/budgets/2040", `{"hours":4.8}`).status() == 204
+    august = desk.ask_for_noon_on("2040-08-01")
+
+    olu = desk.operator.with_header("idempotency-key", "withdrawal")
+    eva = desk.engineer.with_header("idempotency-key", "approval")
+    expect failed_step(withdraw(olu, cool)).starts_at == moment("2040-07-01T17:47:00")
+    refusal = eva.post("/permits/{august}/approve", "")
+    expect failed_step(refusal).starts_at == moment("2040-08-01T13:02:00")
+
+    expect desk.manager.put("/transformers/1/budgets/2040", `{"hours":50}`).status() == 204
+    expect withdraw(olu, cool).status() == 200
+    again = eva.post("/permits/{august}/approve", "")
+    expect again.status() == 409 and again.body == refusal.body
+    expect code_of(desk.approve(august)) == "409 already_decided"
   })
 }
 
