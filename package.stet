@@ -6,4 +6,7 @@ limits src/main.stet
   may connect to $DATABASE_URL
 
   // One module writes the books, so that no route can get around their rules.
-  only src/books may use server/tables, server/db_group, db.unchecked
+  only src/books may use server/tables, server/db_group except db_group.key
+
+  // One module has the opt-out that can reach any rows.
+  only src/library_rows may use db.unchecked, db_group.key

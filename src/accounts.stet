@@ -11,7 +11,7 @@ import server/members_sql
 import server/owned
 import server/password_reset
 import server/verbs { Verbs }
-import ./books
+import ./library_rows
 import ./roles { Role }
 
 const accounts = members_sql.Accounts { options: members.Options { lifetime: 24h } }
@@ -124,6 +124,9 @@ fn set_access(admin: Staff<Text>, edit tx: Tx, id: Str, access: Access) {
   // A write that's under way was let in by the old role. The library stops it if the rank went down
   // or the session has ended, but here a higher rank loses rights too. Someone who hasn't joined
   // has no session, and this would end their invitation.
-  if books.has_joined(edit tx, id) { members.end_sessions(edit tx, id, permission, accounts) }
+  if library_rows.has_joined(edit tx, id) {
+    members.end_sessions(edit tx, id, permission, accounts)
+  }
+
   members.set_role(edit tx, id, Int(access.role), permission, accounts)
 }

@@ -1,7 +1,6 @@
 // Where the books are stored. Other modules can only read their tables.
 import error
 import sql { Row }
-import unicode
 import server/db { Tx }
 import server/db_group
 import server/row
@@ -9,6 +8,7 @@ import server/row_ids
 import server/tables
 import ./book { Book, Permit, Signature, Transformer }
 import ./book_rules { keep_rules }
+import ./library_rows
 import ./simulation { Aging, Budget }
 import ./timeline { Figures }
 
@@ -89,15 +89,13 @@ pub fn lock(edit tx: Tx, transformer_id: Int) {
   missing: Transformer? = none
   _ = db_group.update(
     edit tx,
-    key_of(transformer_id),
+    library_rows.book_key(transformer_id),
     missing,
     (transformer, group) => group.row("transformer (id)", edit transformer),
     _ => true,
     _ => {},
   )
 }
-
-fn key_of(transformer_id: Int) -> db_group.Key { db_group.key(["{transformer_id}"]) }
 
 data RevisionRow is Row { until_minute: Int, replaced: Figures }
 data BudgetRow is Row { year: Int, budget: Budget }
@@ -136,7 +134,7 @@ fn save_figures(edit tx: Tx, transformer_id: Int, before: Book, changed: Book) -
 
   (_, saved) = db_group.update(
     edit tx,
-    key_of(transformer_id),
+    library_rows.book_key(transformer_id),
     Book { transformer: changed.transformer, permits: changed.permits },
     declare_figures,
     book => (is_recounted and book != changed) or book.is_sound(),
@@ -195,29 +193,5 @@ pub fn is_holder_disabled(edit tx: Tx, permit_id: Int) -> Bool {
   member = error.found(
     tx.one<Text>("select coalesce(handed_to, requested_by) from {permits()} where id = {permit_id}")
   )
-  is_disabled(edit tx, member)
-}
-
-// The library's own lookups of a member can't be made in a transaction, so these read its table.
-pub fn is_disabled(edit tx: Tx, member: Str) -> Bool {
-  row.required(tx.one<Bool>(db.unchecked("select disabled from st_member where id = {member}")))
-}
-
-// Their row is held until the commit, so that they can't join meanwhile.
-pub fn has_joined(edit tx: Tx, member: Str) -> Bool {
-  row.required(tx.one<Bool>(db.unchecked("""
-    select login <> 'invited' from st_member where id = {member} for no key update
-    """)))
-}
-
-pub data Account is Row { id: Text, role: Int, disabled: Bool }
-
-// An exact match comes first, since the library tells "ſam" from "sam", and `fold_simple` doesn't.
-pub fn account_named(edit tx: Tx, name: Str) -> Account? {
-  if name.has('\u{0}') { return none }  // Postgres can't be sent one.
-  folded = unicode.fold_simple(unicode.nfc(name))
-  tx.one<Account>(db.unchecked("""
-    select id, role, disabled from st_member where (name = {name} or login_name = {folded})
-    order by name = {name} desc limit 1
-    """))
+  library_rows.is_disabled(edit tx, member)
 }

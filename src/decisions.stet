@@ -8,6 +8,7 @@ import server/verbs { Verbs }
 import ./accounts
 import ./book { Book, FailedStep, Request }
 import ./books
+import ./library_rows
 import ./permit_views { PermitView }
 import ./roles { Engineer, Requester }
 
@@ -74,7 +75,7 @@ fn approve(engineer: Engineer, edit tx: Tx, id: Int) -> Verdict {
 // was already there when the permit was asked for, it's someone else's.
 fn may_have_asked(edit tx: Tx, engineer_id: Str, request: Request) -> Bool {
   is_older = accounts.made_at(engineer_id) is some(made) and made < request.requested_at
-  not is_older and books.is_disabled(edit tx, request.requested_by)
+  not is_older and library_rows.is_disabled(edit tx, request.requested_by)
 }
 
 type Reason = Text where not it.is_blank() and it.char_count() <= 1_000

@@ -4,7 +4,8 @@ import server/db { Tx }
 import server/http
 import server/verbs { Verbs }
 import ./book { Book }
-import ./books { Account }
+import ./books
+import ./library_rows { Account }
 import ./permit_views { PermitView }
 import ./roles { Requester, Role }
 
@@ -22,7 +23,7 @@ fn hand_over(member: Requester, edit tx: Tx, id: Int, handover: Handover) -> Per
       and (any books.is_holder_disabled(_, asked) returned found {
         asked == id and found == is_disabled
       })
-      and (any books.account_named(_, name) returned named {
+      and (any library_rows.account_named(_, name) returned named {
         name == handover.to and to == id_if_eligible(named)
       })
   }
@@ -33,7 +34,7 @@ fn hand_over(member: Requester, edit tx: Tx, id: Int, handover: Handover) -> Per
   transformer_id = books.transformer_id_of(edit tx, id)
   books.lock(edit tx, transformer_id)
   is_holder_disabled = books.is_holder_disabled(edit tx, id)
-  recipient = id_if_eligible(books.account_named(edit tx, handover.to))
+  recipient = id_if_eligible(library_rows.account_named(edit tx, handover.to))
 
   _ = books.update(
     edit tx,
