@@ -205,10 +205,6 @@ fn counted_overloads(permits: [Permit]) -> List<Overload> {
   permits.filter_map(permit => permit.counted_overload())
 }
 
-pub fn Book.counts_same_minutes_as(self, other: Book) -> Bool {
-  counted_overloads(@permits.values()) == counted_overloads(other.permits.values())
-}
-
 // The last revision may have been dated by a clock that's ahead of this one.
 fn Book.current_minute(self, now: Moment) -> Int {
   claim every minute: Int { (minute <= result) == @has_begun(minute, now) }

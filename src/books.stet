@@ -1,5 +1,6 @@
 // Where the books are stored. Other modules can only read their tables.
 import error
+import maps
 import sql { Row }
 import server/db { Tx }
 import server/db_group
@@ -77,11 +78,7 @@ pub fn update<E>(
   before = load(edit tx, transformer_id, needed)
   var changed = copy before
   keep_rules(edit changed, signature, change)
-
-  save_permits(edit tx, transformer_id, before.permits, changed.permits)
-  saved = load_permits(edit tx, transformer_id, needed)
-  if saved.values() != changed.permits.values() { panic("permits read back as they were saved") }
-  save_figures(edit tx, transformer_id, before, Book { ..changed, permits: saved })
+  save(edit tx, transformer_id, before, changed)
 }
 
 // Waits for the lock of the book's group, which is then held until the commit.
@@ -100,47 +97,62 @@ pub fn lock(edit tx: Tx, transformer_id: Int) {
 data RevisionRow is Row { until_minute: Int, replaced: Figures }
 data BudgetRow is Row { year: Int, budget: Budget }
 data PermitRow is Row { id: Int, permit: Permit }
-data NewPermitRow is Row { transformer_id: Int, permit: Permit }
 data AgingRow is Row { year: Int, aging: Aging }
 
-// A group would load every row of its transformer, so the permits are saved apart from it.
-fn save_permits(
-  edit tx: Tx,
-  transformer_id: Int,
-  before: Map<Int, Permit>,
-  after: Map<Int, Permit>,
-) {
-  for id, permit in after {
-    match before.get(id) {
-      none => tx.insert(Permits.rows(), NewPermitRow { transformer_id, permit })
-      some(was) => if was != permit {
-        tx.save(Permits.rows(), PermitRow { id, permit: was }, PermitRow { id, permit })
-      }
-    }
+// Saves the difference, and fails unless the changed book is sound and reads back as it was saved.
+// The library logs it if the stored book wasn't sound.
+//
+// A group loads all of its rows, and the permits can pile up. So they're left out of the book's
+// group, and each one that differs is saved as a group of its own.
+fn save(edit tx: Tx, transformer_id: Int, stored: Book, take changed: Book) -> Book {
+  give_ids_to_new_permits(edit tx, edit changed.permits)
+  differing = changed.permits.keys().filter(id => stored.permits.get(id) != changed.permits[id])
+  judged = [judge(edit tx, stored), judge(edit tx, changed)]
+  (_, saved) = db_group.update_several(
+    edit tx,
+    Book { transformer: stored.transformer, permits: stored.permits },
+    (book, groups) => {
+      // A group is checked as it's added, so the book needs its permits first.
+      for id in differing { add_permit_group(edit groups, transformer_id, id, edit book) }
+      key = library_rows.book_key(transformer_id)
+      groups.add(key, edit book, declare_figures, found => is_sound(found, judged))
+    },
+    book => book = copy changed,
+  )
+
+  saved
+}
+
+// The library asks twice whether each book is sound, and an answer takes a whole simulation.
+type Judged { book: read Book, is_sound: Bool }
+
+fn judge(edit tx: Tx, book: Book) -> Judged {
+  // The database ends a transaction that's idle for 3 s, so don't run two simulations in a row.
+  _ = tx.one<Int>("select 1")
+  Judged { book, is_sound: book.is_sound() }
+}
+
+fn is_sound(book: Book, judged: [Judged]) -> Bool {
+  judged.first_where(known => known.book == book)?.is_sound else book.is_sound()
+}
+
+// A group's key can't be the temporary one that a book gives a new permit.
+fn give_ids_to_new_permits(edit tx: Tx, edit by_id: Map<Int, Permit>) {
+  for key in by_id.keys().filter(maps.is_temporary) {
+    permit = by_id.swap_remove(key) else panic("that's one of its keys")
+    by_id[db_group.next_id(edit tx, "permit (id)")] = permit
   }
 }
 
-// Saves the rest of a book, and fails unless the whole of it is sound. The log says if it wasn't
-// sound before.
-fn save_figures(edit tx: Tx, transformer_id: Int, before: Book, changed: Book) -> Book {
-  // The group judges the totals that it loads by the changed permits. If other minutes count now,
-  // that's a book which was never stored, so `before` is judged in its place, in the same words.
-  is_recounted = not changed.counts_same_minutes_as(before)
-  if is_recounted and not before.is_sound() {
-    Log.line(
-      "The stored rows of a group of transformer already break their rule. An older build, a migration or another program may have written them."
-    )
-  }
+fn add_permit_group(edit groups: db_group.Groups, transformer_id: Int, id: Int, edit book: Book) {
+  var found = copy book.permits.get(id)
+  groups.add(library_rows.permit_key(transformer_id, id), edit found, declare_permit, _ => true)
+  if found is some(permit) { book.permits[id] = permit }
+}
 
-  (_, saved) = db_group.update(
-    edit tx,
-    library_rows.book_key(transformer_id),
-    Book { transformer: changed.transformer, permits: changed.permits },
-    declare_figures,
-    book => (is_recounted and book != changed) or book.is_sound(),
-    book => book = changed,
-  )
-  saved
+fn declare_permit(edit permit: Permit?, edit group: db_group.Tables) {
+  group.row("permit (transformer_id, id)", edit permit)
+  group.lock_by(["transformer_id"])
 }
 
 fn declare_figures(edit book: Book, edit group: db_group.Tables) {

@@ -10,6 +10,10 @@ import server/row
 
 pub fn book_key(transformer_id: Int) -> db_group.Key { db_group.key(["{transformer_id}"]) }
 
+pub fn permit_key(transformer_id: Int, permit_id: Int) -> db_group.Key {
+  db_group.key(["{transformer_id}", "{permit_id}"])
+}
+
 // ## Accounts
 // The library's own lookups of a member can't be made in a transaction, so these read its table.
 
