@@ -50,48 +50,57 @@ pub fn open(edit tx: Tx, transformer: Transformer) -> Int {
   row.required(tx.one<Int>("select id from {transformers()} where name = {transformer.name}"))
 }
 
-// Locks a transformer's book, loads it, has `change` edit it for `member`, and saves the
-// difference. Returns the book as it's now stored.
-//
-// Besides the permits with minutes that count, the book has only the member's own pending ones, or
-// in a handover the recipient's, and the one that the change is about, with any that it has
-// replaced. The rest take no part in a change, and could pile up until it ran out of memory.
-pub fn update<E>(
-  edit tx: Tx,
-  transformer_id: Int,
-  member: Str,
-  deciding: Int?,
-  change: pure fn(edit Book, Signature) fails E | error.Error,
-  recipient: Str? = none,
-) -> Book {
-  claim if succeeds { keep_rules returned _ }
-  claim before keep_rules(_, signed, _) { signed.by == member }
+// Shows that this transaction has the lock of a transformer's book, which it keeps until it ends.
+pub type Lock { pub readonly transformer_id: Int }
 
-  lock(edit tx, transformer_id)
-  signature = Signature { by: member, at: Clock.now() }
-  needed = permits().where("""
-    status = 'approved' or counted_minutes > 0
-      or (status = 'pending' and coalesce(handed_to, requested_by) = {recipient else member})
-      or id = {deciding} or replaced_by = {deciding}
-    """)
+// The lock has to come before the permits, the accounts and the clock are read. The library only
+// takes it as part of an update, so this is an update of the transformer's row that changes
+// nothing.
+pub fn lock(edit tx: Tx, transformer_id: Int) -> Lock {
+  claim if succeeds { result.transformer_id == transformer_id }
 
-  before = load(edit tx, transformer_id, needed)
-  var changed = copy before
-  keep_rules(edit changed, signature, change)
-  save(edit tx, transformer_id, before, changed)
-}
-
-// Waits for the lock of the book's group, which is then held until the commit.
-pub fn lock(edit tx: Tx, transformer_id: Int) {
-  missing: Transformer? = none
+  not_loaded: Transformer? = none
   _ = db_group.update(
     edit tx,
     library_rows.book_key(transformer_id),
-    missing,
+    not_loaded,
     (transformer, group) => group.row("transformer (id)", edit transformer),
     _ => true,
     _ => {},
   )
+
+  Lock { transformer_id }
+}
+
+// The permits that a change needs, besides those with minutes that count. The rest take no part in
+// it, and could pile up until it ran out of memory.
+pub data Needs {
+  permit_id: Int? = none,   // the one that it's about
+  pending_of: Str? = none,  // a member whom it may give another, since they can only have so many
+}
+
+// Loads a book, has `change` edit it for `member`, and saves the difference. Returns the book as
+// it's now stored.
+pub fn update<E>(
+  edit tx: Tx,
+  locked: Lock,
+  member: Str,
+  needs: Needs,
+  change: pure fn(edit Book, Signature) fails E | error.Error,
+) -> Book {
+  claim if succeeds { keep_rules returned _ }
+  claim before keep_rules(_, signed, _) { signed.by == member }
+
+  signature = Signature { by: member, at: Clock.now() }
+  needed = permits().where("""
+    status = 'approved' or counted_minutes > 0 or id = {needs.permit_id}
+      or (status = 'pending' and coalesce(handed_to, requested_by) = {needs.pending_of})
+    """)
+
+  stored = load(edit tx, locked.transformer_id, needed)
+  var changed = copy stored
+  keep_rules(edit changed, signature, change)
+  save(edit tx, locked.transformer_id, stored, changed)
 }
 
 data RevisionRow is Row { until_minute: Int, replaced: Figures }

@@ -9,6 +9,7 @@ import ./accounts
 import ./book { Book, FailedStep, Request }
 import ./books
 import ./library_rows
+import ./permit_changes
 import ./permit_views { PermitView }
 import ./roles { Engineer, Requester }
 
@@ -44,11 +45,12 @@ fn approve(engineer: Engineer, edit tx: Tx, id: Int) -> Verdict {
   claim if succeeds { may_have_asked(engineer_id: engineer.id) returned false }
 
   transformer_id = books.transformer_id_of(edit tx, id)
+  locked = books.lock(edit tx, transformer_id)
   saved = books.update(
     edit tx,
-    transformer_id,
+    locked,
     engineer.id,
-    id,
+    books.Needs { permit_id: id },
     (book, signature) => book.approve(signature, id),
   )
 
@@ -88,12 +90,10 @@ fn refuse(engineer: Engineer, edit tx: Tx, id: Int, grounds: Grounds) -> PermitV
 
   claim if succeeds { Book.refuse returned _ }
 
-  transformer_id = books.transformer_id_of(edit tx, id)
-  _ = books.update(edit tx, transformer_id, engineer.id, id, (book, signature) => {
+  locked = permit_changes.lock(edit tx, id)
+  locked.update(edit tx, engineer.id, (book, signature) => {
     book.refuse(signature, id, grounds.reason)
   })
-
-  permit_views.find(edit tx, id)
 }
 
 // A withdrawal that doesn't fit saves nothing, unlike the desk's refusal of a permit.
@@ -119,12 +119,12 @@ fn withdraw(member: Requester, edit tx: Tx, id: Int, grounds: Grounds) -> Withdr
 
   claim if succeeds { (result is :done(_)) == (Book.withdraw returned _) }
 
-  transformer_id = books.transformer_id_of(edit tx, id)
-  _ = books.update(edit tx, transformer_id, member.id, id, (book, signature) => {
+  locked = permit_changes.lock(edit tx, id)
+  permit = locked.update(edit tx, member.id, (book, signature) => {
     book.withdraw(signature, member.is_engineer, id, grounds.reason)
   }) catch FailedStep(step) {
     return :over_limit(step)
   }
 
-  :done(permit_views.find(edit tx, id))
+  :done(permit)
 }

@@ -6,6 +6,7 @@ import server/verbs { Verbs }
 import ./book { Book }
 import ./books
 import ./library_rows { Account }
+import ./permit_changes
 import ./permit_views { PermitView }
 import ./roles { Requester, Role }
 
@@ -30,24 +31,12 @@ fn hand_over(member: Requester, edit tx: Tx, id: Int, handover: Handover) -> Per
 
   claim if succeeds { Book.hand_over returned _ }
 
-  // Until the book is locked, another handover could change whose account matters.
-  transformer_id = books.transformer_id_of(edit tx, id)
-  books.lock(edit tx, transformer_id)
+  locked = permit_changes.lock(edit tx, id)
   is_holder_disabled = books.is_holder_disabled(edit tx, id)
   recipient = id_if_eligible(library_rows.account_named(edit tx, handover.to))
-
-  _ = books.update(
-    edit tx,
-    transformer_id,
-    member.id,
-    id,
-    (book, signature) => book.hand_over(
-      signature, member.is_engineer, id, is_holder_disabled, recipient,
-    ),
-    recipient,
-  )
-
-  permit_views.find(edit tx, id)
+  locked.update(edit tx, member.id, pending_of: recipient, (book, signature) => {
+    book.hand_over(signature, member.is_engineer, id, is_holder_disabled, recipient)
+  })
 }
 
 fn id_if_eligible(found: Account?) -> Text? {

@@ -41,7 +41,7 @@ data NewPermit is Json {
 }
 
 fn request(requester: Requester, edit tx: Tx, new: NewPermit) -> Created<PermitView> {
-  claim before books.update(_, transformer_id, _, _, _) { transformer_id == new.transformer_id }
+  claim before books.update(_, changed, _, _, _) { changed.transformer_id == new.transformer_id }
   claim before Book.add_request(_, signed, start_minute, ambient, profile, replaces) {
     signed.by == requester.id
       and minutes.start_of(start_minute) == new.starts_at
@@ -58,7 +58,9 @@ fn request(requester: Requester, edit tx: Tx, new: NewPermit) -> Created<PermitV
     "must be a whole minute, from 1970 to 9998",
   )
 
-  saved = books.update(edit tx, new.transformer_id, requester.id, none, (book, signature) => {
+  locked = books.lock(edit tx, new.transformer_id)
+  needs = books.Needs { pending_of: requester.id }
+  saved = books.update(edit tx, locked, requester.id, needs, (book, signature) => {
     book.add_request(signature, start, new.ambient_c, new.profile, new.replaces)
   })
 

@@ -124,7 +124,7 @@ pub fn while_locked(transformer_id: Int, held: Duration, call: fn() -> Reply) ->
     },
     () => with db.Pool = db.new_pool(), db.Db = test_db.of_scene() {
       db.transaction_no_retry(tx => {
-        _ = books.update(edit tx, transformer_id, "", none, (_, _) => {})
+        _ = books.lock(edit tx, transformer_id)
         for _ in 0..held.seconds() {
           _ = tasks.sleep(1s)
           _ = tx.one<Int>("select 1")  // An idle transaction would be ended.

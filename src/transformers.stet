@@ -9,7 +9,7 @@ import server/owned
 import server/row_ids { Id }
 import server/verbs { Verbs }
 import ./book { Book, FailedStep, Transformer }
-import ./books { Transformers }
+import ./books { Needs, Transformers }
 import ./decisions
 import ./minutes { Minute, Year }
 import ./roles { AssetManager }
@@ -60,15 +60,16 @@ fn register(_: AssetManager, edit tx: Tx, transformer: Transformer) -> Created<R
 }
 
 fn revise(manager: AssetManager, edit tx: Tx, id: Int, transformer: Transformer) -> Response {
-  claim before books.update(_, changed, _, _, _) { changed == id }
+  claim before books.update(_, changed, _, _, _) { changed.transformer_id == id }
   claim before Book.revise(_, _, revised) { revised == transformer }
   claim if succeeds { (result.status == 204) == (Book.revise returned _) }
 
+  locked = books.lock(edit tx, id)
   _ = books.update(
     edit tx,
-    id,
+    locked,
     manager.id,
-    none,
+    Needs {},
     (book, signature) => book.revise(signature.at, transformer),
   ) catch FailedStep(step) {
     return decisions.over_limit(step)
@@ -78,15 +79,16 @@ fn revise(manager: AssetManager, edit tx: Tx, id: Int, transformer: Transformer)
 }
 
 fn set_budget(manager: AssetManager, edit tx: Tx, id: Int, year: Year, budget: Budget) -> Response {
-  claim before books.update(_, changed, _, _, _) { changed == id }
+  claim before books.update(_, changed, _, _, _) { changed.transformer_id == id }
   claim before Book.set_budget(_, for_year, given) { for_year == year and given == budget }
   claim if succeeds { (result.status == 204) == (Book.set_budget returned _) }
 
+  locked = books.lock(edit tx, id)
   _ = books.update(
     edit tx,
-    id,
+    locked,
     manager.id,
-    none,
+    Needs {},
     (book, _) => book.set_budget(year, budget),
   ) catch FailedStep(step) {
     return decisions.over_limit(step)
