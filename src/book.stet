@@ -363,7 +363,16 @@ pub fn Book.add_request(
 
 // Approves a permit and withdraws any that it replaces, unless the simulation of that end result
 // fails. The permit is then refused instead.
-pub fn Book.approve(edit self, signature: Signature, id: Int) {
+//
+// Someone who's lost a password is disabled, and comes back under a new name. `may_be_requester`
+// says that this engineer could be the permit's requester, back in that way.
+pub fn Book.approve(
+  edit self,
+  signature: Signature,
+  id: Int,
+  is_holder_disabled: Bool,
+  may_be_requester: Bool,
+) {
   claim never panics
   claim if succeeds and (old self).keeps_limits() { @keeps_limits() }
   claim succeeds
@@ -371,6 +380,8 @@ pub fn Book.approve(edit self, signature: Signature, id: Int) {
       and asked.status == :pending
       and asked.request.requested_by != signature.by
       and not asked.belongs_to(signature.by)
+      and not is_holder_disabled
+      and not may_be_requester
       and signature.at < minutes.start_of(asked.request.end())
       and if asked.request.replaces is some(replaced) {
         (old self).can_replace(replaced, asked.request, signature.at)
@@ -439,6 +450,20 @@ pub fn Book.approve(edit self, signature: Signature, id: Int) {
         "This permit and the one that it would replace have both begun, so the desk can't know which load was run."
       },
       code: "not_replaceable",
+    )
+  }
+
+  if is_holder_disabled {
+    fail error.conflict(
+      "The account that asked for this permit is disabled, so it has to be asked for again.",
+      code: "requester_disabled",
+    )
+  }
+
+  if may_be_requester {
+    fail error.conflict(
+      "The account that made this request is disabled, but an engineer whose account is older than the request can approve it.",
+      code: "requester_disabled",
     )
   }
 

@@ -44,6 +44,9 @@ pub fn revisions() -> sql.Rows<Revisions> { Revisions.rows().read_only() }
 pub fn yearly_budgets() -> sql.Rows<YearlyBudgets> { YearlyBudgets.rows().read_only() }
 pub fn yearly_aging() -> sql.Rows<YearlyAging> { YearlyAging.rows().read_only() }
 
+// Who has a permit, in a statement that reads `permits()`.
+pub const holder_id: Sql = "coalesce(permit.handed_to, permit.requested_by)"
+
 // Starts an empty book, and returns the transformer's id.
 pub fn open(edit tx: Tx, transformer: Transformer) -> Int {
   tx.insert(Transformers.rows(), transformer)
@@ -94,7 +97,7 @@ pub fn update<E>(
   signature = Signature { by: member, at: Clock.now() }
   needed = permits().where("""
     status = 'approved' or counted_minutes > 0 or id = {needs.permit_id}
-      or (status = 'pending' and coalesce(handed_to, requested_by) = {needs.pending_of})
+      or (status = 'pending' and {holder_id} = {needs.pending_of})
     """)
 
   stored = load(edit tx, locked.transformer_id, needed)
@@ -208,11 +211,4 @@ fn find_transformer(edit tx: Tx, id: Int) -> Transformer {
 
 pub fn transformer_id_of(edit tx: Tx, permit_id: Int) -> Int {
   error.found(tx.one<Int>("select transformer_id from {permits()} where id = {permit_id}"))
-}
-
-pub fn is_holder_disabled(edit tx: Tx, permit_id: Int) -> Bool {
-  member = error.found(
-    tx.one<Text>("select coalesce(handed_to, requested_by) from {permits()} where id = {permit_id}")
-  )
-  library_rows.is_disabled(edit tx, member)
 }

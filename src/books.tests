@@ -104,7 +104,7 @@ fn Mirror.ask(edit self, at: Int, member: Member, replaces: Filed? = none) {
 
 fn Mirror.approve(edit self, permit: Filed, member: Member) {
   @follow(permit.book, member.client.post("/permits/{permit.id}/approve", ""), book => {
-    book.approve(member.signature(), permit.key)
+    book.approve(member.signature(), permit.key, is_holder_disabled: false, may_be_requester: false)
     if book.permits[permit.key].status == :approved { 200 } else { 409 }
   })
 }

@@ -1,15 +1,16 @@
 // The routes with which an engineer decides on a permit, and with which one is withdrawn.
-import error
 import json { Json }
+import sql { Row }
 import server/db { Tx }
 import server/http { Response }
+import server/row
 import server/row_ids
 import server/verbs { Verbs }
 import ./accounts
 import ./book { Book, FailedStep, Request }
 import ./books
 import ./library_rows
-import ./permit_changes
+import ./permit_changes { LockedPermit }
 import ./permit_views { PermitView }
 import ./roles { Engineer, Requester }
 
@@ -39,45 +40,39 @@ pub fn over_limit(step: FailedStep) -> Response {
 }
 
 fn approve(engineer: Engineer, edit tx: Tx, id: Int) -> Verdict {
-  claim before Book.approve(_, signed, decided) { signed.by == engineer.id and decided == id }
+  claim before Book.approve(_, signed, decided, is_disabled, is_suspected) {
+    signed.by == engineer.id
+      and decided == id
+      and (any LockedPermit.is_holder_disabled(asked, _) returned found {
+        asked.id == id and found == is_disabled
+      })
+      and (any may_have_asked(_, suspect, asked) returned found {
+        suspect == engineer.id and asked.id == id and found == is_suspected
+      })
+  }
+
   claim if succeeds { Book.approve returned _ }
-  claim if succeeds { books.is_holder_disabled(permit_id: id) returned false }
-  claim if succeeds { may_have_asked(engineer_id: engineer.id) returned false }
 
-  transformer_id = books.transformer_id_of(edit tx, id)
-  locked = books.lock(edit tx, transformer_id)
-  saved = books.update(
-    edit tx,
-    locked,
-    engineer.id,
-    books.Needs { permit_id: id },
-    (book, signature) => book.approve(signature, id),
-  )
+  locked = permit_changes.lock(edit tx, id)
+  is_holder_disabled = locked.is_holder_disabled(edit tx)
+  may_be_requester = may_have_asked(edit tx, engineer.id, locked)
+  permit = locked.update(edit tx, engineer.id, (book, signature) => {
+    book.approve(signature, id, is_holder_disabled, may_be_requester)
+  })
 
-  // Someone who's lost a password comes back under a new name, and might be this engineer. These
-  // undo the decision, and come last so that a permit that's already decided says so.
-  if books.is_holder_disabled(edit tx, id) {
-    fail error.conflict(
-      "The account that asked for this permit is disabled, so it has to be asked for again.",
-      code: "requester_disabled",
-    )
-  }
-
-  if may_have_asked(edit tx, engineer.id, saved.permits[id].request) {
-    fail error.conflict(
-      "The account that made this request is disabled, but an engineer whose account is older than the request can approve it.",
-      code: "requester_disabled",
-    )
-  }
-
-  Verdict { permit: permit_views.find(edit tx, id) }
+  Verdict { permit }
 }
+
+data Origin is Row { requested_by: Text, requested_at: Moment }
 
 // Whether this engineer could be a disabled requester who's back under a new name. If their account
 // was already there when the permit was asked for, it's someone else's.
-fn may_have_asked(edit tx: Tx, engineer_id: Str, request: Request) -> Bool {
-  is_older = accounts.made_at(engineer_id) is some(made) and made < request.requested_at
-  not is_older and library_rows.is_disabled(edit tx, request.requested_by)
+fn may_have_asked(edit tx: Tx, engineer_id: Str, locked: LockedPermit) -> Bool {
+  origin = row.required(tx.one<Origin>("""
+    select requested_by, requested_at from {books.permits()} where id = {locked.id}
+    """))
+  is_older = accounts.made_at(engineer_id) is some(made) and made < origin.requested_at
+  not is_older and library_rows.is_disabled(edit tx, origin.requested_by)
 }
 
 type Reason = Text where not it.is_blank() and it.char_count() <= 1_000

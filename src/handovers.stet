@@ -4,9 +4,8 @@ import server/db { Tx }
 import server/http
 import server/verbs { Verbs }
 import ./book { Book }
-import ./books
 import ./library_rows { Account }
-import ./permit_changes
+import ./permit_changes { LockedPermit }
 import ./permit_views { PermitView }
 import ./roles { Requester, Role }
 
@@ -21,8 +20,8 @@ fn hand_over(member: Requester, edit tx: Tx, id: Int, handover: Handover) -> Per
     signed.by == member.id
       and is_engineer == member.is_engineer
       and handed == id
-      and (any books.is_holder_disabled(_, asked) returned found {
-        asked == id and found == is_disabled
+      and (any LockedPermit.is_holder_disabled(asked, _) returned found {
+        asked.id == id and found == is_disabled
       })
       and (any library_rows.account_named(_, name) returned named {
         name == handover.to and to == id_if_eligible(named)
@@ -32,7 +31,7 @@ fn hand_over(member: Requester, edit tx: Tx, id: Int, handover: Handover) -> Per
   claim if succeeds { Book.hand_over returned _ }
 
   locked = permit_changes.lock(edit tx, id)
-  is_holder_disabled = books.is_holder_disabled(edit tx, id)
+  is_holder_disabled = locked.is_holder_disabled(edit tx)
   recipient = id_if_eligible(library_rows.account_named(edit tx, handover.to))
   locked.update(edit tx, member.id, pending_of: recipient, (book, signature) => {
     book.hand_over(signature, member.is_engineer, id, is_holder_disabled, recipient)

@@ -25,8 +25,7 @@ pub fn named_permits() -> sql.Rows<NamedPermit> {
     select permit.*, holder.name as holder_name, decider.name as decider_name,
       withdrawer.name as withdrawer_name
     from {books.permits()}
-    join {members_sql.member_names()} holder
-      on holder.id = coalesce(permit.handed_to, permit.requested_by)
+    join {members_sql.member_names()} holder on holder.id = {books.holder_id}
     left join {members_sql.member_names()} decider on decider.id = permit.decided_by
     left join {members_sql.member_names()} withdrawer on withdrawer.id = permit.withdrawn_by
     """
