@@ -110,7 +110,8 @@ pub type Permit {
 
 pub Permit is Row
 
-// Whose permit it is. Its request goes on naming whoever asked, since they may never approve it.
+// A permit's holder is whoever has it now. Its requester is whoever asked for it, and stays on
+// record because they may never approve it.
 fn Permit.holder(self) -> Str {
   if @handed_to is some(member) { member } else { @request.requested_by }
 }

@@ -12,7 +12,7 @@ import ./books
 import ./library_rows
 import ./permit_changes { LockedPermit }
 import ./permit_views { PermitView }
-import ./roles { Engineer, Requester }
+import ./roles { Engineer, OperatorOrEngineer }
 
 pub fn add_routes(edit router: http.Router<Text>) {
   router.change("POST /permits/:id/approve", approve)
@@ -104,7 +104,7 @@ Withdrawal is http.Reply {
   }
 }
 
-fn withdraw(member: Requester, edit tx: Tx, id: Int, grounds: Grounds) -> Withdrawal {
+fn withdraw(member: OperatorOrEngineer, edit tx: Tx, id: Int, grounds: Grounds) -> Withdrawal {
   claim before Book.withdraw(_, signed, is_engineer, withdrawn, reason) {
     signed.by == member.id
       and is_engineer == member.is_engineer

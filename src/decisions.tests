@@ -215,7 +215,7 @@ test "an engineer who's invited again under a new name can't approve what they a
 }
 
 // The desk can't tell whether a disabled member has come back as someone else.
-test "a permit can be approved just while its requester's account is enabled" {
+test "a permit can be approved just while its holder's account is enabled" {
   (role, is_enabled_again) = (each("operator", "engineer"), each(false, true))
   with_server(() => {
     desk = open_desk()
@@ -237,7 +237,7 @@ test "a permit can be approved just while its requester's account is enabled" {
   })
 }
 
-test "a permit that's too hot isn't refused while its requester is disabled" {
+test "a permit that's too hot isn't refused while its holder is disabled" {
   with_server(() => {
     desk = desk_in_june()
     (id, olu_id) = (desk.ask("2040-07-01T12:00:00Z", 240, 80), member_id("olu"))

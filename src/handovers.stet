@@ -7,7 +7,7 @@ import ./book { Book }
 import ./library_rows { Account }
 import ./permit_changes { LockedPermit }
 import ./permit_views { PermitView }
-import ./roles { Requester, Role }
+import ./roles { OperatorOrEngineer, Role }
 
 pub fn add_routes(edit router: http.Router<Text>) {
   router.change("POST /permits/:id/hand-over", hand_over)
@@ -15,7 +15,7 @@ pub fn add_routes(edit router: http.Router<Text>) {
 
 data Handover is Json { to: Text }
 
-fn hand_over(member: Requester, edit tx: Tx, id: Int, handover: Handover) -> PermitView {
+fn hand_over(member: OperatorOrEngineer, edit tx: Tx, id: Int, handover: Handover) -> PermitView {
   claim before Book.hand_over(_, signed, is_engineer, handed, is_disabled, to) {
     signed.by == member.id
       and is_engineer == member.is_engineer

@@ -40,7 +40,7 @@ pub data PermitView {
   ambient_c: Ambient,
   profile: Profile,
   replaces: Int?,
-  requested_by: Text,
+  requested_by: Text,  // the holder, who may not be the requester
   requested_at: Moment,
   decided_by: Text?,
   decided_at: Moment?,

@@ -11,7 +11,7 @@ import ./books
 import ./minutes
 import ./overloads { Profile, StartMinute }
 import ./permit_views { NamedPermit, PermitView }
-import ./roles { Requester }
+import ./roles { OperatorOrEngineer }
 import ./thermal { Ambient }
 
 pub fn add_routes(edit router: http.Router<Text>) {
@@ -40,10 +40,10 @@ data NewPermit is Json {
   replaces: Int?,
 }
 
-fn request(requester: Requester, edit tx: Tx, new: NewPermit) -> Created<PermitView> {
+fn request(member: OperatorOrEngineer, edit tx: Tx, new: NewPermit) -> Created<PermitView> {
   claim before books.update(_, changed, _, _, _) { changed.transformer_id == new.transformer_id }
   claim before Book.add_request(_, signed, start_minute, ambient, profile, replaces) {
-    signed.by == requester.id
+    signed.by == member.id
       and minutes.start_of(start_minute) == new.starts_at
       and ambient == new.ambient_c
       and profile == new.profile
@@ -59,8 +59,8 @@ fn request(requester: Requester, edit tx: Tx, new: NewPermit) -> Created<PermitV
   )
 
   locked = books.lock(edit tx, new.transformer_id)
-  needs = books.Needs { pending_of: requester.id }
-  saved = books.update(edit tx, locked, requester.id, needs, (book, signature) => {
+  needs = books.Needs { pending_of: member.id }
+  saved = books.update(edit tx, locked, member.id, needs, (book, signature) => {
     book.add_request(signature, start, new.ambient_c, new.profile, new.replaces)
   })
 

@@ -286,7 +286,7 @@ test "a replacement can be replaced or withdrawn in turn, which brings nothing b
   })
 }
 
-test "the old permit stands if its replacement's requester is disabled" {
+test "the old permit stands if its replacement's holder is disabled" {
   with_server(() => {
     desk = desk_with_permit()
     id = hire("ann", "operator").post("/permits", replacing(1, an_hour_later())).int_at("id")

@@ -14,11 +14,11 @@ pub fn Role.of_rank(rank: Int) -> Role {
 }
 
 // Someone who may ask for a permit, withdraw one or hand one over.
-pub check Requester { pub readonly id: Text, pub readonly is_engineer: Bool }
+pub check OperatorOrEngineer { pub readonly id: Text, pub readonly is_engineer: Bool }
 
-pub Requester is verbs.Caller<Text> {
+pub OperatorOrEngineer is verbs.Caller<Text> {
   checks = names_except([:operator, :engineer])
-  fn admit(take by: SignedIn<Text>, _given: (), edit _tx: NoDatabase) -> Requester {
+  fn admit(take by: SignedIn<Text>, _given: (), edit _tx: NoDatabase) -> OperatorOrEngineer {
     claim if succeeds {
       (by.role == Int(Role.operator) or by.role == Int(Role.engineer)) and result.id == by.id
     }
@@ -26,7 +26,7 @@ pub Requester is verbs.Caller<Text> {
     claim if succeeds { result.is_engineer == (by.role == Int(Role.engineer)) }
 
     check_role(by, [:operator, :engineer])
-    Requester { id: by.id, is_engineer: Role.of_rank(by.role) == :engineer }
+    OperatorOrEngineer { id: by.id, is_engineer: Role.of_rank(by.role) == :engineer }
   }
 }
 
