@@ -4,7 +4,6 @@ import sql { Row }
 import server/db { Tx }
 import server/http { Response }
 import server/row
-import server/row_ids
 import server/verbs { Verbs }
 import ./accounts
 import ./book { Book, FailedStep, Request }
@@ -13,6 +12,7 @@ import ./library_rows
 import ./permit_changes { LockedPermit }
 import ./permit_views { PermitView }
 import ./roles { Engineer, OperatorOrEngineer }
+import ./verdicts { Verdict }
 
 pub fn add_routes(edit router: http.Router<Text>) {
   router.change("POST /permits/:id/approve", approve)
@@ -20,26 +20,7 @@ pub fn add_routes(edit router: http.Router<Text>) {
   router.change("POST /permits/:id/withdraw", withdraw)
 }
 
-// The desk's own refusal is saved, but is sent as a 409, so that no client takes it for an
-// approval.
-data Verdict { permit: PermitView }
-Verdict is row_ids.Searchable
-
-Verdict is http.Reply {
-  fn respond(take self) -> Response {
-    step = @permit.failed_step else return http.json(200, json.encode(@permit))
-    over_limit(step).as_saved_refusal()
-  }
-}
-
-data OverLimit is Json { error: Text, code: Text, failed_step: FailedStep }
-
-pub fn over_limit(step: FailedStep) -> Response {
-  body = OverLimit { error: step.explanation(), code: "over_limit", failed_step: step }
-  http.json(409, json.encode(body))
-}
-
-fn approve(engineer: Engineer, edit tx: Tx, id: Int) -> Verdict {
+fn approve(engineer: Engineer, edit tx: Tx, id: Int) -> Verdict<PermitView> {
   claim before Book.approve(_, signed, decided, is_disabled, is_suspected) {
     signed.by == engineer.id
       and decided == id
@@ -60,7 +41,7 @@ fn approve(engineer: Engineer, edit tx: Tx, id: Int) -> Verdict {
     book.approve(signature, id, is_holder_disabled, may_be_requester)
   })
 
-  Verdict { permit }
+  if permit.failed_step is some(step) { :refused(step) } else { :fits(permit) }
 }
 
 data Origin is Row { requested_by: Text, requested_at: Moment }
@@ -91,20 +72,12 @@ fn refuse(engineer: Engineer, edit tx: Tx, id: Int, grounds: Grounds) -> PermitV
   })
 }
 
-// A withdrawal that doesn't fit saves nothing, unlike the desk's refusal of a permit.
-type Withdrawal = done(PermitView) | over_limit(FailedStep)
-Withdrawal is row_ids.Searchable
-
-Withdrawal is http.Reply {
-  fn respond(take self) -> Response {
-    match self {
-      :done(permit) => http.json(200, json.encode(permit))
-      :over_limit(step) => over_limit(step)
-    }
-  }
-}
-
-fn withdraw(member: OperatorOrEngineer, edit tx: Tx, id: Int, grounds: Grounds) -> Withdrawal {
+fn withdraw(
+  member: OperatorOrEngineer,
+  edit tx: Tx,
+  id: Int,
+  grounds: Grounds,
+) -> Verdict<PermitView> {
   claim before Book.withdraw(_, signed, is_engineer, withdrawn, reason) {
     signed.by == member.id
       and is_engineer == member.is_engineer
@@ -112,14 +85,10 @@ fn withdraw(member: OperatorOrEngineer, edit tx: Tx, id: Int, grounds: Grounds) 
       and reason == grounds.reason
   }
 
-  claim if succeeds { (result is :done(_)) == (Book.withdraw returned _) }
+  claim if succeeds { (result is :fits(_)) == (Book.withdraw returned _) }
 
   locked = permit_changes.lock(edit tx, id)
-  permit = locked.update(edit tx, member.id, (book, signature) => {
+  verdicts.of(() => locked.update(edit tx, member.id, (book, signature) => {
     book.withdraw(signature, member.is_engineer, id, grounds.reason)
-  }) catch FailedStep(step) {
-    return :over_limit(step)
-  }
-
-  :done(permit)
+  }))
 }

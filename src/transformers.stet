@@ -4,17 +4,17 @@ import format { Flat }
 import json { Json }
 import sql { Row }
 import server/db { Page, Tx }
-import server/http { Created, Response, SignedIn }
+import server/http { Created, NoContent, SignedIn }
 import server/owned
 import server/row_ids { Id }
 import server/verbs { Verbs }
-import ./book { Book, FailedStep, Transformer }
+import ./book { Book, FailedStep, Signature, Transformer }
 import ./books { Needs, Transformers }
-import ./decisions
 import ./minutes { Minute, Year }
 import ./roles { AssetManager }
 import ./simulation { Budget }
 import ./timeline { Figures }
+import ./verdicts { Verdict }
 
 pub fn add_routes(edit router: http.Router<Text>) {
   router.read("GET /transformers", list)
@@ -59,42 +59,43 @@ fn register(_: AssetManager, edit tx: Tx, transformer: Transformer) -> Created<R
   Created(find(edit tx, id))
 }
 
-fn revise(manager: AssetManager, edit tx: Tx, id: Int, transformer: Transformer) -> Response {
+fn revise(
+  manager: AssetManager,
+  edit tx: Tx,
+  id: Int,
+  transformer: Transformer,
+) -> Verdict<NoContent> {
   claim before books.update(_, changed, _, _, _) { changed.transformer_id == id }
   claim before Book.revise(_, _, revised) { revised == transformer }
-  claim if succeeds { (result.status == 204) == (Book.revise returned _) }
+  claim if succeeds { (result is :fits(_)) == (Book.revise returned _) }
 
-  locked = books.lock(edit tx, id)
-  _ = books.update(
-    edit tx,
-    locked,
-    manager.id,
-    Needs {},
-    (book, signature) => book.revise(signature.at, transformer),
-  ) catch FailedStep(step) {
-    return decisions.over_limit(step)
-  }
-
-  http.empty(204)
+  change_figures(edit tx, manager, id, (book, signature) => book.revise(signature.at, transformer))
 }
 
-fn set_budget(manager: AssetManager, edit tx: Tx, id: Int, year: Year, budget: Budget) -> Response {
+fn set_budget(
+  manager: AssetManager,
+  edit tx: Tx,
+  id: Int,
+  year: Year,
+  budget: Budget,
+) -> Verdict<NoContent> {
   claim before books.update(_, changed, _, _, _) { changed.transformer_id == id }
   claim before Book.set_budget(_, for_year, given) { for_year == year and given == budget }
-  claim if succeeds { (result.status == 204) == (Book.set_budget returned _) }
+  claim if succeeds { (result is :fits(_)) == (Book.set_budget returned _) }
 
+  change_figures(edit tx, manager, id, (book, _) => book.set_budget(year, budget))
+}
+
+fn change_figures(
+  edit tx: Tx,
+  manager: AssetManager,
+  id: Int,
+  change: pure fn(edit Book, Signature) fails FailedStep | error.Error,
+) -> Verdict<NoContent> {
   locked = books.lock(edit tx, id)
-  _ = books.update(
-    edit tx,
-    locked,
-    manager.id,
-    Needs {},
-    (book, _) => book.set_budget(year, budget),
-  ) catch FailedStep(step) {
-    return decisions.over_limit(step)
-  }
-
-  http.empty(204)
+  verdicts.of(() => {
+    _ = books.update(edit tx, locked, manager.id, Needs {}, change)
+  })
 }
 
 fn find(edit tx: Tx, id: Int) -> Registered {
