@@ -47,6 +47,8 @@ pub fn yearly_aging() -> sql.Rows<YearlyAging> { YearlyAging.rows().read_only() 
 // Who has a permit, in a statement that reads `permits()`.
 pub const holder_id: Sql = "coalesce(permit.handed_to, permit.requested_by)"
 
+// ## Changing a book
+
 // Starts an empty book, and returns the transformer's id.
 pub fn open(edit tx: Tx, transformer: Transformer) -> Int {
   tx.insert(Transformers.rows(), transformer)
@@ -106,10 +108,7 @@ pub fn update<E>(
   save(edit tx, locked.transformer_id, stored, changed)
 }
 
-data RevisionRow is Row { until_minute: Int, replaced: Figures }
-data BudgetRow is Row { year: Int, budget: Budget }
-data PermitRow is Row { id: Int, permit: Permit }
-data AgingRow is Row { year: Int, aging: Aging }
+// ## Saving
 
 // Saves the difference, and fails unless the changed book is sound and reads back as it was saved.
 // The library logs it if the stored book wasn't sound.
@@ -173,6 +172,13 @@ fn declare_figures(edit book: Book, edit group: db_group.Tables) {
   group.rows("yearly_budget (transformer_id, year)", edit book.budgets)
   group.rows("yearly_aging (transformer_id, year)", edit book.aging)
 }
+
+// ## Loading
+
+pub data RevisionRow is Row { until_minute: Int, replaced: Figures }
+data BudgetRow is Row { year: Int, budget: Budget }
+data PermitRow is Row { id: Int, permit: Permit }
+data AgingRow is Row { year: Int, aging: Aging }
 
 // Loads a permit's book without locking it, and without any other permit that was refused, or
 // withdrawn with no minutes.

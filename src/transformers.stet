@@ -9,7 +9,7 @@ import server/owned
 import server/row_ids { Id }
 import server/verbs { Verbs }
 import ./book { Book, FailedStep, Signature, Transformer }
-import ./books { Needs, Transformers }
+import ./books { Needs, RevisionRow, Transformers }
 import ./minutes { Minute, Year }
 import ./roles { AssetManager }
 import ./simulation { Budget }
@@ -33,7 +33,6 @@ fn list(_: SignedIn<Text>, paging: owned.Wanted<100>) -> Page<Registered> {
 
 fn show(_: SignedIn<Text>, edit tx: Tx, id: Int) -> Registered { find(edit tx, id) }
 
-data RevisionRow is Row { until_minute: Minute, replaced: Figures }
 data Revision is Json { replaced: Flat<Figures>, until: Moment }
 
 fn list_revisions(
