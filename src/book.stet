@@ -116,25 +116,30 @@ fn Permit.holder(self) -> Str {
   if @handed_to is some(member) { member } else { @request.requested_by }
 }
 
-fn Permit.decided(self, status: Status, signature: Signature) -> Permit {
-  Permit {
-    request: @request,
-    handed_to: @handed_to,
-    status,
-    decided_by: signature.by,
-    decided_at: signature.at,
-  }
+fn Permit.decided(
+  self,
+  status: Status,
+  signature: Signature,
+  reason: Str? = none,
+  failed_step: AsText<FailedStep>? = none,
+) -> Permit {
+  Permit { ..self, status, decided_by: signature.by, decided_at: signature.at, reason, failed_step }
 }
 
-fn Permit.withdrawn(self, signature: Signature, counted_minutes: Size) -> Permit {
+fn Permit.withdrawn(
+  self,
+  signature: Signature,
+  counted_minutes: Size,
+  reason: Str? = none,
+  replaced_by: Int? = none,
+) -> Permit {
   Permit {
-    request: @request,
-    handed_to: @handed_to,
+    ..self,
     status: :withdrawn,
-    decided_by: @decided_by,
-    decided_at: @decided_at,
     withdrawn_by: signature.by,
     withdrawn_at: signature.at,
+    withdrawal_reason: reason,
+    replaced_by,
     counted_minutes,
   }
 }
@@ -473,10 +478,7 @@ pub fn Book.approve(
     :within_limits(aging) => {
       @permits[id] = permit.decided(:approved, signature)
       if displaced is some((replaced, kept)) {
-        @permits[replaced] = Permit {
-          ..@permits[replaced].withdrawn(signature, kept),
-          replaced_by: id,
-        }
+        @permits[replaced] = @permits[replaced].withdrawn(signature, kept, replaced_by: id)
       }
 
       @aging = aging
@@ -487,7 +489,7 @@ pub fn Book.approve(
     }
     :breached(breach) => {
       failed_step = AsText(FailedStep(breach, scenario))
-      @permits[id] = Permit { ..permit.decided(:refused, signature), failed_step }
+      @permits[id] = permit.decided(:refused, signature, failed_step: failed_step)
       proof same_counted_minutes(@permits.values(), (old @permits).values())
     }
   }
@@ -502,7 +504,7 @@ pub fn Book.refuse(edit self, signature: Signature, id: Int, reason: Str) {
     @permits[id].status == :refused and @permits[id].reason == reason
   }
 
-  @permits[id] = Permit { ..@pending_permit(id).decided(:refused, signature), reason }
+  @permits[id] = @pending_permit(id).decided(:refused, signature, reason)
   proof same_counted_minutes(@permits.values(), (old @permits).values())
 }
 
@@ -548,13 +550,13 @@ pub fn Book.withdraw(edit self, signature: Signature, is_engineer: Bool, id: Int
 
   match permit.status {
     :pending => {
-      @permits[id] = Permit { ..permit.withdrawn(signature, 0), withdrawal_reason: reason }
+      @permits[id] = permit.withdrawn(signature, 0, reason)
       proof same_counted_minutes(@permits.values(), (old @permits).values())
     }
     :approved => {
       kept = @minutes_kept(id, signature.at)
         else fail error.conflict("This permit's minutes have all begun.", code: "expired")
-      @permits[id] = Permit { ..permit.withdrawn(signature, kept), withdrawal_reason: reason }
+      @permits[id] = permit.withdrawn(signature, kept, reason)
       @simulate_again()
     }
     :refused | :withdrawn => fail already_decided(permit)
