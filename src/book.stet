@@ -232,15 +232,19 @@ fn Book.minutes_kept(self, id: Int, now: Moment) -> Size? {
   if current < span.start { 0 } else { current - span.start + 1 }
 }
 
-// The id of the permit that approving this one now would withdraw, and the minutes it would keep.
-fn Book.displaced_by(self, permit: Permit, now: Moment) -> (Int, Size)? {
-  if permit.status != :pending { return none }
-  replaced = try permit.request.replaces
-  kept = try @minutes_kept(replaced, now)
+// What approving a permit now would do to the one that it replaces.
+type Replacing =
+  | nothing
+  | withdraws(replaced: Int, kept: Size)
+  | old_one_is_gone  // It's withdrawn, or its minutes have all begun.
+  | both_have_begun
 
-  // Once both have begun, the desk can't know which of the two loads the crew ran.
-  if kept > 0 and permit.request.start_minute <= @current_minute(now) { return none }
-  (replaced, kept)
+fn Book.replacing(self, permit: Permit, now: Moment) -> Replacing {
+  if permit.status != :pending { return :nothing }
+  replaced = permit.request.replaces else return :nothing
+  kept = @minutes_kept(replaced, now) else return :old_one_is_gone
+  if kept > 0 and permit.request.start_minute <= @current_minute(now) { return :both_have_begun }
+  :withdraws(replaced, kept)
 }
 
 // The book as it would be if this permit were approved now. A withdrawn one stays as it is.
@@ -263,9 +267,16 @@ pub fn Book.supposing(self, id: Int, now: Moment) -> Book {
     }
   }
 
+  // So it's the book that `approve` judges.
+  claim identical(result, @as_if_approved(id, @replacing(@permits[id], now)))
+
+  @as_if_approved(id, @replacing(@permits[id], now))
+}
+
+fn Book.as_if_approved(self, id: Int, replacing: Replacing) -> Book {
   var supposed = copy self
   if @permits[id].status != :withdrawn { supposed.permits[id].status = :approved }
-  if @displaced_by(@permits[id], now) is some((replaced, kept)) {
+  if replacing is :withdraws(replaced, kept) {
     supposed.permits[replaced].status = :withdrawn
     supposed.permits[replaced].counted_minutes = kept
   }
@@ -340,7 +351,7 @@ pub fn Book.add_request(
     fail error.bad_request("A permit can't start in the past.", code: "in_the_past")
   }
 
-  if replaces is some(replaced) and @minutes_kept(replaced, at) != 0 {
+  if replaces is some(replaced) and not @is_approved_and_yet_to_begin(replaced, at) {
     fail error.conflict(
       "Only an approved permit on this transformer that hasn't begun can be replaced.",
       code: "not_replaceable",
@@ -367,6 +378,11 @@ pub fn Book.add_request(
   prove identical(counted_overloads(@permits.values()), counted_overloads((old @permits).values()))
 }
 
+fn Book.is_approved_and_yet_to_begin(self, id: Int, now: Moment) -> Bool {
+  permit = @permits.get(id) else return false
+  permit.status == :approved and @current_minute(now) < permit.request.start_minute
+}
+
 // Approves a permit and withdraws any that it replaces, unless the simulation of that end result
 // fails. The permit is then refused instead.
 //
@@ -382,24 +398,14 @@ pub fn Book.approve(
   claim never panics
   claim if succeeds and (old self).keeps_limits() { @keeps_limits() }
   claim succeeds
-    == ((old @permits).get(id) is some(asked)
-      and asked.status == :pending
-      and asked.request.requested_by != signature.by
-      and not asked.belongs_to(signature.by)
-      and not is_holder_disabled
-      and not may_be_requester
-      and signature.at < minutes.start_of(asked.request.end())
-      and if asked.request.replaces is some(replaced) {
-        (old self).can_replace(replaced, asked.request, signature.at)
-      })
-
+    == ((old self).may_approve(signature, id) and not is_holder_disabled and not may_be_requester)
   claim if succeeds { @has_only_decided(old self, id, signature) }
-  claim if succeeds
-      and @permits[id].status == :approved
-      and @permits[id].request.replaces is some(replaced) {
-    (old self).is_withdrawal((old @permits)[replaced], @permits[replaced], signature)
-      and @permits[replaced].replaced_by == id
-      and @permits[replaced].withdrawal_reason is none
+  claim if succeeds {
+    @permits[id].has_verdict_on((old self).supposing(id, signature.at))
+  }
+
+  claim if succeeds and @permits[id].status == :approved {
+    @has_withdrawn_any_replaced(old self, id, signature)
   }
 
   claim if succeeds { identical(@permits[id].request, (old @permits)[id].request) }
@@ -420,25 +426,40 @@ pub fn Book.approve(
     same_past_gives_same_steps(self, old self, minute)
   }
 
-  claim if succeeds {
-    @permits[id].status
-      == if (old self).supposing(id, signature.at).scenario().is_safe() {
-        Status.approved
-      } else {
-        Status.refused
-      }
-  }
+  permit = @pending_permit(id)
+  replacing = @replacing(permit, signature.at)
+  check_approvable(permit, signature, replacing, is_holder_disabled, may_be_requester)
 
-  claim if succeeds {
-    match @permits[id].failed_step {
-      none => @permits[id].status == :approved
-      some(step) => @permits[id].status == :refused
-        and (old self).supposing(id, signature.at).first_fails_at(step.value)
-        and step.value.shows_an_excess()
+  scenario = @as_if_approved(id, replacing).scenario()
+  match scenario.run() {
+    :within_limits(aging) => {
+      @permits[id] = permit.decided(:approved, signature)
+      if replacing is :withdraws(replaced, kept) {
+        @permits[replaced] = @permits[replaced].withdrawn(signature, kept, replaced_by: id)
+      }
+
+      @aging = aging
+      proof same_counted_minutes(
+        @permits.values(),
+        (old self).supposing(id, signature.at).permits.values(),
+      )
+    }
+    :breached(breach) => {
+      failed_step = AsText(FailedStep(breach, scenario))
+      @permits[id] = permit.decided(:refused, signature, failed_step: failed_step)
+      proof same_counted_minutes(@permits.values(), (old @permits).values())
     }
   }
+}
 
-  permit = @pending_permit(id)
+// These failures leave the permit pending, and the reply is the first that applies.
+fn check_approvable(
+  permit: Permit,
+  signature: Signature,
+  replacing: Replacing,
+  is_holder_disabled: Bool,
+  may_be_requester: Bool,
+) {
   if permit.request.requested_by == signature.by or permit.holder() == signature.by {
     fail error.forbidden("Another engineer has to approve your own permit.", code: "own_permit")
   }
@@ -447,14 +468,14 @@ pub fn Book.approve(
     fail error.conflict("This permit's minutes have all passed.", code: "expired")
   }
 
-  displaced = @displaced_by(permit, signature.at)
-  if permit.request.replaces is some(replaced) and displaced is none {
-    fail error.conflict(
-      if @minutes_kept(replaced, signature.at) is none {
-        "The permit that this would replace is withdrawn, or its minutes have all begun."
-      } else {
-        "This permit and the one that it would replace have both begun, so the desk can't know which load was run."
-      },
+  match replacing {
+    :nothing | :withdraws(_, _) => {}
+    :old_one_is_gone => fail error.conflict(
+      "The permit that this would replace is withdrawn, or its minutes have all begun.",
+      code: "not_replaceable",
+    )
+    :both_have_begun => fail error.conflict(
+      "This permit and the one that it would replace have both begun, so the desk can't know which load was run.",
       code: "not_replaceable",
     )
   }
@@ -471,27 +492,6 @@ pub fn Book.approve(
       "The account that made this request is disabled, but an engineer whose account is older than the request can approve it.",
       code: "requester_disabled",
     )
-  }
-
-  scenario = @supposing(id, signature.at).scenario()
-  match scenario.run() {
-    :within_limits(aging) => {
-      @permits[id] = permit.decided(:approved, signature)
-      if displaced is some((replaced, kept)) {
-        @permits[replaced] = @permits[replaced].withdrawn(signature, kept, replaced_by: id)
-      }
-
-      @aging = aging
-      proof same_counted_minutes(
-        @permits.values(),
-        (old self).supposing(id, signature.at).permits.values(),
-      )
-    }
-    :breached(breach) => {
-      failed_step = AsText(FailedStep(breach, scenario))
-      @permits[id] = permit.decided(:refused, signature, failed_step: failed_step)
-      proof same_counted_minutes(@permits.values(), (old @permits).values())
-    }
   }
 }
 

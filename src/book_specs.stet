@@ -168,6 +168,36 @@ spec fn Book.can_replace(self, id: Int, replacement: Request, now: Moment) -> Bo
       and @has_begun(replacement.start_minute, now))
 }
 
+spec fn Book.may_approve(self, signature: Signature, id: Int) -> Bool {
+  @permits.get(id) is some(asked)
+    and asked.status == :pending
+    and asked.request.requested_by != signature.by
+    and not asked.belongs_to(signature.by)
+    and signature.at < minutes.start_of(asked.request.end())
+    and if asked.request.replaces is some(replaced) {
+      @can_replace(replaced, asked.request, signature.at)
+    }
+}
+
+// It's approved if that book is safe, and otherwise refused with the first step that fails there.
+spec fn Permit.has_verdict_on(self, supposed: Book) -> Bool {
+  match @failed_step {
+    none => @status == :approved and supposed.scenario().is_safe()
+    some(step) => @status == :refused
+      and not supposed.scenario().is_safe()
+      and supposed.first_fails_at(step.value)
+      and step.value.shows_an_excess()
+  }
+}
+
+// Any permit that this one replaces has just been withdrawn, and names it in place of a reason.
+spec fn Book.has_withdrawn_any_replaced(self, before: Book, id: Int, signature: Signature) -> Bool {
+  replaced = @permits[id].request.replaces else return true
+  before.is_withdrawal(before.permits[replaced], @permits[replaced], signature)
+    and @permits[replaced].replaced_by == id
+    and @permits[replaced].withdrawal_reason is none
+}
+
 spec fn Book.may_withdraw(self, signature: Signature, is_engineer: Bool, id: Int) -> Bool {
   @permits.get(id) is some(permit)
     and (is_engineer or permit.belongs_to(signature.by))
