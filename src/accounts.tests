@@ -4,8 +4,8 @@ import tasks
 import server/scenarios { anonymous, as_user, day, kill, start, wait }
 import server/two_worlds
 import ./scenes {
-  code_of, disable, hire, member_id, send_invitation, accept_invitation, try_login, signed_in,
-  skip_to, with_server,
+  accept_invitation, code_of, disable, hire, member_id, send_invitation, signed_in, skip_to,
+  try_login, with_server,
 }
 
 // The test database accepts any client, so its password is empty.

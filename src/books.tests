@@ -11,7 +11,7 @@ import ./minutes
 import ./overloads { Profile, Segment }
 import ./scenes {
   desk_in_june, desk_with_permit, hire, open_desk, pass_on, permit_json, repair_json, replacing,
-  signed_in, skip_to, transformer_json, while_locked, with_server, withdraw,
+  run_sql, signed_in, skip_to, transformer_json, while_locked, with_server, withdraw,
 }
 import ./simulation { Hours }
 import ./thermal { Celsius, Ratings, Ratio }
@@ -321,11 +321,7 @@ test "a change that waits for the book is dated when it has it" {
 }
 
 // No request can read this permit any more, so one that succeeds can't have loaded it.
-fn spoil_permit(id: Int) {
-  with db.Pool = db.new_pool(), db.Db = test_db.of_scene() {
-    db.transaction(tx => tx.execute("update permit set profile = '[]' where id = {id}"))
-  }
-}
+fn spoil_permit(id: Int) { run_sql("update permit set profile = '[]' where id = {id}") }
 
 // Refused permits pile up for ever, and pending ones with the number of members.
 test "no change loads a refused permit or another member's pending one, unless it's about it" {
@@ -373,9 +369,7 @@ test "no change is saved to a book whose yearly totals don't match its permits" 
   with_server(() => {
     desk = open_desk()
     expect desk.approve(desk.ask("2027-03-01T12:00:00Z", 100, 80)).status() == 200
-    with db.Pool = db.new_pool(), db.Db = test_db.of_scene() {
-      db.transaction(tx => tx.execute("update yearly_aging set ms = ms - 1"))
-    }
+    run_sql("update yearly_aging set ms = ms - 1")
 
     expect desk.operator.post("/permits", permit_json(1, "2027-03-02T12:00:00Z", 1, 1)).status()
       == 500
@@ -399,9 +393,7 @@ test "a day's changes log no damage, but an approval does once a total is altere
     later = desk.ask_for_noon_on("2040-08-01")
     expect not has_logged_damage(since)
 
-    with db.Pool = db.new_pool(), db.Db = test_db.of_scene() {
-      db.transaction(tx => tx.execute("update yearly_aging set ms = ms - 1"))
-    }
+    run_sql("update yearly_aging set ms = ms - 1")
 
     expect desk.approve(later).status() == 200 and has_logged_damage(since)
   })
@@ -418,9 +410,7 @@ fn Damage.apply(self) {
     :budget_lowered => "update yearly_budget set hours = 1"
   }
 
-  with db.Pool = db.new_pool(), db.Db = test_db.of_scene() {
-    db.transaction(tx => tx.execute(statement))
-  }
+  run_sql(statement)
 }
 
 test "each kind of change logs damage exactly when the stored book has some" {

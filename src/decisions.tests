@@ -2,8 +2,8 @@ import keys { FakeKeys }
 import tasks
 import server/scenarios { wait }
 import ./scenes {
-  code_of, moment, too_hot, desk_in_june, disable, hire, member_id, open_desk, permit_json,
-  set_role, signed_in, transformer_json, while_locked, with_server,
+  code_of, desk_in_june, disable, hire, member_id, moment, open_desk, permit_json, set_role,
+  signed_in, too_hot, transformer_json, while_locked, with_server,
 }
 
 with scenarios, Keys, KeyChecks = FakeKeys.with_keys([("DATABASE_URL", "".bytes)])

@@ -1,16 +1,13 @@
 // Handing permits over, on README.md's transformer. Permit 1 is its first, which olu asked for.
 import keys { FakeKeys }
 import random
-import sql
 import tasks
-import server/db { Schema }
 import server/scenarios { TestClient, kill, start, wait }
 import server/test_db
-import ./database
-import ./main
 import ./scenes {
-  desk_in_june, Desk, accept_invitation, code_of, disable, pass_on, hire, member_id, open_desk,
-  repair_json, replacing, send_invitation, set_role, signed_in, while_locked, with_server, withdraw,
+  Desk, accept_invitation, code_of, desk_in_june, disable, hire, member_id, old_permit, open_desk,
+  pass_on, repair_json, replacing, run_sql, send_invitation, set_role, signed_in, while_locked,
+  with_old_database, with_server, withdraw,
 }
 
 with scenarios, Keys, KeyChecks = FakeKeys.with_keys([("DATABASE_URL", "".bytes)])
@@ -32,13 +29,11 @@ fn Desk.holder_of(self, id: Int) -> Text { @manager.get("/permits/{id}").text_at
 // The member then has this many more pending.
 fn pile_up(member: TestClient, count: Int) {
   id = ask(member)
-  with db.Pool = db.new_pool(), db.Db = test_db.of_scene() {
-    db.transaction(tx => tx.execute("""
-      insert into permit (transformer_id, requested_by, requested_at, start_minute, ambient_c, profile, status)
-      select transformer_id, requested_by, requested_at, start_minute, ambient_c, profile, status
-      from permit, generate_series(2, {count}::int) where id = {id}
-      """))
-  }
+  run_sql("""
+    insert into permit (transformer_id, requested_by, requested_at, start_minute, ambient_c, profile, status)
+    select transformer_id, requested_by, requested_at, start_minute, ambient_c, profile, status
+    from permit, generate_series(2, {count}::int) where id = {id}
+    """)
 }
 
 test "a permit that's handed over is the new member's, and otherwise as it was" {
@@ -425,26 +420,10 @@ test "whatever fails, a handover that's sent again with its key gets its answer"
 
 // These rows are as the build before handovers wrote them.
 test "a permit that was already stored is its requester's, and can be handed over" {
-  stored: [Sql] = [
-    "insert into st_member (id, name, login_name, stamp) values ('a', 'ann', 'ann', '')",
-    "insert into transformer values (1, 'T1', 140, 100, 70, 55, 25, 5, 180, 5)",
-    """
-      insert into permit
-      values (1, 1, 'a', now(), 37079280, 30, '[\{"minutes": 60, "extra_percent": 35}]', 'pending')
-      """,
-  ]
-
-  settings = ["ADMIN_NAME=root", "ADMIN_PASSWORD=root's password"]
-  test_db.run(
-    main.main,
-    database.Migrations.steps[..14],
-    settings: settings,
-    inserts: stored,
-    () => {
-      eva = hire("eva", "engineer")
-      before = eva.get("/permits/1")
-      expect before.text_at("requested_by") == "ann"
-      expect pass_on(eva, 1, "eva").body == before.body.replace(`"ann"`, `"eva"`)
-    },
-  )
+  with_old_database(14, [old_permit(1, "pending")], () => {
+    eva = hire("eva", "engineer")
+    before = eva.get("/permits/1")
+    expect before.text_at("requested_by") == "ann"
+    expect pass_on(eva, 1, "eva").body == before.body.replace(`"ann"`, `"eva"`)
+  })
 }

@@ -7,7 +7,7 @@ import server/access_test { Customer }
 import server/scenarios { wait }
 import server/test_db
 import ./scenes {
-  pass_on, hire, member_id, open_desk, permit_json, replacing, signed_in, transformer_json,
+  hire, member_id, open_desk, pass_on, permit_json, replacing, run_sql, signed_in, transformer_json,
   with_server, withdraw,
 }
 
@@ -44,15 +44,11 @@ test "a permit that's approved and refused at once gets just one decision" {
 test "the database itself refuses a self-approval" {
   with_server(() => {
     _ = open_desk().ask(noon, 10, 10)
-    with db.Pool = db.new_pool(), Db = test_db.of_scene() {
-      expect db.transaction(tx => {
-        tx.execute("update permit set status = 'approved', decided_by = requested_by")
-      }) fails error.Error { .. }
+    expect run_sql(
+      "update permit set status = 'approved', decided_by = requested_by"
+    ) fails error.Error { .. }
 
-      db.transaction(
-        tx => tx.execute("update permit set status = 'refused', decided_by = requested_by")
-      )
-    }
+    run_sql("update permit set status = 'refused', decided_by = requested_by")
   })
 }
 
@@ -60,15 +56,11 @@ test "the database itself refuses an approval by the member who was handed the p
   with_server(() => {
     desk = open_desk()
     expect pass_on(desk.operator, desk.ask(noon, 10, 10), "eva").status() == 200
-    with db.Pool = db.new_pool(), Db = test_db.of_scene() {
-      expect db.transaction(tx => {
-        tx.execute("update permit set status = 'approved', decided_by = handed_to")
-      }) fails error.Error { .. }
+    expect run_sql(
+      "update permit set status = 'approved', decided_by = handed_to"
+    ) fails error.Error { .. }
 
-      db.transaction(
-        tx => tx.execute("update permit set status = 'refused', decided_by = handed_to")
-      )
-    }
+    run_sql("update permit set status = 'refused', decided_by = handed_to")
   })
 }
 
@@ -82,11 +74,9 @@ test "the database itself refuses a second approved replacement of one permit" {
 
     expect desk.approve(2).status() == 200 and withdraw(desk.operator, 2).status() == 200
     eva = member_id("eva")
-    with db.Pool = db.new_pool(), Db = test_db.of_scene() {
-      expect db.transaction(tx => {
-        tx.execute("update permit set status = 'approved', decided_by = {eva} where id = 3")
-      }) fails error.Error { status: 409, .. }
-    }
+    expect run_sql(
+      "update permit set status = 'approved', decided_by = {eva} where id = 3"
+    ) fails error.Error { status: 409, .. }
   })
 }
 

@@ -1,12 +1,11 @@
 // Replacing permits, on README.md's transformer. Permit 1 is its first, on 1 July 2040 from noon.
 import keys { FakeKeys }
 import tasks
-import server/db
 import server/scenarios { move_clock }
 import server/test_db
 import ./scenes {
-  desk_in_june, Desk, code_of, desk_with_permit, disable, hire, moment, permit_json, repair_json,
-  replacing, too_hot, transformer_json, while_locked, with_server, withdraw,
+  Desk, code_of, desk_in_june, desk_with_permit, disable, hire, moment, permit_json, repair_json,
+  replacing, run_sql, too_hot, transformer_json, while_locked, with_server, withdraw,
 }
 
 with scenarios, Keys, KeyChecks = FakeKeys.with_keys([("DATABASE_URL", "".bytes)])
@@ -219,12 +218,8 @@ test "a replacement that an earlier build approved after both had begun keeps it
     id = desk.ask_for_noon_on("2040-07-01")
     desk.go_to("2040-07-01T13:00:00")
     expect withdraw(desk.engineer, 1).status() == 200 and desk.approve(id).status() == 200
-    with db.Pool = db.new_pool(), db.Db = test_db.of_scene() {
-      db.transaction(tx => {
-        tx.execute("update permit set replaced_by = {id}, withdrawal_reason = null where id = 1")
-        tx.execute("update permit set replaces = 1 where id = {id}")
-      })
-    }
+    run_sql("update permit set replaced_by = {id}, withdrawal_reason = null where id = 1")
+    run_sql("update permit set replaces = 1 where id = {id}")
 
     expect desk.review(id).json_at("overlaps") == `[{"id":1,"status":"withdrawn"}]`
     expect desk.manager.put("/transformers/1/budgets/2040", `{"hours":50}`).status() == 204

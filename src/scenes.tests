@@ -1,6 +1,7 @@
 // Helpers for tests that run the real server beside an empty database, on a simulated network and
 // clock. The clock starts just after 2027-03-01T09:00:00Z.
 import json
+import sql
 import tasks
 import time
 import server/db { Schema }
@@ -12,9 +13,11 @@ import ./database
 import ./main
 import ./thermal { Celsius }
 
-pub fn with_server(scene: fn()) {
+pub fn with_server(scene: fn()) { with_database(database.Migrations.steps, [], scene) }
+
+fn with_database(steps: [db.Step], rows: [Sql], scene: fn()) {
   settings = ["ADMIN_NAME=root", "ADMIN_PASSWORD=root's password"]
-  test_db.run(main.main, database.Migrations.steps, settings: settings, scene)
+  test_db.run(main.main, steps, settings: settings, inserts: rows, scene)
 }
 
 // The server is stopped meanwhile, so that years pass at no cost.
@@ -115,6 +118,15 @@ pub fn code_of(reply: Reply) -> Text { "{reply.status()} {reply.text_at("code")}
 
 pub fn Desk.status_of(self, id: Int) -> Text { @operator.get("/permits/{id}").text_at("status") }
 
+// ## The database
+
+// Writes to the database as another program would.
+pub fn run_sql(statement: sql.Statement) {
+  with db.Pool = db.new_pool(), db.Db = test_db.of_scene() {
+    db.transaction(tx => tx.execute(statement))
+  }
+}
+
 // Makes a call while another change, which takes this long, has the transformer's book.
 pub fn while_locked(transformer_id: Int, held: Duration, call: fn() -> Reply) -> Reply {
   (reply, _) = tasks.all(
@@ -135,6 +147,29 @@ pub fn while_locked(transformer_id: Int, held: Duration, call: fn() -> Reply) ->
 
   reply
 }
+
+// Starts the server on what an older build left after this many migrations: the members ann and bo,
+// whose ids are a and b, README.md's transformer, and these rows.
+pub fn with_old_database(migrations: Int, rows: [Sql], scene: fn()) {
+  usual: [Sql] = [
+    "insert into st_member (id, name, login_name, stamp) values ('a', 'ann', 'ann', ''), ('b', 'bo', 'bo', '')",
+    "insert into transformer values (1, 'T1', 140, 100, 70, 55, 25, 5, 180, 5)",
+  ]
+
+  with_database(database.Migrations.steps[..migrations], usual + rows, scene)
+}
+
+// README.md's first permit, which ann asked for, in the columns that every build has had.
+pub fn old_permit(id: Int, status: Str, decided_by: Str? = none) -> Sql {
+  """
+    insert into permit values ({id}, 1, 'a', now(), 37079280, 30,
+      '[\{"minutes": 60, "extra_percent": 35}, \{"minutes": 180, "extra_percent": 45}]',
+      {status}, {decided_by}, case when {decided_by is not none} then now() end)
+    """
+}
+
+// The total that older builds stored for that permit.
+pub const old_aging: Sql = "insert into yearly_aging values (1, 2040, 18071845)"
 
 // ## README.md's first permit
 

@@ -1,14 +1,11 @@
 // What a revision does to the past and the future, on README.md's transformer and its first permit.
 import keys { FakeKeys }
 import tasks
-import server/db { Schema }
 import server/scenarios { Reply, anonymous, move_clock, wait }
 import server/test_db
-import ./database
-import ./main
 import ./scenes {
-  Desk, desk_with_permit, failed_step, hire, moment, open_desk, too_hot, transformer_json,
-  while_locked, with_server,
+  Desk, desk_with_permit, failed_step, hire, moment, old_aging, old_permit, open_desk, too_hot,
+  transformer_json, while_locked, with_old_database, with_server,
 }
 
 with scenarios, Keys, KeyChecks = FakeKeys.with_keys([("DATABASE_URL", "".bytes)])
@@ -211,20 +208,7 @@ test "whatever fails, a revision is saved with the figures that it replaced, or 
 
 // These rows are as the build before revisions wrote them.
 test "a transformer that was already stored has had its figures all along, and keeps its totals" {
-  earlier_steps = database.Migrations.steps[..11]
-  stored: [Sql] = [
-    "insert into st_member (id, name, login_name, stamp) values ('a', 'a', 'a', ''), ('b', 'b', 'b', '')",
-    "insert into transformer values (1, 'T1', 140, 100, 70, 55, 25, 5, 180, 5)",
-    """
-      insert into permit values (1, 1, 'a', now(), 37079280, 30,
-        '[\{"minutes": 60, "extra_percent": 35}, \{"minutes": 180, "extra_percent": 45}]',
-        'approved', 'b', now())
-      """,
-    "insert into yearly_aging values (1, 2040, 18071845)",
-  ]
-
-  settings = ["ADMIN_NAME=root", "ADMIN_PASSWORD=root's password"]
-  test_db.run(main.main, earlier_steps, settings: settings, inserts: stored, () => {
+  with_old_database(11, [old_permit(1, "approved", "b"), old_aging], () => {
     var desk = Desk {
       operator: hire("olu", "operator"),
       engineer: hire("eva", "engineer"),

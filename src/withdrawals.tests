@@ -1,16 +1,13 @@
 // Withdrawing permits, on README.md's transformer. Permit 1 is its first, on 1 July 2040 from noon.
 import json
 import keys { FakeKeys }
-import sql
 import tasks
-import server/db { Schema }
 import server/scenarios { kill, move_clock, start }
 import server/test_db
-import ./database
-import ./main
 import ./scenes {
-  desk_in_june, code_of, desk_with_permit, failed_step, hire, moment, permit_json, repair_json,
-  signed_in, transformer_json, while_locked, with_server, withdraw,
+  code_of, desk_in_june, desk_with_permit, failed_step, hire, moment, old_aging, old_permit,
+  permit_json, repair_json, signed_in, transformer_json, while_locked, with_old_database,
+  with_server, withdraw,
 }
 
 with scenarios, Keys, KeyChecks = FakeKeys.with_keys([("DATABASE_URL", "".bytes)])
@@ -235,36 +232,22 @@ test "a permit that's approved and withdrawn at once ends up withdrawn, and take
 
 // These rows are as the build before withdrawals wrote them.
 test "permits that were already stored stay as they are, and can be withdrawn" {
-  stored: [Sql] = [
-    "insert into st_member (id, name, login_name, stamp) values ('a', 'a', 'a', ''), ('b', 'b', 'b', '')",
-    "insert into transformer values (1, 'T1', 140, 100, 70, 55, 25, 5, 180, 5)",
-    """
-      insert into permit select id, 1, 'a', now(), 37079280, 30,
-        '[\{"minutes": 60, "extra_percent": 35}, \{"minutes": 180, "extra_percent": 45}]',
-        status, decided_by
-      from (values (1, 'approved', 'b'), (2, 'refused', 'a'), (3, 'pending', null))
-        as old (id, status, decided_by)
-      """,
-    "insert into yearly_aging values (1, 2040, 18071845)",
+  rows = [
+    old_permit(1, "approved", "b"),
+    old_permit(2, "refused", "a"),
+    old_permit(3, "pending"),
+    old_aging,
   ]
+  with_old_database(12, rows, () => {
+    eva = hire("eva", "engineer")
+    listed = eva.get("/permits")
+    expect [0, 1, 2].map(i => listed.text_at("items.{i}.status"))
+      == ["approved", "refused", "pending"]
+    expect not listed.contains("counted_minutes") and not listed.contains("replace")
 
-  settings = ["ADMIN_NAME=root", "ADMIN_PASSWORD=root's password"]
-  test_db.run(
-    main.main,
-    database.Migrations.steps[..12],
-    settings: settings,
-    inserts: stored,
-    () => {
-      eva = hire("eva", "engineer")
-      listed = eva.get("/permits")
-      expect [0, 1, 2].map(i => listed.text_at("items.{i}.status"))
-        == ["approved", "refused", "pending"]
-      expect not listed.contains("counted_minutes") and not listed.contains("replace")
-
-      expect withdraw(eva, 3).status() == 200
-      expect test_db.rows("select ms from yearly_aging") == [["18071845"]]
-      expect withdraw(eva, 1).text_at("decided_by") == "b"
-      expect test_db.rows("select ms from yearly_aging").is_empty()
-    },
-  )
+    expect withdraw(eva, 3).status() == 200
+    expect test_db.rows("select ms from yearly_aging") == [["18071845"]]
+    expect withdraw(eva, 1).text_at("decided_by") == "bo"
+    expect test_db.rows("select ms from yearly_aging").is_empty()
+  })
 }
