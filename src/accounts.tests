@@ -4,8 +4,8 @@ import tasks
 import server/scenarios { anonymous, as_user, day, kill, start, wait }
 import server/two_worlds
 import ./scenes {
-  accept_invitation, code_of, disable, hire, member_id, send_invitation, signed_in, skip_to,
-  try_login, with_server,
+  DeskClient, accept_invitation, code_of, disable, hire, member_id, send_invitation, signed_in,
+  skip_to, try_login, with_server,
 }
 
 // The test database accepts any client, so its password is empty.

@@ -10,8 +10,8 @@ import ./book { FailedStep }
 import ./minutes
 import ./overloads { Profile, Segment }
 import ./scenes {
-  desk_in_june, desk_with_permit, hire, open_desk, pass_on, permit_json, repair_json, replacing,
-  run_sql, signed_in, skip_to, transformer_json, while_locked, with_server, withdraw,
+  DeskClient, desk_in_june, desk_with_permit, hire, noon, open_desk, permit_json, repair_json,
+  replacing, run_sql, signed_in, skip_to, transformer_json, while_locked, with_server,
 }
 import ./simulation { Hours }
 import ./thermal { Celsius, Ratings, Ratio }
@@ -103,7 +103,7 @@ fn Mirror.ask(edit self, at: Int, member: Member, replaces: Filed? = none) {
 }
 
 fn Mirror.approve(edit self, permit: Filed, member: Member) {
-  @follow(permit.book, member.client.post("/permits/{permit.id}/approve", ""), book => {
+  @follow(permit.book, member.client.approve(permit.id), book => {
     book.approve(member.signature(), permit.key, is_holder_disabled: false, may_be_requester: false)
     if book.permits[permit.key].status == :approved { 200 } else { 409 }
   })
@@ -111,8 +111,7 @@ fn Mirror.approve(edit self, permit: Filed, member: Member) {
 
 fn Mirror.refuse(edit self, permit: Filed, member: Member) {
   reason = "Reason \"{@rng.below(100)}\" °"
-  body = json.object().put("reason", reason).finish()
-  @follow(permit.book, member.client.post("/permits/{permit.id}/refuse", body), book => {
+  @follow(permit.book, member.client.refuse(permit.id, reason), book => {
     book.refuse(member.signature(), permit.key, reason)
     200
   })
@@ -128,7 +127,7 @@ fn Mirror.replace(edit self, permit: Filed, member: Member) {
 }
 
 fn Mirror.withdraw(edit self, permit: Filed, member: Member) {
-  @follow(permit.book, withdraw(member.client, permit.id), book => {
+  @follow(permit.book, member.client.withdraw(permit.id), book => {
     book.withdraw(member.signature(), true, permit.key, "The job moved.")
     200
   })
@@ -136,7 +135,7 @@ fn Mirror.withdraw(edit self, permit: Filed, member: Member) {
 
 fn Mirror.hand_over(edit self, permit: Filed, member: Member) {
   to = copy @engineers[@rng.below(2)].name
-  @follow(permit.book, pass_on(member.client, permit.id, to), book => {
+  @follow(permit.book, member.client.hand_over(permit.id, to), book => {
     book.hand_over(member.signature(), true, permit.key, false, to)
     200
   })
@@ -306,14 +305,14 @@ test "the server agrees with plain books, through changes of every kind and rest
 
 test "a change that waits for the book is dated when it has it" {
   (path, body, field) = each(
-    ("/permits", permit_json(1, "2027-03-01T12:00:00Z", 10, 10), "requested_at"),
+    ("/permits", permit_json(1, noon, 10, 10), "requested_at"),
     ("/permits/1/approve", Text(""), "decided_at"),
     ("/permits/1/refuse", Text(`{"reason":"no"}`), "decided_at"),
   )
 
   with_server(() => {
     desk = open_desk()
-    _ = desk.ask("2027-03-01T12:00:00Z", 10, 10)
+    _ = desk.ask(noon, 10, 10)
     free_at = Clock.now() + 20s
     reply = while_locked(desk.transformer_id, 20s, () => desk.engineer.post(path, body))
     expect free_at <= json.decode<Moment>(reply.json_at(field)) <= Clock.now()
@@ -328,10 +327,10 @@ test "no change loads a refused permit or another member's pending one, unless i
   with_server(() => {
     desk = open_desk()
     (eva, ed, mia) = (desk.engineer, hire("ed", "engineer"), desk.manager)
-    body = permit_json(1, "2027-03-01T12:00:00Z", 10, 10)
+    body = permit_json(1, noon, 10, 10)
     refused = ed.post("/permits", body).int_at("id")
     pending = desk.operator.post("/permits", body).int_at("id")
-    expect eva.post("/permits/{refused}/refuse", `{"reason":"no"}`).status() == 200
+    expect eva.refuse(refused, "no").status() == 200
 
     // A review lists the pending permits that overlap, so it has to load those.
     spoil_permit(refused)
@@ -343,7 +342,7 @@ test "no change loads a refused permit or another member's pending one, unless i
       expect eva.post("/permits/{id}/{decision}", sent).status() == 200
     }
 
-    expect pass_on(ed, ed.post("/permits", body).int_at("id"), "eva").status() == 200
+    expect ed.hand_over(ed.post("/permits", body).int_at("id"), "eva").status() == 200
     expect mia.put("/transformers/1", transformer_json("T2")).status() == 204
     expect mia.put("/transformers/1/budgets/2027", `{"hours":50}`).status() == 204
     for id in [refused, pending] { expect desk.approve(id).status() == 500 }
@@ -353,22 +352,22 @@ test "no change loads a refused permit or another member's pending one, unless i
 test "no change or review loads another permit that was withdrawn with no minutes" {
   with_server(() => {
     desk = open_desk()
-    ids = List.filled_by(3, _ => desk.ask("2027-03-01T12:00:00Z", 10, 10))
+    ids = List.filled_by(3, _ => desk.ask(noon, 10, 10))
     expect desk.approve(ids[0]).status() == 200
     for id in ids[..2] {
-      expect withdraw(desk.operator, id).status() == 200
+      expect desk.operator.withdraw(id).status() == 200
       spoil_permit(id)
     }
 
     expect desk.review(ids[2]).status() == 200 and desk.approve(ids[2]).status() == 200
-    expect withdraw(desk.operator, ids[2]).status() == 200
+    expect desk.operator.withdraw(ids[2]).status() == 200
   })
 }
 
 test "no change is saved to a book whose yearly totals don't match its permits" {
   with_server(() => {
     desk = open_desk()
-    expect desk.approve(desk.ask("2027-03-01T12:00:00Z", 100, 80)).status() == 200
+    expect desk.approve(desk.ask(noon, 100, 80)).status() == 200
     run_sql("update yearly_aging set ms = ms - 1")
 
     expect desk.operator.post("/permits", permit_json(1, "2027-03-02T12:00:00Z", 1, 1)).status()
@@ -383,11 +382,11 @@ test "a day's changes log no damage, but an approval does once a total is altere
     (olu, mia, since) = (desk.operator, desk.manager, checkpoint())
     expect desk.approve(desk.ask_for_noon_on("2040-07-01")).status() == 200
     moved = olu.post("/permits", replacing(1, repair_json("2040-07-01T13:00:00"))).int_at("id")
-    expect desk.approve(moved).status() == 200 and withdraw(olu, moved).status() == 200
+    expect desk.approve(moved).status() == 200 and olu.withdraw(moved).status() == 200
     expect desk.approve(desk.ask_for_noon_on("2040-07-01")).status() == 200
     other = desk.ask_for_noon_on("2040-07-02")
-    expect pass_on(olu, other, "eva").status() == 200
-    expect desk.engineer.post("/permits/{other}/refuse", `{"reason":"no"}`).status() == 200
+    expect olu.hand_over(other, "eva").status() == 200
+    expect desk.engineer.refuse(other, "no").status() == 200
     expect mia.put("/transformers/1", transformer_json("T1", limit: "139")).status() == 204
     expect mia.put("/transformers/1/budgets/2040", `{"hours":50}`).status() == 204
     later = desk.ask_for_noon_on("2040-08-01")

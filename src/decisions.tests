@@ -2,13 +2,11 @@ import keys { FakeKeys }
 import tasks
 import server/scenarios { wait }
 import ./scenes {
-  code_of, desk_in_june, disable, hire, member_id, moment, open_desk, permit_json, set_role,
-  signed_in, too_hot, transformer_json, while_locked, with_server,
+  DeskClient, code_of, desk_in_june, disable, hire, member_id, moment, noon, open_desk, permit_json,
+  set_role, signed_in, too_hot, transformer_json, while_locked, with_server,
 }
 
 with scenarios, Keys, KeyChecks = FakeKeys.with_keys([("DATABASE_URL", "".bytes)])
-
-const noon: Str = "2027-03-01T12:00:00Z"
 
 test "an engineer approves a safe permit, and that's final" {
   with_server(() => {
@@ -17,7 +15,7 @@ test "an engineer approves a safe permit, and that's final" {
     approved = desk.approve(id)
     expect approved.text_at("status") == "approved" and approved.text_at("decided_by") == "eva"
     expect desk.approve(id).text_at("code") == "already_decided"
-    expect desk.engineer.post("/permits/{id}/refuse", `{"reason":"no"}`).status() == 409
+    expect desk.engineer.refuse(id, "no").status() == 409
     expect desk.operator.get("/permits/{id}").body == approved.body
     expect desk.approve(99).status() == 404
   })
@@ -27,8 +25,8 @@ test "an engineer refuses a permit, which then takes up no room" {
   with_server(() => {
     desk = open_desk()
     id = desk.ask(noon, 102, 80)
-    expect desk.engineer.post("/permits/{id}/refuse", `{"reason":" "}`).status() == 400
-    refused = desk.engineer.post("/permits/{id}/refuse", `{"reason":"Use the spare."}`)
+    expect desk.engineer.refuse(id, " ").status() == 400
+    refused = desk.engineer.refuse(id, "Use the spare.")
     expect refused.text_at("status") == "refused" and refused.text_at("reason") == "Use the spare."
     expect desk.approve(id).text_at("code") == "already_decided"
     expect desk.approve(desk.ask(noon, 102, 80)).status() == 200
@@ -40,8 +38,7 @@ test "a reason has at most 1,000 characters" {
     desk = desk_in_june()
     id = desk.ask_for_noon_on("2040-07-01")
     for (length, status) in [(1_001, 400), (1_000, 200)] {
-      body = json.object().put("reason", "é".repeat(length)).finish()
-      expect desk.engineer.post("/permits/{id}/refuse", body).status() == status
+      expect desk.engineer.refuse(id, "é".repeat(length)).status() == status
     }
   })
 }
@@ -50,8 +47,8 @@ test "only engineers decide" {
   with_server(() => {
     id = open_desk().ask(noon, 10, 10)
     member = hire("ann", each("operator", "asset_manager", "admin"))
-    expect member.post("/permits/{id}/approve", "").status() == 403
-    expect member.post("/permits/{id}/refuse", `{"reason":"no"}`).status() == 403
+    expect member.approve(id).status() == 403
+    expect member.refuse(id, "no").status() == 403
   })
 }
 
@@ -61,7 +58,7 @@ test "an engineer can't approve their own permit, but another can" {
     id = desk.engineer.post("/permits", permit_json(desk.transformer_id, noon, 10, 10)).int_at("id")
     own = desk.approve(id)
     expect own.status() == 403 and own.text_at("code") == "own_permit"
-    expect hire("ed", "engineer").post("/permits/{id}/approve", "").text_at("status") == "approved"
+    expect hire("ed", "engineer").approve(id).text_at("status") == "approved"
   })
 }
 
@@ -70,8 +67,8 @@ test "an operator who becomes an engineer can't approve what they asked for, but
     id = open_desk().ask(noon, 10, 10)
     set_role("olu", "engineer")
     olu = signed_in("olu")
-    expect olu.post("/permits/{id}/approve", "").text_at("code") == "own_permit"
-    expect olu.post("/permits/{id}/refuse", `{"reason":"no"}`).text_at("status") == "refused"
+    expect olu.approve(id).text_at("code") == "own_permit"
+    expect olu.refuse(id, "no").text_at("status") == "refused"
   })
 }
 
@@ -82,7 +79,7 @@ test "an engineer who loses that role can't approve with a session from before" 
     expect desk.approve(first).status() == 200
     set_role("eva", "operator")
     expect desk.approve(second).status() == 401
-    expect signed_in("eva").post("/permits/{second}/approve", "").status() == 403
+    expect signed_in("eva").approve(second).status() == 403
     expect desk.status_of(second) == "pending" and desk.status_of(first) == "approved"
   })
 }
@@ -148,7 +145,7 @@ test "a permit can be approved after it starts, but not after it ends" {
     expect desk.approve(short).text_at("code") == "expired"
     expect desk.approve(long).status() == 200
     expect desk.status_of(short) == "pending"
-    expect desk.engineer.post("/permits/{short}/refuse", `{"reason":"late"}`).status() == 200
+    expect desk.engineer.refuse(short, "late").status() == 200
   })
 }
 
@@ -157,8 +154,7 @@ test "of overlapping permits that are approved at once, only as many pass as are
     desk = open_desk()
     (engineers, ids) =
       ([desk.engineer, hire("ed", "engineer")], List.filled_by(6, _ => desk.ask(noon, 102, 40)))
-    statuses =
-      tasks.map_index(6, i => engineers[i % 2].post("/permits/{ids[i]}/approve", "").status())
+    statuses = tasks.map_index(6, i => engineers[i % 2].approve(ids[i]).status())
     expect statuses.sorted() == [200, 200, 409, 409, 409, 409]
     expect desk.operator.get("/permits?status=approved").int_at("items.size") == 2
   })
@@ -169,8 +165,8 @@ test "a retried approval gets its answer, even if a reply is lost" {
     desk = open_desk()
     (minutes, status, code) = each((102, "approved", 200), (103, "refused", 409))
     (id, eva) = (desk.ask(noon, minutes, 80), desk.engineer.with_header("idempotency-key", "k"))
-    _ = simulate(only: [:lost_reply], () => eva.post("/permits/{id}/approve", ""))
-    again = eva.post("/permits/{id}/approve", "")
+    _ = simulate(only: [:lost_reply], () => eva.approve(id))
+    again = eva.approve(id)
     expect again.status() == code and again.contains("failed_step") == (code == 409)
     expect desk.status_of(id) == status
   })
@@ -209,7 +205,7 @@ test "an engineer who's invited again under a new name can't approve what they a
     desk = open_desk()
     id = desk.engineer.post("/permits", permit_json(desk.transformer_id, noon, 10, 10)).int_at("id")
     disable("eva", "engineer")
-    _ = hire("eva2", "engineer").post("/permits/{id}/approve", "")
+    _ = hire("eva2", "engineer").approve(id)
     expect desk.status_of(id) == "pending"
   })
 }
@@ -229,7 +225,7 @@ test "a permit can be approved just while its holder's account is enabled" {
       expect desk.approve(ids[1]).status() == 200
     } else {
       expect desk.approve(ids[1]).text_at("code") == "requester_disabled"
-      expect desk.engineer.post("/permits/{ids[1]}/refuse", `{"reason":"no"}`).status() == 200
+      expect desk.engineer.refuse(ids[1], "no").status() == 200
     }
 
     expect desk.approve(ids[0]).text_at("code") == "already_decided"

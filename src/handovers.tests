@@ -5,9 +5,9 @@ import tasks
 import server/scenarios { TestClient, kill, start, wait }
 import server/test_db
 import ./scenes {
-  Desk, accept_invitation, code_of, desk_in_june, disable, hire, member_id, old_permit, open_desk,
-  pass_on, repair_json, replacing, run_sql, send_invitation, set_role, signed_in, while_locked,
-  with_old_database, with_server, withdraw,
+  Desk, DeskClient, accept_invitation, code_of, desk_in_june, disable, hire, member_id, old_permit,
+  open_desk, repair_json, replacing, run_sql, send_invitation, set_role, signed_in, while_locked,
+  with_old_database, with_server,
 }
 
 with scenarios, Keys, KeyChecks = FakeKeys.with_keys([("DATABASE_URL", "".bytes)])
@@ -40,7 +40,7 @@ test "a permit that's handed over is the new member's, and otherwise as it was" 
   with_server(() => {
     (desk, oda, _) = change_of_shift()
     before = oda.get("/permits/1").body
-    reply = pass_on(desk.operator, 1, "oda")
+    reply = desk.operator.hand_over(1, "oda")
     expect reply.status() == 200 and reply.text_at("requested_by") == "oda"
     expect reply.body == before.replace(`"olu"`, `"oda"`)
     for _ in 0..2 {
@@ -50,9 +50,9 @@ test "a permit that's handed over is the new member's, and otherwise as it was" 
       start([])
     }
 
-    expect code_of(withdraw(desk.operator, 1)) == "403 not_yours"
-    expect code_of(pass_on(desk.operator, 1, "olu")) == "403 not_yours"
-    withdrawn = withdraw(oda, 1)
+    expect code_of(desk.operator.withdraw(1)) == "403 not_yours"
+    expect code_of(desk.operator.hand_over(1, "olu")) == "403 not_yours"
+    withdrawn = oda.withdraw(1)
     expect withdrawn.status() == 200 and withdrawn.text_at("requested_by") == "oda"
   })
 }
@@ -60,12 +60,12 @@ test "a permit that's handed over is the new member's, and otherwise as it was" 
 test "an engineer hands over anyone's permit, and can then approve it" {
   with_server(() => {
     (desk, oda, _) = change_of_shift()
-    expect pass_on(desk.engineer, 1, "oda").status() == 200
+    expect desk.engineer.hand_over(1, "oda").status() == 200
     approved = desk.approve(1)
     expect approved.text_at("requested_by") == "oda" and approved.text_at("decided_by") == "eva"
     expect desk.download(2040) == "5.020 of 100.000"
-    expect code_of(pass_on(oda, 1, "olu")) == "409 already_decided"
-    expect withdraw(oda, 1).status() == 200 and desk.download(2040) == "0.000 of 100.000"
+    expect code_of(oda.hand_over(1, "olu")) == "409 already_decided"
+    expect oda.withdraw(1).status() == 200 and desk.download(2040) == "0.000 of 100.000"
   })
 }
 
@@ -73,19 +73,19 @@ test "a handover that's refused, or is to the member who has the permit, changes
   with_server(() => {
     (desk, oda, _) = change_of_shift()
     (olu, before) = (desk.operator, test_db.rows("select * from permit"))
-    expect code_of(pass_on(oda, 1, "eli")) == "403 not_yours"
+    expect code_of(oda.hand_over(1, "eli")) == "403 not_yours"
     for other in [desk.manager, signed_in("root")] {
-      expect code_of(pass_on(other, 1, "eli")) == "403 wrong_role"
+      expect code_of(other.hand_over(1, "eli")) == "403 wrong_role"
     }
 
-    expect pass_on(olu, 99, "oda").status() == 404
+    expect olu.hand_over(99, "oda").status() == 404
     expect olu.post("/permits/1/hand-over", `{}`).status() == 400
     disable("oda", "operator")
     for name in ["mia", "root", "nobody", "oda", "", "eli ", "e\u{0}li", "%", member_id("eli")] {
-      expect code_of(pass_on(olu, 1, name)) == "409 not_eligible"
+      expect code_of(olu.hand_over(1, name)) == "409 not_eligible"
     }
 
-    expect pass_on(olu, 1, "olu").body == olu.get("/permits/1").body
+    expect olu.hand_over(1, "olu").body == olu.get("/permits/1").body
     expect test_db.rows("select * from permit") == before
   })
 }
@@ -97,15 +97,15 @@ test "a permit counts among the new member's pending ones, in place of the other
     pile_up(oda, 100)
     pile_up(olu, 99)
     for sender in [olu, desk.engineer] {
-      expect code_of(pass_on(sender, 1, "oda")) == "409 too_many_pending"
+      expect code_of(sender.hand_over(1, "oda")) == "409 too_many_pending"
     }
 
-    expect desk.holder_of(1) == "olu" and pass_on(olu, 1, "olu").status() == 200
-    expect desk.engineer.post("/permits/2/refuse", `{"reason":"no"}`).status() == 200
-    expect pass_on(olu, 1, "oda").status() == 200 and pass_on(oda, 1, "oda").status() == 200
+    expect desk.holder_of(1) == "olu" and olu.hand_over(1, "olu").status() == 200
+    expect desk.engineer.refuse(2, "no").status() == 200
+    expect olu.hand_over(1, "oda").status() == 200 and oda.hand_over(1, "oda").status() == 200
     expect code_of(oda.post("/permits", body)) == "409 too_many_pending"
     expect olu.post("/permits", body).status() == 201
-    expect code_of(pass_on(oda, 1, "olu")) == "409 too_many_pending"
+    expect code_of(oda.hand_over(1, "olu")) == "409 too_many_pending"
   })
 }
 
@@ -115,8 +115,8 @@ test "a replacement that's handed on still replaces its permit" {
     expect desk.approve(1).status() == 200
     id = desk.operator.post("/permits", replacing(1, repair_json("2040-07-01T13:00:00")))
       .int_at("id")
-    expect pass_on(desk.operator, id, "eli").status() == 200
-    expect pass_on(eli, id, "oda").status() == 200
+    expect desk.operator.hand_over(id, "eli").status() == 200
+    expect eli.hand_over(id, "oda").status() == 200
     (new, replaced) = (desk.approve(id), eli.get("/permits/1"))
     expect new.text_at("requested_by") == "oda" and new.int_at("replaces") == 1
     expect replaced.text_at("status") == "withdrawn" and replaced.int_at("replaced_by") == id
@@ -130,15 +130,15 @@ test "a pending permit can be handed over even when it can't be approved any mor
     expect desk.approve(1).status() == 200
     id = desk.operator.post("/permits", replacing(1, repair_json("2040-07-01T13:00:00")))
       .int_at("id")
-    expect withdraw(desk.operator, 1).status() == 200
-    handed = pass_on(desk.operator, id, "oda")
+    expect desk.operator.withdraw(1).status() == 200
+    handed = desk.operator.hand_over(id, "oda")
     expect handed.status() == 200 and handed.int_at("replaces") == 1
     expect code_of(desk.approve(id)) == "409 not_replaceable"
     expect desk.status_of(id) == "pending" and desk.holder_of(id) == "oda"
 
     ended = ask(desk.operator)
     desk.go_to("2040-07-02T09:00:00")
-    expect pass_on(desk.operator, ended, "oda").status() == 200
+    expect desk.operator.hand_over(ended, "oda").status() == 200
     expect code_of(desk.approve(ended)) == "409 expired"
   })
 }
@@ -149,15 +149,15 @@ test "a disabled member's permit can't be handed over" {
     olu_id = member_id("olu")
     disable("olu", "operator")
     for name in ["oda", "mia", "olu"] {
-      expect code_of(pass_on(desk.engineer, 1, name)) == "409 requester_disabled"
+      expect code_of(desk.engineer.hand_over(1, name)) == "409 requester_disabled"
     }
 
     enabled = signed_in("root").put("/members/{olu_id}", `{"role":"operator","disabled":false}`)
-    expect enabled.status() == 204 and pass_on(desk.engineer, 1, "oda").status() == 200
+    expect enabled.status() == 204 and desk.engineer.hand_over(1, "oda").status() == 200
 
     // From then on, it's oda's account that matters.
     disable("oda", "operator")
-    expect code_of(pass_on(desk.engineer, 1, "olu")) == "409 requester_disabled"
+    expect code_of(desk.engineer.hand_over(1, "olu")) == "409 requester_disabled"
     expect code_of(desk.approve(1)) == "409 requester_disabled"
   })
 }
@@ -166,18 +166,18 @@ test "of several failures, the reply is the first that the ticket lists" {
   with_server(() => {
     (desk, oda, eli) = change_of_shift()
     (withdrawn, pending) = (ask(desk.operator), ask(eli))
-    expect desk.engineer.post("/permits/1/refuse", `{"reason":"no"}`).status() == 200
-    expect withdraw(desk.operator, withdrawn).status() == 200
+    expect desk.engineer.refuse(1, "no").status() == 200
+    expect desk.operator.withdraw(withdrawn).status() == 200
     disable("olu", "operator")
     for id in [1, withdrawn] {
-      expect code_of(pass_on(oda, id, "mia")) == "403 not_yours"
-      expect code_of(pass_on(eli, id, "mia")) == "409 already_decided"
+      expect code_of(oda.hand_over(id, "mia")) == "403 not_yours"
+      expect code_of(eli.hand_over(id, "mia")) == "409 already_decided"
     }
 
     pile_up(oda, 100)
     set_role("oda", "asset_manager")
     for id in [pending, pending + 1] {
-      expect code_of(pass_on(eli, id, "oda")) == "409 not_eligible"
+      expect code_of(eli.hand_over(id, "oda")) == "409 not_eligible"
     }
   })
 }
@@ -186,10 +186,10 @@ test "a permit can be handed to someone who has only been invited" {
   with_server(() => {
     (desk, _, _) = change_of_shift()
     _ = send_invitation(signed_in("root"), "ann", "operator")
-    expect pass_on(desk.operator, 1, "ann").text_at("requested_by") == "ann"
+    expect desk.operator.hand_over(1, "ann").text_at("requested_by") == "ann"
     code = send_invitation(signed_in("root"), "ann", "operator").text_at("code")
     expect accept_invitation(code, "ann's password").status() == 204
-    expect withdraw(signed_in("ann"), 1).status() == 200
+    expect signed_in("ann").withdraw(1).status() == 200
   })
 }
 
@@ -207,7 +207,7 @@ test "a name is found whatever its case" {
       ("ſam", "ſam"),
       ("Sam", "sam"),
     ] {
-      expect pass_on(desk.engineer, 1, typed).text_at("requested_by") == name
+      expect desk.engineer.hand_over(1, typed).text_at("requested_by") == name
     }
   })
 }
@@ -217,12 +217,12 @@ test "a permit can be handed to a member whose name begins like one of the libra
     (desk, _, _) = change_of_shift()
     for name in ["ext:4412", "Key: Ann", "visitor:jo", "tenant:x"] {
       _ = hire(name, "operator")
-      expect pass_on(desk.engineer, 1, name).text_at("requested_by") == name
+      expect desk.engineer.hand_over(1, name).text_at("requested_by") == name
     }
 
-    expect code_of(pass_on(desk.engineer, 1, "ext:9999")) == "409 not_eligible"
-    expect pass_on(desk.engineer, 1, "EXT:4412").text_at("requested_by") == "ext:4412"
-    expect withdraw(signed_in("ext:4412"), 1).status() == 200
+    expect code_of(desk.engineer.hand_over(1, "ext:9999")) == "409 not_eligible"
+    expect desk.engineer.hand_over(1, "EXT:4412").text_at("requested_by") == "ext:4412"
+    expect signed_in("ext:4412").withdraw(1).status() == 200
   })
 }
 
@@ -250,7 +250,8 @@ test "a permit can be handed to any name that an operator can be invited by, and
     var rng = random.new(u64(seed)), root = signed_in("root")
     for _ in 0..40 {
       name = random_name(edit rng)
-      (invited, handed) = (send_invitation(root, name, "operator"), pass_on(desk.engineer, 1, name))
+      (invited, handed) =
+        (send_invitation(root, name, "operator"), desk.engineer.hand_over(1, name))
       if invited.status() == 201 {
         expect handed.text_at("requested_by") == invited.text_at("name")
       } else {
@@ -265,20 +266,20 @@ test "an engineer can't approve what they asked for by having it handed over" {
     (desk, oda, eli) = change_of_shift()
     id = ask(desk.engineer)
     for (sender, to) in [(desk.engineer, "oda"), (oda, "eva"), (eli, "olu")] {
-      expect pass_on(sender, id, to).status() == 200
+      expect sender.hand_over(id, to).status() == 200
       expect code_of(desk.approve(id)) == "403 own_permit"
     }
 
-    expect eli.post("/permits/{id}/approve", "").text_at("status") == "approved"
+    expect eli.approve(id).text_at("status") == "approved"
   })
 }
 
 test "an engineer who's handed a permit can't approve it until they've handed it on" {
   with_server(() => {
     (desk, _, _) = change_of_shift()
-    expect pass_on(desk.operator, 1, "eva").status() == 200
+    expect desk.operator.hand_over(1, "eva").status() == 200
     expect code_of(desk.approve(1)) == "403 own_permit"
-    expect pass_on(desk.engineer, 1, "oda").status() == 200 and desk.approve(1).status() == 200
+    expect desk.engineer.hand_over(1, "oda").status() == 200 and desk.approve(1).status() == 200
   })
 }
 
@@ -287,14 +288,13 @@ test "someone who's back under a new name can't approve what they asked for and 
   with_server(() => {
     (desk, _, eli) = change_of_shift()
     (member, id) = (signed_in(name), ask(signed_in(name)))
-    expect pass_on(member, id, "oda").status() == 200
+    expect member.hand_over(id, "oda").status() == 200
     disable(name, role)
-    expect code_of(hire("{name}2", "engineer").post("/permits/{id}/approve", ""))
-      == "409 requester_disabled"
+    expect code_of(hire("{name}2", "engineer").approve(id)) == "409 requester_disabled"
     expect desk.manager.get("/permits/{id}").text_at("status") == "pending"
 
     // Eli was there before the request, so can't be the same person.
-    expect eli.post("/permits/{id}/approve", "").text_at("status") == "approved"
+    expect eli.approve(id).text_at("status") == "approved"
   })
 }
 
@@ -302,13 +302,13 @@ test "a new engineer is told that an older one can approve a disabled requester'
   with_server(() => {
     (desk, _, eli) = change_of_shift()
     id = ask(desk.engineer)
-    expect pass_on(desk.engineer, id, "olu").status() == 200
+    expect desk.engineer.hand_over(id, "olu").status() == 200
     disable("eva", "engineer")
-    reply = hire("eve", "engineer").post("/permits/{id}/approve", "")
+    reply = hire("eve", "engineer").approve(id)
     expect code_of(reply) == "409 requester_disabled"
     expect reply.contains("an engineer whose account is older than the request can approve it")
     expect not reply.text_at("error").contains("again")
-    expect eli.post("/permits/{id}/approve", "").status() == 200
+    expect eli.approve(id).status() == 200
   })
 }
 
@@ -316,12 +316,12 @@ test "whoever is disabled, a reply says to ask again only if no engineer can app
   (holder, disabled) = (each("olu", "oda"), each("olu", "oda", "olu oda"))
   with_server(() => {
     (desk, _, eli) = change_of_shift()
-    expect pass_on(desk.operator, 1, holder).status() == 200
+    expect desk.operator.hand_over(1, holder).status() == 200
     for name in disabled.words() { disable(name, "operator") }
 
     eve = hire("eve", "engineer")
-    replies = [pass_on(eve, 1, holder), eve.post("/permits/1/approve", "")]
-    is_older_let_in = eli.post("/permits/1/approve", "").status() == 200
+    replies = [eve.hand_over(1, holder), eve.approve(1)]
+    is_older_let_in = eli.approve(1).status() == 200
     for reply in replies.filter(reply => reply.status() != 200) {
       expect code_of(reply) == "409 requester_disabled"
       expect reply.contains("asked for again") == not is_older_let_in
@@ -333,8 +333,8 @@ test "whoever is disabled, a reply says to ask again only if no engineer can app
 test "a new engineer can approve a handed-over permit while its first requester is enabled" {
   with_server(() => {
     (desk, _, _) = change_of_shift()
-    expect pass_on(desk.operator, 1, "oda").status() == 200
-    expect hire("ed", "engineer").post("/permits/1/approve", "").text_at("status") == "approved"
+    expect desk.operator.hand_over(1, "oda").status() == 200
+    expect hire("ed", "engineer").approve(1).text_at("status") == "approved"
   })
 }
 
@@ -347,13 +347,13 @@ test "of two changes at once that would each give a member their 100th permit, o
     (first, other) = simulate(
       only: [],
       () => tasks.all(
-        () => pass_on(desk.operator, 1, "oda"),
+        () => desk.operator.hand_over(1, "oda"),
         () => {
           if is_asking {
             return oda.post("/permits", repair_json("2040-07-01T12:00:00"))
           }
 
-          pass_on(desk.operator, second, "oda")
+          desk.operator.hand_over(second, "oda")
         },
       ),
     )
@@ -369,7 +369,7 @@ test "a permit that's handed over as it's approved is handed over first, or not 
     (desk, _, _) = change_of_shift()
     (handover, approval) = simulate(
       only: [],
-      () => tasks.all(() => pass_on(desk.operator, 1, "oda"), () => desk.approve(1)),
+      () => tasks.all(() => desk.operator.hand_over(1, "oda"), () => desk.approve(1)),
     )
 
     expect approval.status() == 200 and desk.download(2040) == "5.020 of 100.000"
@@ -384,7 +384,7 @@ test "an operator who hands one permit to two members at once gives it to just o
     names = ["oda", "eli"]
     statuses = simulate(
       only: [],
-      () => tasks.map_index(2, i => pass_on(desk.operator, 1, names[i]).status()),
+      () => tasks.map_index(2, i => desk.operator.hand_over(1, names[i]).status()),
     )
     expect statuses.sorted() == [200, 403]
     expect desk.holder_of(1) == names[if statuses[0] == 200 { 0 } else { 1 }]
@@ -396,7 +396,7 @@ test "a handover that waits for the book goes by the accounts as they are when i
   with_server(() => {
     (desk, _, _) = change_of_shift()
     (reply, _) = tasks.all(
-      () => while_locked(1, 20s, () => pass_on(desk.engineer, 1, "oda")),
+      () => while_locked(1, 20s, () => desk.engineer.hand_over(1, "oda")),
       () => {
         wait(5s)
         disable(name, "operator")
@@ -413,8 +413,8 @@ test "whatever fails, a handover that's sent again with its key gets its answer"
     desk = open_desk()
     (id, olu) =
       (desk.ask_for_noon_on("2040-07-01"), desk.operator.with_header("idempotency-key", "k"))
-    _ = simulate(() => pass_on(olu, id, "eva"))
-    expect pass_on(olu, id, "eva").text_at("requested_by") == "eva" and desk.holder_of(id) == "eva"
+    _ = simulate(() => olu.hand_over(id, "eva"))
+    expect olu.hand_over(id, "eva").text_at("requested_by") == "eva" and desk.holder_of(id) == "eva"
   })
 }
 
@@ -424,6 +424,6 @@ test "a permit that was already stored is its requester's, and can be handed ove
     eva = hire("eva", "engineer")
     before = eva.get("/permits/1")
     expect before.text_at("requested_by") == "ann"
-    expect pass_on(eva, 1, "eva").body == before.body.replace(`"ann"`, `"eva"`)
+    expect eva.hand_over(1, "eva").body == before.body.replace(`"ann"`, `"eva"`)
   })
 }

@@ -7,13 +7,11 @@ import server/access_test { Customer }
 import server/scenarios { wait }
 import server/test_db
 import ./scenes {
-  hire, member_id, open_desk, pass_on, permit_json, replacing, run_sql, signed_in, transformer_json,
-  with_server, withdraw,
+  DeskClient, hire, member_id, noon, open_desk, permit_json, replacing, run_sql, signed_in,
+  transformer_json, with_server,
 }
 
 with scenarios, Keys, KeyChecks = FakeKeys.with_keys([("DATABASE_URL", "".bytes)])
-
-const noon: Str = "2027-03-01T12:00:00Z"
 
 test "whatever fails, an approval is saved along with its aging, or not at all" {
   set_time_limit(5m)
@@ -33,7 +31,7 @@ test "a permit that's approved and refused at once gets just one decision" {
     (id, ed) = (desk.ask(noon, 100, 80), hire("ed", "engineer"))
     statuses = simulate(only: [], () => tasks.map_index(2, i => {
       if i == 0 { return desk.approve(id).status() }
-      ed.post("/permits/{id}/refuse", `{"reason":"no"}`).status()
+      ed.refuse(id, "no").status()
     }))
 
     expect statuses.sorted() == [200, 409]
@@ -55,7 +53,7 @@ test "the database itself refuses a self-approval" {
 test "the database itself refuses an approval by the member who was handed the permit" {
   with_server(() => {
     desk = open_desk()
-    expect pass_on(desk.operator, desk.ask(noon, 10, 10), "eva").status() == 200
+    expect desk.operator.hand_over(desk.ask(noon, 10, 10), "eva").status() == 200
     expect run_sql(
       "update permit set status = 'approved', decided_by = handed_to"
     ) fails error.Error { .. }
@@ -72,7 +70,7 @@ test "the database itself refuses a second approved replacement of one permit" {
       _ = desk.operator.post("/permits", replacing(1, permit_json(1, noon, 10, 10)))
     }
 
-    expect desk.approve(2).status() == 200 and withdraw(desk.operator, 2).status() == 200
+    expect desk.approve(2).status() == 200 and desk.operator.withdraw(2).status() == 200
     eva = member_id("eva")
     expect run_sql(
       "update permit set status = 'approved', decided_by = {eva} where id = 3"
@@ -92,10 +90,10 @@ fn set_up_staff(name: Str) -> Customer {
   _ = manager.put("/transformers/{id}/budgets/2027", `{"hours":50}`)
   permits =
     List.filled_by(4, _ => operator.post("/permits", permit_json(id, noon, 10, 10)).int_at("id"))
-  _ = engineer.post("/permits/{permits[0]}/approve", "")
-  _ = engineer.post("/permits/{permits[1]}/refuse", `{"reason":"no"}`)
-  _ = withdraw(operator, permits[2])
-  _ = pass_on(operator, permits[3], "{name}-e")
+  _ = engineer.approve(permits[0])
+  _ = engineer.refuse(permits[1], "no")
+  _ = operator.withdraw(permits[2])
+  _ = operator.hand_over(permits[3], "{name}-e")
   _ = operator.post("/permits", replacing(permits[0], permit_json(id, noon, 10, 10)))
   _ = manager.get("/reports/aging/2027")
   statuses: Sql = "select id, status from permit where status <> 'pending'"
@@ -126,7 +124,7 @@ test "whatever fails, an approval that's sent again with its key goes through" {
   with_server(() => {
     desk = open_desk()
     (id, eva) = (desk.ask(noon, 100, 80), desk.engineer.with_header("idempotency-key", "k"))
-    _ = simulate(() => eva.post("/permits/{id}/approve", ""))
-    expect eva.post("/permits/{id}/approve", "").text_at("status") == "approved"
+    _ = simulate(() => eva.approve(id))
+    expect eva.approve(id).text_at("status") == "approved"
   })
 }

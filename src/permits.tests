@@ -1,12 +1,11 @@
 import keys { FakeKeys }
 import server/scenarios { anonymous }
 import ./scenes {
-  code_of, desk_in_june, hire, open_desk, permit_json, transformer_json, with_server,
+  DeskClient, code_of, desk_in_june, hire, noon, open_desk, permit_json, transformer_json,
+  with_server,
 }
 
 with scenarios, Keys, KeyChecks = FakeKeys.with_keys([("DATABASE_URL", "".bytes)])
-
-const noon: Str = "2027-03-01T12:00:00.000Z"
 
 test "an operator asks for a permit, which is then pending" {
   with_server(() => {
@@ -116,7 +115,7 @@ test "text that the database can't hold is the sender's mistake" {
   with_server(() => {
     desk = open_desk()
     id = desk.ask(noon, 10, 10)
-    expect desk.engineer.post("/permits/{id}/refuse", `{"reason":"a\u0000b"}`).status() == 400
+    expect desk.engineer.refuse(id, "a\u{0}b").status() == 400
     expect desk.manager.put("/transformers/1", transformer_json("a\u{0}b")).status() == 400
     expect desk.status_of(id) == "pending"
   })

@@ -4,8 +4,8 @@ import tasks
 import server/scenarios { move_clock }
 import server/test_db
 import ./scenes {
-  Desk, code_of, desk_in_june, desk_with_permit, disable, hire, moment, permit_json, repair_json,
-  replacing, run_sql, too_hot, transformer_json, while_locked, with_server, withdraw,
+  Desk, DeskClient, code_of, desk_in_june, desk_with_permit, disable, hire, moment, permit_json,
+  repair_json, replacing, run_sql, too_hot, transformer_json, while_locked, with_server,
 }
 
 with scenarios, Keys, KeyChecks = FakeKeys.with_keys([("DATABASE_URL", "".bytes)])
@@ -59,8 +59,8 @@ test "the old permit stands if its replacement is refused, or withdrawn while pe
     expect desk.review(heavy).json_at("overlaps") == `[{"id":1,"status":"approved"}]`
 
     ids = List.filled_by(3, _ => desk.ask_to_replace(1, an_hour_later()))
-    expect desk.engineer.post("/permits/{ids[0]}/refuse", `{"reason":"no"}`).status() == 200
-    expect withdraw(desk.operator, ids[1]).status() == 200
+    expect desk.engineer.refuse(ids[0], "no").status() == 200
+    expect desk.operator.withdraw(ids[1]).status() == 200
     expect desk.operator.get("/permits/1").body == before
     expect desk.download(2040) == "5.020 of 100.000" and desk.approve(ids[2]).status() == 200
   })
@@ -77,7 +77,7 @@ test "a request can only replace an approved permit on its transformer, whoever 
     )
 
     expect desk.approve(refused).status() == 409 and desk.approve(withdrawn).status() == 200
-    expect withdraw(desk.operator, withdrawn).status() == 200
+    expect desk.operator.withdraw(withdrawn).status() == 200
     elsewhere = replacing(1, permit_json(2, "2040-07-01T13:00:00Z", 10, 10))
     unfit = [pending, refused, withdrawn, 99, 0, -1].map(id => replacing(id, an_hour_later()))
     for body in unfit + [elsewhere] {
@@ -93,7 +93,7 @@ test "an engineer can approve another member's replacement of their own permit" 
   with_server(() => {
     desk = desk_in_june()
     expect desk.engineer.post("/permits", repair_json("2040-07-01T12:00:00")).int_at("id") == 1
-    expect hire("eli", "engineer").post("/permits/1/approve", "").status() == 200
+    expect hire("eli", "engineer").approve(1).status() == 200
     id = desk.ask_to_replace(1, an_hour_later())
     expect desk.approve(id).status() == 200
     replaced = desk.operator.get("/permits/1")
@@ -165,7 +165,7 @@ test "a replacement stays pending once it and its old permit have both begun" {
     expect test_db.rows("select * from permit order by id") == before
     expect desk.status_of(2) == "pending" and desk.status_of(1) == "approved"
     expect desk.download(2040) == "5.020 of 100.000"
-    expect desk.engineer.post("/permits/2/refuse", `{"reason":"Too late."}`).status() == 200
+    expect desk.engineer.refuse(2, "Too late.").status() == 200
   })
 }
 
@@ -217,7 +217,7 @@ test "a replacement that an earlier build approved after both had begun keeps it
     var desk = desk_with_permit()
     id = desk.ask_for_noon_on("2040-07-01")
     desk.go_to("2040-07-01T13:00:00")
-    expect withdraw(desk.engineer, 1).status() == 200 and desk.approve(id).status() == 200
+    expect desk.engineer.withdraw(1).status() == 200 and desk.approve(id).status() == 200
     run_sql("update permit set replaced_by = {id}, withdrawal_reason = null where id = 1")
     run_sql("update permit set replaces = 1 where id = {id}")
 
@@ -252,7 +252,7 @@ test "a replacement stays pending once the old permit is withdrawn, or has all b
     expect code_of(desk.approve(own)) == "403 own_permit"
     desk.go_to(if is_withdrawn { "2040-07-01T12:30:00" } else { "2040-07-01T15:59:00" })
     if is_withdrawn {
-      expect withdraw(desk.operator, 1).int_at("counted_minutes") == 31
+      expect desk.operator.withdraw(1).int_at("counted_minutes") == 31
     }
 
     expect code_of(desk.approve(id)) == "409 not_replaceable" and desk.status_of(id) == "pending"
@@ -261,7 +261,7 @@ test "a replacement stays pending once the old permit is withdrawn, or has all b
     expect code_of(desk.approve(own)) == "403 own_permit"
     desk.go_to("2040-07-01T17:00:00")
     expect code_of(desk.approve(id)) == "409 expired"
-    expect withdraw(desk.operator, id).status() == 200
+    expect desk.operator.withdraw(id).status() == 200
     expect code_of(desk.approve(id)) == "409 already_decided"
   })
 }
@@ -275,7 +275,7 @@ test "a replacement can be replaced or withdrawn in turn, which brings nothing b
     third = desk.ask_to_replace(second, repair_json("2040-07-01T14:00:00"))
     expect desk.approve(third).status() == 200 and desk.download(2040) == "5.020 of 100.000"
     expect desk.operator.get("/permits/{second}").int_at("replaced_by") == third
-    expect withdraw(desk.operator, third).int_at("replaces") == second
+    expect desk.operator.withdraw(third).int_at("replaces") == second
     expect desk.operator.get("/permits/1").body == replaced
     expect desk.download(2040) == "0.000 of 100.000"
   })
@@ -296,7 +296,7 @@ test "if the old permit is withdrawn as its replacement is approved, just one go
     desk = desk_with_permit()
     id = desk.ask_to_replace(1, an_hour_later())
     (approval, withdrawal) =
-      simulate(only: [], () => tasks.all(() => desk.approve(id), () => withdraw(desk.operator, 1)))
+      simulate(only: [], () => tasks.all(() => desk.approve(id), () => desk.operator.withdraw(1)))
     first = desk.operator.get("/permits/1")
     if approval.status() == 200 {
       expect code_of(withdrawal) == "409 already_decided" and desk.status_of(id) == "approved"

@@ -2,11 +2,9 @@ import keys { FakeKeys }
 import tasks
 import server/scenarios { wait }
 import server/test_db
-import ./scenes { hire, open_desk, permit_json, set_role, transformer_json, with_server }
+import ./scenes { hire, noon, open_desk, permit_json, set_role, transformer_json, with_server }
 
 with scenarios, Keys, KeyChecks = FakeKeys.with_keys([("DATABASE_URL", "".bytes)])
-
-const noon: Str = "2027-03-01T12:00:00Z"
 
 data Write { allowed: List<Role>, method: Str, path: Str, body: Text }
 

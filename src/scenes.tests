@@ -13,6 +13,8 @@ import ./database
 import ./main
 import ./thermal { Celsius }
 
+pub const noon: Str = "2027-03-01T12:00:00.000Z"
+
 pub fn with_server(scene: fn()) { with_database(database.Migrations.steps, [], scene) }
 
 fn with_database(steps: [db.Step], rows: [Sql], scene: fn()) {
@@ -104,15 +106,31 @@ pub fn Desk.ask(self, starts_at: Str, minutes: Int, extra_percent: Int) -> Int {
     .int_at("id")
 }
 
-pub fn Desk.approve(self, id: Int) -> Reply { @engineer.post("/permits/{id}/approve", "") }
-
-pub fn withdraw(member: TestClient, id: Int) -> Reply {
-  member.post("/permits/{id}/withdraw", `{"reason":"The job moved."}`)
+// What a member can send the desk. These are methods, since the handlers have the same names.
+pub trait DeskClient {
+  approve(self, id: Int) -> Reply
+  refuse(self, id: Int, reason: Str) -> Reply
+  withdraw(self, id: Int) -> Reply
+  hand_over(self, id: Int, to: Str) -> Reply
 }
 
-pub fn pass_on(member: TestClient, id: Int, to: Str) -> Reply {
-  member.post("/permits/{id}/hand-over", json.object().put("to", to).finish())
+pub TestClient is DeskClient {
+  fn approve(self, id: Int) -> Reply { @post("/permits/{id}/approve", "") }
+
+  fn refuse(self, id: Int, reason: Str) -> Reply {
+    @post("/permits/{id}/refuse", json.object().put("reason", reason).finish())
+  }
+
+  fn withdraw(self, id: Int) -> Reply {
+    @post("/permits/{id}/withdraw", `{"reason":"The job moved."}`)
+  }
+
+  fn hand_over(self, id: Int, to: Str) -> Reply {
+    @post("/permits/{id}/hand-over", json.object().put("to", to).finish())
+  }
 }
+
+pub fn Desk.approve(self, id: Int) -> Reply { @engineer.approve(id) }
 
 pub fn code_of(reply: Reply) -> Text { "{reply.status()} {reply.text_at("code")}" }
 
