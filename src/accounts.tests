@@ -4,8 +4,8 @@ import tasks
 import server/scenarios { anonymous, as_user, day, kill, start, wait }
 import server/two_worlds
 import ./scenes {
-  DeskClient, accept_invitation, code_of, disable, hire, member_id, send_invitation, signed_in,
-  skip_to, try_login, with_server,
+  DeskClient, accept_invitation, code_of, hire, member_id, root_sets_access, send_invitation,
+  signed_in, skip_to, try_login, with_server,
 }
 
 // The test database accepts any client, so its password is empty.
@@ -13,7 +13,8 @@ with scenarios, Keys, KeyChecks = FakeKeys.with_keys([("DATABASE_URL", "".bytes)
 
 test "the first admin signs in, but only with the right password" {
   with_server(() => {
-    expect try_login("root", "root's password").status() == 200
+    login = try_login("root", "root's password")
+    expect login.status() == 200 and login.text_at("id") == member_id("root")
     expect try_login("root", "a wrong password").status() == 401
     expect try_login("nobody", "root's password").status() == 401
   })
@@ -37,6 +38,7 @@ test "an account's id says when it was first invited" {
     wait(each(1s, 5h))
     (root, before) = (signed_in("root"), Clock.now())
     id = send_invitation(root, "ann", "engineer").text_at("id")
+    expect id == member_id("ann")
     expect made_at(id) is some(made) and before <= made <= Clock.now()
   })
 }
@@ -55,10 +57,9 @@ test "an invitation that has expired can be sent again" {
 test "only an admin manages accounts" {
   with_server(() => {
     member = hire("ann", each("operator", "engineer", "asset_manager"))
-    id = try_login("ann", "ann's password").text_at("id")
     expect send_invitation(member, "bo", "engineer").status() == 403
     expect member.get("/members").status() == 403
-    expect member.put("/members/{id}", `{"role":"admin","disabled":false}`).status() == 403
+    expect member.set_access("ann", "admin", disabled: false).status() == 403
   })
 }
 
@@ -67,11 +68,12 @@ test "an admin changes a member's role, and shuts them out" {
     (ann, root) = (hire("ann", "operator"), signed_in("root"))
     first_page = root.get("/members?limit=1")
     id = root.get("/members?after={first_page.text_at("next")}").text_at("items.0.id")
-    expect root.put("/members/{id}", `{"role":"operator","disabled":true}`).status() == 204
+    expect id == member_id("ann")
+    expect root.set_access("ann", "operator", disabled: true).status() == 204
     expect ann.post("/logout", "").status() == 401
     expect try_login("ann", "ann's password").status() == 403
 
-    expect root.put("/members/{id}", `{"role":"engineer","disabled":false}`).status() == 204
+    expect root.set_access("ann", "engineer", disabled: false).status() == 204
     expect try_login("ann", "ann's password").text_at("role") == "engineer"
   })
 }
@@ -90,26 +92,22 @@ test "a new password or a logout ends a session" {
   })
 }
 
-fn access_json(role: Str, disabled: Bool) -> Text {
-  json.object().put("role", role).put("disabled", disabled).finish()
-}
-
 test "an admin disables the first one, who stays out after a restart" {
   with_server(() => {
-    (root, root_id) = (signed_in("root"), member_id("root"))
+    root = signed_in("root")
     codes = List.filled_by(2, _ => send_invitation(root, "ada", "admin").text_at("code"))
     expect accept_invitation(codes[0], "ada's password").status() == 403
     expect accept_invitation(codes[1], "ada's password").status() == 204
 
     ada = signed_in("ada")
-    expect ada.put("/members/{root_id}", access_json("admin", true)).status() == 204
+    expect ada.set_access("root", "admin", disabled: true).status() == 204
     expect root.get("/members").status() == 401
     expect try_login("root", "root's password").status() == 403
     kill()
     start([])
     expect try_login("root", "root's password").status() == 403
 
-    expect ada.put("/members/{root_id}", access_json("admin", false)).status() == 204
+    expect ada.set_access("root", "admin", disabled: false).status() == 204
     expect signed_in("root").get("/members").status() == 200
   })
 }
@@ -118,8 +116,8 @@ test "an admin demotes another, and a restart doesn't undo it" {
   (name, other) = each(("root", "ada"), ("ada", "root"))
   with_server(() => {
     _ = hire("ada", "admin")
-    (demoted, id) = (signed_in(other), member_id(other))
-    expect signed_in(name).put("/members/{id}", access_json("operator", false)).status() == 204
+    demoted = signed_in(other)
+    expect signed_in(name).set_access(other, "operator", disabled: false).status() == 204
     expect demoted.get("/members").status() == 401
     kill()
     start([])
@@ -128,13 +126,13 @@ test "an admin demotes another, and a restart doesn't undo it" {
 }
 
 test "an admin can't change their own account" {
-  access = access_json(each("operator", "admin"), each(false, true))
+  (role, disabled) = (each(Role.operator, Role.admin), each(false, true))
   with_server(() => {
     (ada, id) = (hire("ada", "admin"), member_id("ada"))
-    refused = ada.put("/members/{id}", access)
+    refused = ada.set_access("ada", role.name, disabled)
     expect refused.status() == 403 and refused.body == `{"error":"outranked","code":"outranked"}`
     for spelling in [id.upper_ascii(), "{id}%20"] {
-      expect ada.put("/members/{spelling}", access).status() == 404
+      expect ada.put("/members/{spelling}", json.encode(Access { role, disabled })).status() == 404
     }
 
     expect ada.get("/members").status() == 200
@@ -156,8 +154,7 @@ test "disabling an account ends its invitation for good" {
     root = signed_in("root")
     invited = send_invitation(root, "ann", role)
     for disabled in [true, false] {
-      expect root.put("/members/{invited.text_at("id")}", access_json(role, disabled)).status()
-        == 204
+      expect root.set_access("ann", role, disabled).status() == 204
       expect accept_invitation(invited.text_at("code"), "ann's password").status() == 403
     }
   })
@@ -166,7 +163,7 @@ test "disabling an account ends its invitation for good" {
 test "an invitation outlives the admin who sent it" {
   with_server(() => {
     code = send_invitation(hire("ada", "admin"), "abe", "admin").text_at("code")
-    disable("ada", "admin")
+    root_sets_access("ada", "admin", disabled: true)
     expect accept_invitation(code, "abe's password").status() == 204
     expect try_login("abe", "abe's password").text_at("role") == "admin"
   })
@@ -180,8 +177,7 @@ test "an invitation outlasts a change of role, for the rest of its 7 days" {
   with_server(() => {
     invited = send_invitation(signed_in("root"), "ned", "operator")
     pass_time(day * 6)
-    path = "/members/{invited.text_at("id")}"
-    expect signed_in("root").put(path, access_json(role, false)).status() == 204
+    root_sets_access("ned", role)
     pass_time(day * days_after)
     joined = accept_invitation(invited.text_at("code"), "ned's password")
     expect joined.status() == status
@@ -194,17 +190,16 @@ test "an invitation outlasts a change of role, for the rest of its 7 days" {
 }
 
 // What the rules say of an invited member. `code` is their latest.
-type Invitee { id: Text, code: Text, role: Role, works_until: Moment, is_disabled: Bool = false }
+type Invitee { code: Text, role: Role, works_until: Moment, is_disabled: Bool = false }
 
 fn invite_ned(role: Role) -> Invitee {
   reply = send_invitation(signed_in("root"), "ned", role.name)
-  (id, code) = (reply.text_at("id"), reply.text_at("code"))
-  Invitee { id, code, role, works_until: Clock.now() + day * 7 }
+  expect reply.text_at("id") == member_id("ned")
+  Invitee { code: reply.text_at("code"), role, works_until: Clock.now() + day * 7 }
 }
 
 fn Invitee.set_access(edit self, role: Role, is_disabled: Bool) {
-  expect signed_in("root").put("/members/{@id}", access_json(role.name, is_disabled)).status()
-    == 204
+  root_sets_access("ned", role.name, is_disabled)
   @role = role
   @is_disabled = is_disabled
   if is_disabled { @works_until = Clock.now() }
@@ -237,7 +232,7 @@ test "an invitation works until it's used, is sent again, is 7 days old or its a
         8 => expect try_login("ned", "ned's password").status() == 401
         else => {
           _ = hire("other {turn}", "admin")
-          disable("other {turn}", role.name)
+          root_sets_access("other {turn}", role.name, disabled: true)
         }
       }
 
@@ -255,12 +250,11 @@ test "an invitation works until it's used, is sent again, is 7 days old or its a
 test "someone who joins as their role is set gets in with that role, and can be signed out" {
   with_server(() => {
     root = signed_in("root")
-    invited = send_invitation(root, "ned", "operator")
-    (path, code) = ("/members/{invited.text_at("id")}", invited.text_at("code"))
+    code = send_invitation(root, "ned", "operator").text_at("code")
     (set, joined) = simulate(
       only: [],
       () => tasks.all(
-        () => root.put(path, access_json("engineer", false)),
+        () => root.set_access("ned", "engineer", disabled: false),
         () => accept_invitation(code, "ned's password"),
       ),
     )
@@ -273,19 +267,22 @@ test "someone who joins as their role is set gets in with that role, and can be 
     login = try_login("ned", "ned's password")
     ned = as_user("ned").with_login(login)
     expect login.text_at("role") == "engineer" and ned.get("/permits").status() == 200
-    expect root.put(path, access_json("engineer", false)).status() == 204
+    expect root.set_access("ned", "engineer", disabled: false).status() == 204
     expect ned.get("/permits").status() == 401
   })
 }
 
+// Each way to remove an admin, as a role and whether they're disabled.
+const removals: [(Str, Bool)] = [("admin", true), ("operator", false)]
+
 test "of two admins who remove each other at once, just one succeeds" {
   set_time_limit(120s)
-  removals = [access_json("admin", true), access_json("operator", false)]
-  bodies = [each(removals), each(removals)]
+  chosen = [each(removals), each(removals)]
   with_server(() => {
-    (admins, ids) = ([hire("ada", "admin"), signed_in("root")], ["ada", "root"].map(member_id))
+    (admins, names) = ([hire("ada", "admin"), signed_in("root")], ["ada", "root"])
     statuses = simulate(only: [], () => tasks.map_index(2, i => {
-      admins[i].put("/members/{ids[1 - i]}", bodies[i]).status()
+      (role, disabled) = chosen[i]
+      admins[i].set_access(names[1 - i], role, disabled).status()
     }))
 
     expect statuses.sorted() == [204, 401]
@@ -297,23 +294,22 @@ test "of two admins who remove each other at once, just one succeeds" {
 
 test "an admin finishes a change that they had begun, unless they're removed meanwhile" {
   (is_removed, is_inviting) = (each(false, true), each(false, true))
-  removal = each(access_json("admin", true), access_json("operator", false))
+  (role, disabled) = each(removals)
 
   // After 3 s, it's the server's second look at the caller that stops it, and not the transaction.
   (delay, refusal) = each((2s, 401), (20s, 503))
   with_server(() => {
     (ada, root) = (hire("ada", "admin").with_slow_body(delay), signed_in("root"))
-    (ada_id, root_id) = (member_id("ada"), member_id("root"))
     (_, reply) = tasks.all(
       () => {
         wait(1s)
         if is_removed {
-          expect root.put("/members/{ada_id}", removal).status() == 204
+          expect root.set_access("ada", role, disabled).status() == 204
         }
       },
       () => {
         if is_inviting { return send_invitation(ada, "bo", "admin") }
-        ada.put("/members/{root_id}", removal)
+        ada.set_access("root", role, disabled)
       },
     )
 

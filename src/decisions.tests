@@ -2,8 +2,8 @@ import keys { FakeKeys }
 import tasks
 import server/scenarios { wait }
 import ./scenes {
-  DeskClient, code_of, desk_in_june, disable, hire, member_id, moment, noon, open_desk, permit_json,
-  set_role, signed_in, too_hot, transformer_json, while_locked, with_server,
+  DeskClient, code_of, desk_in_june, hire, moment, noon, open_desk, permit_json, root_sets_access,
+  signed_in, too_hot, transformer_json, while_locked, with_server,
 }
 
 with scenarios, Keys, KeyChecks = FakeKeys.with_keys([("DATABASE_URL", "".bytes)])
@@ -65,7 +65,7 @@ test "an engineer can't approve their own permit, but another can" {
 test "an operator who becomes an engineer can't approve what they asked for, but can refuse it" {
   with_server(() => {
     id = open_desk().ask(noon, 10, 10)
-    set_role("olu", "engineer")
+    root_sets_access("olu", "engineer")
     olu = signed_in("olu")
     expect olu.approve(id).text_at("code") == "own_permit"
     expect olu.refuse(id, "no").text_at("status") == "refused"
@@ -77,7 +77,7 @@ test "an engineer who loses that role can't approve with a session from before" 
     desk = open_desk()
     (first, second) = (desk.ask(noon, 10, 10), desk.ask(noon, 10, 10))
     expect desk.approve(first).status() == 200
-    set_role("eva", "operator")
+    root_sets_access("eva", "operator")
     expect desk.approve(second).status() == 401
     expect signed_in("eva").approve(second).status() == 403
     expect desk.status_of(second) == "pending" and desk.status_of(first) == "approved"
@@ -181,7 +181,7 @@ test "an engineer who becomes an asset manager can't finish an approval that the
         _ = desk.engineer.with_slow_body(20s).post("/permits/{id}/approve", `{ }`)
       } else {
         wait(5s)
-        set_role("eva", "asset_manager")
+        root_sets_access("eva", "asset_manager")
         expect desk.status_of(id) == "pending"
       }
     })
@@ -204,7 +204,7 @@ test "an engineer who's invited again under a new name can't approve what they a
   with_server(() => {
     desk = open_desk()
     id = desk.engineer.post("/permits", permit_json(desk.transformer_id, noon, 10, 10)).int_at("id")
-    disable("eva", "engineer")
+    root_sets_access("eva", "engineer", disabled: true)
     _ = hire("eva2", "engineer").approve(id)
     expect desk.status_of(id) == "pending"
   })
@@ -215,13 +215,12 @@ test "a permit can be approved just while its holder's account is enabled" {
   (role, is_enabled_again) = (each("operator", "engineer"), each(false, true))
   with_server(() => {
     desk = open_desk()
-    (ann, ann_id) = (hire("ann", role), member_id("ann"))
+    ann = hire("ann", role)
     ids = List.filled_by(2, _ => ann.post("/permits", permit_json(1, noon, 10, 10)).int_at("id"))
     expect desk.approve(ids[0]).status() == 200
-    disable("ann", role)
+    root_sets_access("ann", role, disabled: true)
     if is_enabled_again {
-      access = json.object().put("role", "asset_manager").put("disabled", false).finish()
-      expect signed_in("root").put("/members/{ann_id}", access).status() == 204
+      root_sets_access("ann", "asset_manager")
       expect desk.approve(ids[1]).status() == 200
     } else {
       expect desk.approve(ids[1]).text_at("code") == "requester_disabled"
@@ -236,14 +235,13 @@ test "a permit can be approved just while its holder's account is enabled" {
 test "a permit that's too hot isn't refused while its holder is disabled" {
   with_server(() => {
     desk = desk_in_june()
-    (id, olu_id) = (desk.ask("2040-07-01T12:00:00Z", 240, 80), member_id("olu"))
-    disable("olu", "operator")
+    id = desk.ask("2040-07-01T12:00:00Z", 240, 80)
+    root_sets_access("olu", "operator", disabled: true)
     expect code_of(desk.approve(id)) == "409 requester_disabled"
     permit = desk.engineer.get("/permits/{id}")
     expect permit.text_at("status") == "pending" and not permit.contains("failed_step")
 
-    enabled = signed_in("root").put("/members/{olu_id}", `{"role":"operator","disabled":false}`)
-    expect enabled.status() == 204
+    root_sets_access("olu", "operator")
     expect too_hot(desk.approve(id)) == (moment("2040-07-01T13:42:00"), 140.2, 140)
     expect desk.engineer.get("/permits/{id}").text_at("status") == "refused"
   })

@@ -5,9 +5,9 @@ import tasks
 import server/scenarios { TestClient, kill, start, wait }
 import server/test_db
 import ./scenes {
-  Desk, DeskClient, accept_invitation, code_of, desk_in_june, disable, hire, member_id, old_permit,
-  open_desk, repair_json, replacing, run_sql, send_invitation, set_role, signed_in, while_locked,
-  with_old_database, with_server,
+  Desk, DeskClient, accept_invitation, code_of, desk_in_june, hire, member_id, old_permit,
+  open_desk, repair_json, replacing, root_sets_access, run_sql, send_invitation, signed_in,
+  while_locked, with_old_database, with_server,
 }
 
 with scenarios, Keys, KeyChecks = FakeKeys.with_keys([("DATABASE_URL", "".bytes)])
@@ -80,7 +80,7 @@ test "a handover that's refused, or is to the member who has the permit, changes
 
     expect olu.hand_over(99, "oda").status() == 404
     expect olu.post("/permits/1/hand-over", `{}`).status() == 400
-    disable("oda", "operator")
+    root_sets_access("oda", "operator", disabled: true)
     for name in ["mia", "root", "nobody", "oda", "", "eli ", "e\u{0}li", "%", member_id("eli")] {
       expect code_of(olu.hand_over(1, name)) == "409 not_eligible"
     }
@@ -146,17 +146,16 @@ test "a pending permit can be handed over even when it can't be approved any mor
 test "a disabled member's permit can't be handed over" {
   with_server(() => {
     (desk, _, _) = change_of_shift()
-    olu_id = member_id("olu")
-    disable("olu", "operator")
+    root_sets_access("olu", "operator", disabled: true)
     for name in ["oda", "mia", "olu"] {
       expect code_of(desk.engineer.hand_over(1, name)) == "409 requester_disabled"
     }
 
-    enabled = signed_in("root").put("/members/{olu_id}", `{"role":"operator","disabled":false}`)
-    expect enabled.status() == 204 and desk.engineer.hand_over(1, "oda").status() == 200
+    root_sets_access("olu", "operator")
+    expect desk.engineer.hand_over(1, "oda").status() == 200
 
     // From then on, it's oda's account that matters.
-    disable("oda", "operator")
+    root_sets_access("oda", "operator", disabled: true)
     expect code_of(desk.engineer.hand_over(1, "olu")) == "409 requester_disabled"
     expect code_of(desk.approve(1)) == "409 requester_disabled"
   })
@@ -168,14 +167,14 @@ test "of several failures, the reply is the first that the ticket lists" {
     (withdrawn, pending) = (ask(desk.operator), ask(eli))
     expect desk.engineer.refuse(1, "no").status() == 200
     expect desk.operator.withdraw(withdrawn).status() == 200
-    disable("olu", "operator")
+    root_sets_access("olu", "operator", disabled: true)
     for id in [1, withdrawn] {
       expect code_of(oda.hand_over(id, "mia")) == "403 not_yours"
       expect code_of(eli.hand_over(id, "mia")) == "409 already_decided"
     }
 
     pile_up(oda, 100)
-    set_role("oda", "asset_manager")
+    root_sets_access("oda", "asset_manager")
     for id in [pending, pending + 1] {
       expect code_of(eli.hand_over(id, "oda")) == "409 not_eligible"
     }
@@ -289,7 +288,7 @@ test "someone who's back under a new name can't approve what they asked for and 
     (desk, _, eli) = change_of_shift()
     (member, id) = (signed_in(name), ask(signed_in(name)))
     expect member.hand_over(id, "oda").status() == 200
-    disable(name, role)
+    root_sets_access(name, role, disabled: true)
     expect code_of(hire("{name}2", "engineer").approve(id)) == "409 requester_disabled"
     expect desk.manager.get("/permits/{id}").text_at("status") == "pending"
 
@@ -303,7 +302,7 @@ test "a new engineer is told that an older one can approve a disabled requester'
     (desk, _, eli) = change_of_shift()
     id = ask(desk.engineer)
     expect desk.engineer.hand_over(id, "olu").status() == 200
-    disable("eva", "engineer")
+    root_sets_access("eva", "engineer", disabled: true)
     reply = hire("eve", "engineer").approve(id)
     expect code_of(reply) == "409 requester_disabled"
     expect reply.contains("an engineer whose account is older than the request can approve it")
@@ -317,7 +316,7 @@ test "whoever is disabled, a reply says to ask again only if no engineer can app
   with_server(() => {
     (desk, _, eli) = change_of_shift()
     expect desk.operator.hand_over(1, holder).status() == 200
-    for name in disabled.words() { disable(name, "operator") }
+    for name in disabled.words() { root_sets_access(name, "operator", disabled: true) }
 
     eve = hire("eve", "engineer")
     replies = [eve.hand_over(1, holder), eve.approve(1)]
@@ -399,7 +398,7 @@ test "a handover that waits for the book goes by the accounts as they are when i
       () => while_locked(1, 20s, () => desk.engineer.hand_over(1, "oda")),
       () => {
         wait(5s)
-        disable(name, "operator")
+        root_sets_access(name, "operator", disabled: true)
       },
     )
 

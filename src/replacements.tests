@@ -4,8 +4,8 @@ import tasks
 import server/scenarios { move_clock }
 import server/test_db
 import ./scenes {
-  Desk, DeskClient, code_of, desk_in_june, desk_with_permit, disable, hire, moment, permit_json,
-  repair_json, replacing, run_sql, too_hot, transformer_json, while_locked, with_server,
+  Desk, DeskClient, code_of, desk_in_june, desk_with_permit, hire, moment, permit_json, repair_json,
+  replacing, root_sets_access, run_sql, too_hot, transformer_json, while_locked, with_server,
 }
 
 with scenarios, Keys, KeyChecks = FakeKeys.with_keys([("DATABASE_URL", "".bytes)])
@@ -187,7 +187,7 @@ test "a late replacement's failure comes after own_permit and expired, and befor
       hire("ann", "operator").post("/permits", body).int_at("id"),
     )
 
-    disable("ann", "operator")
+    root_sets_access("ann", "operator", disabled: true)
     desk.go_to("2040-07-01T12:30:00")
     expect code_of(desk.approve(own)) == "403 own_permit"
     expect code_of(desk.approve(anns)) == "409 not_replaceable"
@@ -285,7 +285,7 @@ test "the old permit stands if its replacement's holder is disabled" {
   with_server(() => {
     desk = desk_with_permit()
     id = hire("ann", "operator").post("/permits", replacing(1, an_hour_later())).int_at("id")
-    disable("ann", "operator")
+    root_sets_access("ann", "operator", disabled: true)
     expect code_of(desk.approve(id)) == "409 requester_disabled"
     expect desk.status_of(1) == "approved" and desk.status_of(id) == "pending"
   })

@@ -2,7 +2,9 @@ import keys { FakeKeys }
 import tasks
 import server/scenarios { wait }
 import server/test_db
-import ./scenes { hire, noon, open_desk, permit_json, set_role, transformer_json, with_server }
+import ./scenes {
+  hire, noon, open_desk, permit_json, root_sets_access, transformer_json, with_server,
+}
 
 with scenarios, Keys, KeyChecks = FakeKeys.with_keys([("DATABASE_URL", "".bytes)])
 
@@ -75,7 +77,7 @@ test "a write that's under way is saved only if its sender's role still allows i
     (_, reply) = tasks.all(
       () => {
         wait(5s)
-        if after != before { set_role("ann", after.name) }
+        if after != before { root_sets_access("ann", after.name) }
       },
       () => ann.call(write.method, write.path, write.body),
     )

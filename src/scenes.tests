@@ -52,16 +52,8 @@ pub fn hire(name: Str, role: Str) -> TestClient {
   signed_in(name)
 }
 
-pub fn member_id(name: Str) -> Text { try_login(name, "{name}'s password").text_at("id") }
-
-pub fn set_role(name: Str, role: Str) {
-  access = json.object().put("role", role).put("disabled", false).finish()
-  expect signed_in("root").put("/members/{member_id(name)}", access).status() == 204
-}
-
-pub fn disable(name: Str, role: Str) {
-  access = json.object().put("role", role).put("disabled", true).finish()
-  expect signed_in("root").put("/members/{member_id(name)}", access).status() == 204
+pub fn member_id(name: Str) -> Text {
+  test_db.rows("select id from st_member where name = {name}")[0][0] else panic("an id isn't null")
 }
 
 // 80% more load on this transformer, in air at 30 °C, passes 140 °C in the 103rd minute.
@@ -112,6 +104,7 @@ pub trait DeskClient {
   refuse(self, id: Int, reason: Str) -> Reply
   withdraw(self, id: Int) -> Reply
   hand_over(self, id: Int, to: Str) -> Reply
+  set_access(self, name: Str, role: Str, disabled: Bool) -> Reply
 }
 
 pub TestClient is DeskClient {
@@ -128,6 +121,16 @@ pub TestClient is DeskClient {
   fn hand_over(self, id: Int, to: Str) -> Reply {
     @post("/permits/{id}/hand-over", json.object().put("to", to).finish())
   }
+
+  fn set_access(self, name: Str, role: Str, disabled: Bool) -> Reply {
+    access = json.object().put("role", role).put("disabled", disabled)
+    @put("/members/{member_id(name)}", access.finish())
+  }
+}
+
+// Has the first admin do it, and expects that to work.
+pub fn root_sets_access(name: Str, role: Str, disabled: Bool = false) {
+  expect signed_in("root").set_access(name, role, disabled).status() == 204
 }
 
 pub fn Desk.approve(self, id: Int) -> Reply { @engineer.approve(id) }
