@@ -344,7 +344,7 @@ test "no change loads a refused permit or another member's pending one, unless i
 
     expect ed.hand_over(ed.post("/permits", body).int_at("id"), "eva").status() == 200
     expect mia.put("/transformers/1", transformer_json("T2")).status() == 204
-    expect mia.put("/transformers/1/budgets/2027", `{"hours":50}`).status() == 204
+    expect desk.set_budget(2027, "50").status() == 204
     for id in [refused, pending] { expect desk.approve(id).status() == 500 }
   })
 }
@@ -379,7 +379,7 @@ test "no change is saved to a book whose yearly totals don't match its permits" 
 test "a day's changes log no damage, but an approval does once a total is altered by hand" {
   with_server(() => {
     desk = desk_in_june()
-    (olu, mia, since) = (desk.operator, desk.manager, checkpoint())
+    (olu, since) = (desk.operator, checkpoint())
     expect desk.approve(desk.ask_for_noon_on("2040-07-01")).status() == 200
     moved = olu.post("/permits", replacing(1, repair_json("2040-07-01T13:00:00"))).int_at("id")
     expect desk.approve(moved).status() == 200 and olu.withdraw(moved).status() == 200
@@ -387,8 +387,8 @@ test "a day's changes log no damage, but an approval does once a total is altere
     other = desk.ask_for_noon_on("2040-07-02")
     expect olu.hand_over(other, "eva").status() == 200
     expect desk.engineer.refuse(other, "no").status() == 200
-    expect mia.put("/transformers/1", transformer_json("T1", limit: "139")).status() == 204
-    expect mia.put("/transformers/1/budgets/2040", `{"hours":50}`).status() == 204
+    expect desk.revise(limit: "139").status() == 204
+    expect desk.set_budget(2040, "50").status() == 204
     later = desk.ask_for_noon_on("2040-08-01")
     expect not has_logged_damage(since)
 
@@ -423,13 +423,13 @@ test "each kind of change logs damage exactly when the stored book has some" {
     ("POST", "/permits/1/withdraw", Text(`{"reason":"no"}`)),
     ("POST", "/permits/2/withdraw", Text(`{"reason":"no"}`)),
     ("POST", "/permits/2/hand-over", Text(`{"to":"eva"}`)),
-    ("PUT", "/transformers/1", transformer_json("T1").replace(":70", ":60")),
+    ("PUT", "/transformers/1", transformer_json("T1", normal_load: 60)),
     ("PUT", "/transformers/1/budgets/2040", Text(`{"hours":60}`)),
   )
 
   with_server(() => {
     desk = desk_with_permit()
-    expect desk.manager.put("/transformers/1/budgets/2040", `{"hours":50}`).status() == 204
+    expect desk.set_budget(2040, "50").status() == 204
     expect desk.ask_for_noon_on("2041-07-01") == 2
     moved = replacing(1, repair_json("2040-07-01T13:00:00"))
     expect desk.operator.post("/permits", moved).int_at("id") == 3

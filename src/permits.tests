@@ -43,7 +43,7 @@ test "a request needs a real transformer, and whole minutes that haven't passed"
       permit_json(1, noon, 0, 40),
       permit_json(1, noon, 10_081, 40),
       permit_json(1, noon, 90, -1),
-      permit_json(1, noon, 90, 40).replace(":30,", ":60.1,"),
+      permit_json(1, noon, 90, 40, ambient: "60.1"),
     ] {
       expect olu.post("/permits", body).status() == 400
     }

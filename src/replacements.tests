@@ -206,7 +206,7 @@ test "a replacement that begins while its approval waits for the book isn't appr
 test "a replacement has begun for a clock that's behind, if it had by the last revision" {
   with_server(() => {
     desk = replacement_pending("12:00:00", "12:00:05")
-    expect desk.manager.put("/transformers/1", transformer_json("T1", limit: "139")).status() == 204
+    expect desk.revise(limit: "139").status() == 204
     move_clock(-20s)
     expect code_of(desk.approve(2)) == "409 not_replaceable"
   })
@@ -222,7 +222,7 @@ test "a replacement that an earlier build approved after both had begun keeps it
     run_sql("update permit set replaces = 1 where id = {id}")
 
     expect desk.review(id).json_at("overlaps") == `[{"id":1,"status":"withdrawn"}]`
-    expect desk.manager.put("/transformers/1/budgets/2040", `{"hours":50}`).status() == 204
+    expect desk.set_budget(2040, "50").status() == 204
     expect desk.status_of(id) == "approved" and desk.download(2040) == "9.728 of 50.000"
   })
 }

@@ -14,7 +14,7 @@ test "the report has each transformer's approved aging in that year, against tha
   with_server(() => {
     desk = open_desk()
     _ = desk.manager.post("/transformers", transformer_json("Idle", budget: "7.5"))
-    expect desk.manager.put("/transformers/1/budgets/2028", `{"hours":50}`).status() == 204
+    expect desk.set_budget(2028, "50").status() == 204
     expect desk.approve(desk.ask("2027-12-31T23:00:00Z", 100, 80)).status() == 200
     expect desk.approve(desk.ask("2027-06-01T12:00:00Z", 600, 80)).status() == 409
     _ = desk.ask("2027-07-01T12:00:00Z", 100, 80)
@@ -31,7 +31,7 @@ test "revised ratings restate the aging of a permit that's still to come" {
     desk = open_desk()
     expect desk.approve(desk.ask("2027-06-01T12:00:00Z", 100, 80)).status() == 200
     before = report(desk.manager, 2027)
-    cooler = transformer_json("T1").replace(":55", ":45")
+    cooler = transformer_json("T1", top_oil_rise: 45)
     expect desk.manager.put("/transformers/1", cooler).status() == 204
     expect report(desk.manager, 2027) != before
     expect desk.manager.put("/transformers/1", transformer_json("T1")).status() == 204

@@ -24,7 +24,7 @@ test "a review lists the live permits that share a minute, and not those that on
 test "a review has a hot-spot for each minute, and counts its permit once, approved or not" {
   with_server(() => {
     desk = open_desk()
-    _ = desk.manager.put("/transformers/1/budgets/2027", `{"hours":50}`)
+    _ = desk.set_budget(2027, "50")
     id = desk.ask("2027-03-01T12:00:00Z", 100, 80)
     seen = desk.engineer.get("/permits/{id}/review")
     expect seen.int_at("hot_spots_c.size") == 100 and seen.json_at("hot_spots_c.99") == "139.6"

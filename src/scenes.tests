@@ -57,11 +57,20 @@ pub fn member_id(name: Str) -> Text {
 }
 
 // 80% more load on this transformer, in air at 30 °C, passes 140 °C in the 103rd minute.
-pub fn transformer_json(name: Str, limit: Str = "140", budget: Str = "100") -> Text {
+pub fn transformer_json(
+  name: Str,
+  limit: Str = "140",
+  budget: Str = "100",
+  normal_load: Int = 70,
+  top_oil_rise: Int = 55,
+  oil_minutes: Int = 180,
+  winding_minutes: Int = 5,
+) -> Text {
   """
     \{"name":{json.quote(name)},"hot_spot_limit_c":{limit},"yearly_aging_budget_hours":{budget},
-     "ratings":\{"normal_load_percent":70,"top_oil_rise_c":55,"hot_spot_rise_c":25,"loss_ratio":5,
-      "oil_time_constant_minutes":180,"winding_time_constant_minutes":5}}
+     "ratings":\{"normal_load_percent":{normal_load},"top_oil_rise_c":{top_oil_rise},
+      "hot_spot_rise_c":25,"loss_ratio":5,"oil_time_constant_minutes":{oil_minutes},
+      "winding_time_constant_minutes":{winding_minutes}}}
     """
 }
 
@@ -84,10 +93,16 @@ pub fn open_desk(limit: Str = "140", budget: Str = "100") -> Desk {
   }
 }
 
-// A permit for one steady load, in air at 30 °C.
-pub fn permit_json(transformer_id: Int, starts_at: Str, minutes: Int, extra_percent: Int) -> Text {
+// A permit for one steady load.
+pub fn permit_json(
+  transformer_id: Int,
+  starts_at: Str,
+  minutes: Int,
+  extra_percent: Int,
+  ambient: Str = "30",
+) -> Text {
   """
-    \{"transformer_id":{transformer_id},"starts_at":"{starts_at}","ambient_c":30,
+    \{"transformer_id":{transformer_id},"starts_at":"{starts_at}","ambient_c":{ambient},
      "profile":[\{"minutes":{minutes},"extra_percent":{extra_percent}}]}
     """
 }
@@ -134,6 +149,17 @@ pub fn root_sets_access(name: Str, role: Str, disabled: Bool = false) {
 }
 
 pub fn Desk.approve(self, id: Int) -> Reply { @engineer.approve(id) }
+
+pub fn Desk.revise(self, limit: Str = "140", budget: Str = "100", normal_load: Int = 70) -> Reply {
+  @manager.put(
+    "/transformers/{@transformer_id}",
+    transformer_json("T1", limit, budget, normal_load),
+  )
+}
+
+pub fn Desk.set_budget(self, year: Int, hours: Str) -> Reply {
+  @manager.put("/transformers/{@transformer_id}/budgets/{year}", "\{\"hours\":{hours}}")
+}
 
 pub fn code_of(reply: Reply) -> Text { "{reply.status()} {reply.text_at("code")}" }
 

@@ -10,13 +10,6 @@ import ./scenes {
 
 with scenarios, Keys, KeyChecks = FakeKeys.with_keys([("DATABASE_URL", "".bytes)])
 
-fn Desk.revise(self, limit: Str = "140", budget: Str = "100", normal_load: Int = 70) -> Reply {
-  @manager.put(
-    "/transformers/1",
-    transformer_json("T1", limit, budget).replace(":70", ":{normal_load}"),
-  )
-}
-
 fn Desk.revisions(self) -> Reply { @operator.get("/transformers/1/revisions") }
 
 test "a limit can be lowered below the peak of a permit that's over" {
@@ -114,9 +107,8 @@ test "a year that has ended keeps its usual budget, but can be given its own" {
     expect desk.manager.put("/transformers/1", transformer_json("T2", budget: "6")).status() == 204
     expect desk.revisions().body == listed.body
 
-    path = "/transformers/1/budgets/2040"
-    expect failed_step(desk.manager.put(path, `{"hours":5}`)).aging_budget_hours == 5
-    expect desk.manager.put(path, `{"hours":7}`).status() == 204
+    expect failed_step(desk.set_budget(2040, "5")).aging_budget_hours == 5
+    expect desk.set_budget(2040, "7").status() == 204
     expect desk.download(2040) == "5.020 of 7.000"
   })
 }

@@ -36,7 +36,7 @@ test "a transformer's figures have to be in range" {
       transformer_json("T1", limit: "200.1"),
       transformer_json("T1", limit: "140.05"),
       transformer_json("T1", budget: "-1"),
-      transformer_json("T1").replace(":180", ":0"),
+      transformer_json("T1", oil_minutes: 0),
     ] {
       expect mia.post("/transformers", body).status() == 400
     }
@@ -50,10 +50,14 @@ fn largest_json(
   oil_minutes: Int = 360,
   winding_minutes: Int = 60,
 ) -> Text {
-  transformer_json(name, "200", budget)
-    .replace(":70", ":{normal_load}")
-    .replace(":180", ":{oil_minutes}")
-    .replace(":5}", ":{winding_minutes}}")
+  transformer_json(
+    name,
+    "200",
+    budget,
+    normal_load,
+    oil_minutes: oil_minutes,
+    winding_minutes: winding_minutes,
+  )
 }
 
 test "a transformer's figures may reach the top of their ranges, and a 400 names one that's over" {
@@ -78,10 +82,10 @@ test "a transformer's figures may reach the top of their ranges, and a 400 names
 test "a year's own budget replaces the usual one" {
   with_server(() => {
     desk = open_desk()
-    expect desk.manager.put("/transformers/1/budgets/2027", `{"hours":1}`).status() == 204
+    expect desk.set_budget(2027, "1").status() == 204
     expect desk.approve(desk.ask("2027-04-01T12:00:00Z", 100, 80)).text_at("code") == "over_limit"
     expect desk.approve(desk.ask("2028-04-01T12:00:00Z", 100, 80)).status() == 200
-    expect desk.manager.put("/transformers/1/budgets/2027", `{"hours":50}`).status() == 204
+    expect desk.set_budget(2027, "50").status() == 204
     expect desk.approve(desk.ask("2027-04-01T12:00:00Z", 100, 80)).status() == 200
     expect desk.manager.put("/transformers/2/budgets/2027", `{"hours":1}`).status() == 404
   })
@@ -94,7 +98,7 @@ test "a transformer can't be changed so that its approved permits no longer fit"
     (mia, before) = (desk.manager, desk.manager.get("/transformers/1").body)
     for (path, body, exceeded) in [
       ("/transformers/1", transformer_json("T1", limit: "139.9"), "hot_spot"),
-      ("/transformers/1", transformer_json("T1").replace(":70", ":71"), "hot_spot"),
+      ("/transformers/1", transformer_json("T1", normal_load: 71), "hot_spot"),
       ("/transformers/1", transformer_json("T1", budget: "1"), "aging"),
       ("/transformers/1/budgets/2027", Text(`{"hours":1}`), "aging"),
     ] {
@@ -114,7 +118,7 @@ test "a budget cut and an approval that race don't both succeed" {
     id = desk.ask("2027-04-01T12:00:00Z", 100, 80)
     statuses = simulate(only: [], () => tasks.map_index(2, i => {
       if i == 0 { return desk.approve(id).status() }
-      desk.manager.put("/transformers/1/budgets/2027", `{"hours":1}`).status()
+      desk.set_budget(2027, "1").status()
     }))
 
     expect statuses == [200, 409] or statuses == [409, 204]
@@ -127,7 +131,7 @@ test "a revision and an approval that race don't both succeed" {
     id = desk.ask("2027-04-01T12:00:00Z", 100, 80)
     statuses = simulate(only: [], () => tasks.map_index(2, i => {
       if i == 0 { return desk.approve(id).status() }
-      desk.manager.put("/transformers/1", transformer_json("T1", limit: "120")).status()
+      desk.revise(limit: "120").status()
     }))
 
     expect statuses == [200, 409] or statuses == [409, 204]

@@ -6,8 +6,7 @@ import server/scenarios { kill, move_clock, start }
 import server/test_db
 import ./scenes {
   DeskClient, code_of, desk_in_june, desk_with_permit, failed_step, hire, moment, old_aging,
-  old_permit, permit_json, repair_json, signed_in, transformer_json, while_locked,
-  with_old_database, with_server,
+  old_permit, permit_json, repair_json, signed_in, while_locked, with_old_database, with_server,
 }
 
 with scenarios, Keys, KeyChecks = FakeKeys.with_keys([("DATABASE_URL", "".bytes)])
@@ -104,7 +103,7 @@ test "the minutes that a permit kept still take room, and the rest don't" {
       (desk.ask("2040-07-01T13:30:00Z", 31, 70), desk.ask("2040-07-01T14:01:00Z", 31, 70))
     desk.go_to("2040-07-01T14:00:10")
     expect desk.engineer.withdraw(1).status() == 200
-    expect desk.manager.put("/transformers/1/budgets/2040", `{"hours":1}`).status() == 409
+    expect desk.set_budget(2040, "1").status() == 409
     expect code_of(desk.approve(inside)) == "409 over_limit"
     expect desk.approve(after).status() == 200
   })
@@ -118,7 +117,7 @@ test "a review goes by the minutes that a withdrawn permit kept" {
     withdrawn = desk.engineer.withdraw(1)
     (inside, after) =
       (desk.ask("2040-07-01T14:00:00Z", 1, 10), desk.ask("2040-07-01T14:01:00Z", 1, 10))
-    expect desk.manager.put("/transformers/1", transformer_json("T1", "115")).status() == 204
+    expect desk.revise(limit: "115").status() == 204
 
     for _ in 0..2 {
       expect desk.operator.get("/permits/1").body == withdrawn.body
@@ -150,11 +149,11 @@ test "a withdrawal is refused if what's left wouldn't fit" {
   with_server(() => {
     var desk = desk_with_permit()
     desk.go_to("2040-06-30T09:00:00")
-    body = permit_json(1, "2040-07-01T16:00:00Z", 1, 0).replace(":30,", ":20,")
+    body = permit_json(1, "2040-07-01T16:00:00Z", 1, 0, ambient: "20")
     cool = desk.operator.post("/permits", body).int_at("id")
     approved = desk.approve(cool)
     expect desk.download(2040) == "4.568 of 100.000"
-    expect desk.manager.put("/transformers/1/budgets/2040", `{"hours":4.8}`).status() == 204
+    expect desk.set_budget(2040, "4.8").status() == 204
 
     step = failed_step(desk.operator.withdraw(cool))
     expect step.starts_at == moment("2040-07-01T17:47:00") and step.exceeds == :aging
@@ -179,7 +178,7 @@ test "a withdrawal from a clock that's behind keeps the minute of the last revis
   with_server(() => {
     var desk = desk_with_permit()
     desk.go_to("2040-07-01T14:00:10")
-    expect desk.manager.put("/transformers/1", transformer_json("T1", "150")).status() == 204
+    expect desk.revise(limit: "150").status() == 204
     move_clock(-20s)
     expect desk.engineer.withdraw(1).int_at("counted_minutes") == 121
   })
@@ -197,10 +196,10 @@ test "a withdrawal that didn't fit is tried afresh under its key, but the desk's
   with_server(() => {
     desk = desk_in_june()
     expect desk.approve(desk.ask_for_noon_on("2040-07-01")).status() == 200
-    body = permit_json(1, "2040-07-01T16:00:00Z", 1, 0).replace(":30,", ":20,")
+    body = permit_json(1, "2040-07-01T16:00:00Z", 1, 0, ambient: "20")
     cool = desk.operator.post("/permits", body).int_at("id")
     expect desk.approve(cool).status() == 200
-    expect desk.manager.put("/transformers/1/budgets/2040", `{"hours":4.8}`).status() == 204
+    expect desk.set_budget(2040, "4.8").status() == 204
     august = desk.ask_for_noon_on("2040-08-01")
 
     olu = desk.operator.with_header("idempotency-key", "withdrawal")
@@ -209,7 +208,7 @@ test "a withdrawal that didn't fit is tried afresh under its key, but the desk's
     refusal = eva.approve(august)
     expect failed_step(refusal).starts_at == moment("2040-08-01T13:02:00")
 
-    expect desk.manager.put("/transformers/1/budgets/2040", `{"hours":50}`).status() == 204
+    expect desk.set_budget(2040, "50").status() == 204
     expect olu.withdraw(cool).status() == 200
     again = eva.approve(august)
     expect again.status() == 409 and again.body == refusal.body
