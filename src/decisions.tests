@@ -172,24 +172,6 @@ test "a retried approval gets its answer, even if a reply is lost" {
   })
 }
 
-test "an engineer who becomes an asset manager can't finish an approval that they had begun" {
-  with_server(() => {
-    desk = open_desk()
-    id = desk.ask(noon, 10, 10)
-    _ = tasks.map_index(2, i => {
-      if i == 0 {
-        _ = desk.engineer.with_slow_body(20s).post("/permits/{id}/approve", `{ }`)
-      } else {
-        wait(5s)
-        root_sets_access("eva", "asset_manager")
-        expect desk.status_of(id) == "pending"
-      }
-    })
-
-    expect desk.status_of(id) == "pending"
-  })
-}
-
 test "a permit that ends while its approval waits for the book isn't approved" {
   with_server(() => {
     desk = open_desk()

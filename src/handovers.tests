@@ -161,7 +161,7 @@ test "a disabled member's permit can't be handed over" {
   })
 }
 
-test "of several failures, the reply is the first that the ticket lists" {
+test "a handover is judged by its caller, its status, its holder, the new member's role and then their room" {
   with_server(() => {
     (desk, oda, eli) = change_of_shift()
     (withdrawn, pending) = (ask(desk.operator), ask(eli))

@@ -178,24 +178,6 @@ test "a replacement that's too late to approve has an ordinary permit's review" 
   })
 }
 
-test "a late replacement's failure comes after own_permit and expired, and before requester_disabled" {
-  with_server(() => {
-    var desk = replacement_pending("12:00:00", "11:00:00")
-    body = replacing(1, repair_json("2040-07-01T12:00:00"))
-    (own, anns) = (
-      desk.engineer.post("/permits", body).int_at("id"),
-      hire("ann", "operator").post("/permits", body).int_at("id"),
-    )
-
-    root_sets_access("ann", "operator", disabled: true)
-    desk.go_to("2040-07-01T12:30:00")
-    expect code_of(desk.approve(own)) == "403 own_permit"
-    expect code_of(desk.approve(anns)) == "409 not_replaceable"
-    desk.go_to("2040-07-01T16:00:00")
-    expect code_of(desk.approve(2)) == "409 expired"
-  })
-}
-
 test "a replacement that begins while its approval waits for the book isn't approved" {
   with_server(() => {
     desk = replacement_pending("12:00:00", "11:59:45")
@@ -242,24 +224,34 @@ test "a replacement's review lists the old permit only once that can't be replac
   })
 }
 
-test "a replacement stays pending once the old permit is withdrawn, or has all begun" {
-  is_withdrawn = each(false, true)
+test "not_replaceable comes after already_decided, own_permit and expired, and before requester_disabled" {
+  (starts_at, is_withdrawn, too_late, ends_at) = each(
+    ("12:00:00", false, "12:30:00", "16:00:00"),  // Both have begun.
+    ("13:00:00", false, "15:59:00", "17:00:00"),  // The old permit's minutes have all begun.
+    ("13:00:00", true, "12:30:00", "17:00:00"),   // The old permit is withdrawn.
+  )
+
   with_server(() => {
     var desk = desk_with_permit()
-    body = replacing(1, an_hour_later())
-    (id, own) =
-      (desk.ask_to_replace(1, an_hour_later()), desk.engineer.post("/permits", body).int_at("id"))
+    body = replacing(1, repair_json("2040-07-01T{starts_at}"))
+    (id, own, anns) = (
+      desk.operator.post("/permits", body).int_at("id"),
+      desk.engineer.post("/permits", body).int_at("id"),
+      hire("ann", "operator").post("/permits", body).int_at("id"),
+    )
+
+    root_sets_access("ann", "operator", disabled: true)
     expect code_of(desk.approve(own)) == "403 own_permit"
-    desk.go_to(if is_withdrawn { "2040-07-01T12:30:00" } else { "2040-07-01T15:59:00" })
+    desk.go_to("2040-07-01T{too_late}")
     if is_withdrawn {
       expect desk.operator.withdraw(1).int_at("counted_minutes") == 31
     }
 
     expect code_of(desk.approve(id)) == "409 not_replaceable" and desk.status_of(id) == "pending"
-
-    // These come first.
+    expect code_of(desk.approve(anns)) == "409 not_replaceable"
     expect code_of(desk.approve(own)) == "403 own_permit"
-    desk.go_to("2040-07-01T17:00:00")
+
+    desk.go_to("2040-07-01T{ends_at}")
     expect code_of(desk.approve(id)) == "409 expired"
     expect desk.operator.withdraw(id).status() == 200
     expect code_of(desk.approve(id)) == "409 already_decided"
