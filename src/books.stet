@@ -59,8 +59,7 @@ pub fn open(edit tx: Tx, transformer: Transformer) -> Int {
 pub type Lock { pub readonly transformer_id: Int }
 
 // The lock has to come before the permits, the accounts and the clock are read. The library only
-// takes it as part of an update, so this is an update of the transformer's row that changes
-// nothing.
+// takes it as part of an update, so this updates the transformer's row, and changes nothing.
 pub fn lock(edit tx: Tx, transformer_id: Int) -> Lock {
   claim if succeeds { result.transformer_id == transformer_id }
 
@@ -81,7 +80,7 @@ pub fn lock(edit tx: Tx, transformer_id: Int) -> Lock {
 // it, and could pile up until it ran out of memory.
 pub data Needs {
   permit_id: Int? = none,   // the one that it's about
-  pending_of: Str? = none,  // a member whom it may give another, since they can only have so many
+  pending_of: Str? = none,  // a member whose pending permits it has to count
 }
 
 // Loads a book, has `change` edit it for `member`, and saves the difference. Returns the book as

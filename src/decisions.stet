@@ -2,11 +2,11 @@
 import json { Json }
 import sql { Row }
 import server/db { Tx }
-import server/http { Response }
+import server/http
 import server/row
 import server/verbs { Verbs }
 import ./accounts
-import ./book { Book, FailedStep, Request }
+import ./book { Book }
 import ./books
 import ./library_rows
 import ./permit_changes { LockedPermit }
@@ -21,14 +21,14 @@ pub fn add_routes(edit router: http.Router<Text>) {
 }
 
 fn approve(engineer: Engineer, edit tx: Tx, id: Int) -> Verdict<PermitView> {
-  claim before Book.approve(_, signed, decided, is_disabled, is_suspected) {
+  claim before Book.approve(_, signed, decided, is_disabled, may_be) {
     signed.by == engineer.id
       and decided == id
       and (any LockedPermit.is_holder_disabled(asked, _) returned found {
         asked.id == id and found == is_disabled
       })
-      and (any may_have_asked(_, suspect, asked) returned found {
-        suspect == engineer.id and asked.id == id and found == is_suspected
+      and (any may_have_asked(_, approver, asked) returned found {
+        approver == engineer.id and asked.id == id and found == may_be
       })
   }
 

@@ -1,7 +1,7 @@
 // What an engineer looks at before deciding: how a permit would fare beside the approved ones.
 import error
 import json { Json }
-import server/db { Tx }
+import server/db
 import server/http { SignedIn }
 import server/verbs { Verbs }
 import ./book { Book, FailedStep, Status }

@@ -10,7 +10,7 @@ import server/row_ids { Id }
 import server/verbs { Verbs }
 import ./book { Book, FailedStep, Signature, Transformer }
 import ./books { Needs, RevisionRow, Transformers }
-import ./minutes { Minute, Year }
+import ./minutes { Year }
 import ./roles { AssetManager }
 import ./simulation { Budget }
 import ./timeline { Figures }
