@@ -72,7 +72,7 @@ pub fn Book.add_request(
   }
 
   maps.add(edit @permits, Permit { request })
-  prove identical(counted_overloads(@permits.values()), counted_overloads((old @permits).values()))
+  proof pending_one_counts_nothing(@permits.values(), (old @permits).values())
 }
 
 fn Book.is_approved_and_yet_to_begin(self, id: Int, now: Moment) -> Bool {

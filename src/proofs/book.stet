@@ -15,6 +15,12 @@ proof fn same_counted_minutes(these: [Permit], those: [Permit]) {
   }
 }
 
+proof fn pending_one_counts_nothing(after: [Permit], before: [Permit]) {
+  require after.size == before.size + 1 and after[before.size].status == :pending
+  require identical(after[..before.size], before)
+  claim identical(counted_overloads(after), counted_overloads(before))
+}
+
 proof fn steps_follow_the_permits(scenario: Scenario, permits: [Permit], minute: Minute) {
   require has_each_counted_once(scenario.overloads, permits)
   claim scenario.is_simulated(minute) == needs_step(permits, minute)
